@@ -1,0 +1,78 @@
+// Whether an answer is (high + low) * 2^exponent, to 27 digits. The tests' values are from mpmath.
+fn is_close(answer: Exact, high: F64, low: F64, exponent: Int = 0) -> Bool {
+  :scaled(value, twos) = answer else return false
+  value.scaled(twos - exponent).minus(Wide { high, low }).high.abs() <= 1e-27 * high.abs()
+}
+
+// std's functions are within one unit in the last place, and follow C for special values.
+fn agrees(answer: Exact, from_std: F64) -> Bool { answer.error_of(from_std) <= 2.0 * F64.epsilon() }
+
+const odd_numbers = [
+  0.0,
+  -0.0,
+  1.0,
+  -1.0,
+  0.5,
+  -0.5,
+  2.0,
+  -2.0,
+  3.0,
+  -3.0,
+  5e-324,
+  -5e-324,
+  709.78,
+  709.79,
+  -745.0,
+  -746.0,
+  9007199254740991.0,
+  -9007199254740992.0,
+  F64.max_value(),
+  F64.min_value(),
+  F64.infinity(),
+  -F64.infinity(),
+  F64.nan(),
+]
+
+test "exponentials are right to 27 digits" {
+  expect is_close(exp(1.0), 2.718281828459045, 1.4456468917292502e-16)
+  expect is_close(exp(-0.3465), 0.7071588192872713, 2.7398169635918757e-17)
+  expect is_close(exp(709.9), 0.5622211090755436, -4.01568591822068e-18, 1025)
+  expect is_close(exp(-745.5), 0.6929614576131152, 1.6180720776039164e-18, -1075)
+  expect is_close(exp2(0.5), 1.4142135623730951, -9.667293313452913e-17)
+  expect is_close(exp2(-1070.25), 0.8408964152537145, 4.099505010290748e-17, -1070)
+  expect is_close(expm1(1e-10), 1.00000000005e-10, 3.3900133221217734e-27)
+  expect is_close(expm1(-0.499), -0.3928625062612104, 2.1205772221646064e-17)
+  expect is_close(expm1(0.5), 0.6487212707001282, -4.731568479435833e-17)
+  expect is_close(expm1(-30.0), -0.9999999999999064, -1.557128749895031e-17)
+}
+
+test "logarithms are right to 27 digits" {
+  expect is_close(ln(2.0), 0.6931471805599453, 2.3190468138462996e-17)
+  expect is_close(ln(0.9999999999999999), -1.1102230246251565e-16, -6.162975822039155e-33)
+  expect is_close(ln(1.399), 0.3357576956833441, 1.2394681370409001e-17)
+  expect is_close(ln(5e-324), -744.4400719213812, -4.422444340918698e-14)
+  expect is_close(log2(10.0), 3.321928094887362, 1.661617516973592e-16)
+  expect is_close(log10(1.7e308), 308.2304489213783, -2.3287221985143776e-14)
+  expect is_close(log1p(1e-10), 9.999999999500001e-11, -3.389513322121794e-27)
+  expect is_close(log1p(-0.499), -0.6911491778972723, 8.314397120646507e-18)
+  expect is_close(log1p(0.7), 0.5306282510621704, -5.076541175216476e-18)
+}
+
+fn expect_agreement_with_std(x: F64) {
+  expect agrees(exp(x), x.exp())
+  expect agrees(exp2(x), x.exp2())
+  expect agrees(expm1(x), x.expm1())
+  expect agrees(ln(x), x.ln())
+  expect agrees(log2(x), x.log2())
+  expect agrees(log10(x), x.log10())
+  expect agrees(log1p(x), x.log1p())
+}
+
+test "the series agree with std on odd numbers" {
+  for x in odd_numbers { expect_agreement_with_std(x) }
+}
+
+test "the series agree with std on any number" (bits: u64, small: i16) {
+  expect_agreement_with_std(F64.from_bits(bits))
+  expect_agreement_with_std(F64(small) / 40.0)
+}
