@@ -1,0 +1,13 @@
+// The relative error that each version promises, from the cheapest version to the most accurate.
+// Each is the worst error that has been measured, with some room above it.
+part of listmath
+
+fn error_bounds<T: Real>(function: Function<T>) -> List<F64> {
+  if T.float_bits() == 64 { f64_bounds(function) } else { f32_bounds(function) }
+}
+
+table f64_bounds<T: Real>(function: Function<T>) -> List<F64> {
+  :exp => [2e-4, 1e-5, 1e-8, 3e-12, 3e-16]
+}
+
+table f32_bounds<T: Real>(function: Function<T>) -> List<F64> { :exp => [2e-4, 1e-5, 2e-7] }

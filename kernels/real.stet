@@ -1,0 +1,56 @@
+// What the kernels need to know about F64 and F32, so that each is written once for both.
+
+// The accuracy levels. A kernel takes one as a size parameter, so each gets its own machine code.
+pub const rough = 0
+pub const fair = 1
+pub const single = 2
+pub const fine = 3
+pub const double = 4
+
+pub const ln2 = 0.6931471805599453
+pub const log2_e = 1.4426950408889634
+
+pub trait Real: Float + Ordered {
+  // The level that uses all of the type's digits.
+  const best_level: Int
+
+  // What's lost when ln2 is rounded to the type.
+  const ln2_low: Self
+
+  // 2 to this power, or to minus this power, is a normal float with a little room to spare.
+  const safe_exponent: Self
+
+  // Adding this rounds a small number to an integer k, and leaves the exponent field of 2^k in the
+  // sum's lowest bits.
+  const rounder: Self
+
+  // Returns 2^k, given k + rounder. It's nonsense unless 2^k is a normal float.
+  two_to(rounded: Self) -> Self uses nothing
+}
+
+pub F64 is Real {
+  best_level = double
+  ln2_low = 2.3190468138462996e-17
+  safe_exponent = 1020.0
+  rounder = F64((3 << 51) + 1023)
+
+  inline fn two_to(rounded: F64) -> F64 { F64.from_bits(rounded.bits() <<% 52) }
+}
+
+pub F32 is Real {
+  best_level = single
+  ln2_low = -1.9046542e-9
+  safe_exponent = 124.0
+  rounder = F32((3 << 22) + 127)
+
+  inline fn two_to(rounded: F32) -> F32 { F32.from_bits(rounded.bits() <<% 23) }
+}
+
+// Evaluates a polynomial by Horner's rule.
+pub inline fn polynomial<T: Real, n>(x: T, coefficients: [F64; n]) -> T {
+  require n > 0
+
+  var sum = T(coefficients[n - 1])
+  for i in reverse 0..n - 1 { sum = sum.mul_add(x, T(coefficients[i])) }
+  sum
+}

@@ -1,0 +1,130 @@
+import ./reference/series
+
+const infinity = F64.infinity()
+const nan = F64.nan()
+
+fn all_versions<T: Real>() -> List<Version<T>> { versions<T>(:exp) }
+
+// Whether two lists are the same, counting NaN as itself and telling 0 from -0.
+fn is_same<T: Real>(found: [T], expected: [T]) -> Bool {
+  found.map(x => F64(x).bits()) == expected.map(x => F64(x).bits())
+}
+
+// Expects every version of a function, for both types, to give exactly these results.
+fn expect_exactly(f64: Function<F64>, f32: Function<F32>, xs: [F64], expected: [F64]) {
+  for version in versions(f64) { expect is_same(version.map(xs), expected) }
+  for version in versions(f32) {
+    expect is_same(version.map(xs.map(x => F32(x))), expected.map(y => F32(y)))
+  }
+}
+
+// Choosing a version
+
+test "a looser request gets a cheaper version" {
+  levels = [infinity, 1e-3, 1e-4, 1e-6, 1e-9, 1e-15].map(error => choose<F64>(:exp, error).level)
+  expect levels == [:rough, :rough, :fair, :single, :fine, :double]
+}
+
+fn expect_each_is_chosen_for_its_own_error<T: Real>() {
+  for version in all_versions<T>() {
+    expect choose(version.function, version.max_error).level == version.level
+  }
+}
+
+test "every version is the cheapest for some request" {
+  expect_each_is_chosen_for_its_own_error<F64>()
+  expect_each_is_chosen_for_its_own_error<F32>()
+}
+
+fn refusal<T: Real>(function: Function<T>, max_error: F64) -> Refusal? {
+  _ = choose(function, max_error) catch e { return e }
+  none
+}
+
+test "a request that no version meets is refused" {
+  expect refusal<F64>(:exp, each(2.9e-16, 0.0, -1.0, nan)) == :too_accurate(3e-16)
+  expect refusal<F32>(:exp, 1e-9) == :too_accurate(2e-7)
+  expect "{Refusal.too_accurate(2e-7)}"
+    == "no version is that accurate: the best has an error of up to 2e-7"
+}
+
+// Lists
+
+// A pick below 200 is an everyday number, so that lists have rows with no extreme one too.
+fn number_for<T: Real>(pick: u8) -> T {
+  extremes = [nan, infinity, -infinity, 0.0, -0.0, -1.0, 1e-310, 1e-40, -100.0, -720.0, 3e38, 1e308]
+  T(if pick < 200 { F64(pick) / 77.0 + 0.01 } else { extremes[Int(pick) % extremes.size] })
+}
+
+fn expect_same_as_alone<T: Real>(picks: [u8]) {
+  xs = picks.map(pick => number_for<T>(pick))
+  for version in all_versions<T>() {
+    expect is_same(version.map(xs), xs.map(x => version.map([x])[0]))
+  }
+}
+
+test "a number's result is the same in any list as it is alone" (picks: [u8; 70], size: u8) {
+  expect_same_as_alone<F64>(picks[..Int(size) % 71])
+  expect_same_as_alone<F32>(picks[..Int(size) % 71])
+}
+
+fn expect_undisturbed<T: Real>(intruder: T) {
+  xs = List.filled_by(37, i => number_for<T>(u8(5 * i)))
+  for version in all_versions<T>() {
+    for at in [0, 15, 16, 25, 36] {
+      var spoiled = copy xs, expected = version.map(xs)
+      spoiled[at] = intruder
+      expected[at] = version.map([intruder])[0]
+      expect is_same(version.map(spoiled), expected)
+    }
+  }
+}
+
+test "an invalid input never disturbs its neighbors" {
+  intruder = each(nan, infinity, -infinity, -5.0)
+  expect_undisturbed(intruder)
+  expect_undisturbed(F32(intruder))
+}
+
+test "an empty list gives an empty list" {
+  for version in all_versions<F64>() { expect version.map([]).is_empty() }
+}
+
+// Exponentials
+
+test "exp is within its error" (n: i16) {
+  for version in versions<F64>(:exp) {
+    x = F64(n) / 43.0
+    expect series.exp(x).error_of(version.map([x])[0]) <= version.max_error
+  }
+
+  for version in versions<F32>(:exp) {
+    x = F32(n) / 301.0
+    expect series.exp(x).error_of(version.map([x])[0]) <= version.max_error
+  }
+}
+
+test "exp of special values" {
+  expect_exactly(
+    :exp,
+    :exp,
+    [0.0, -0.0, 1e-30, 710.0, 1e30, infinity, -746.0, -1e30, -infinity, nan],
+    [1.0, 1.0, 1.0, infinity, infinity, infinity, 0.0, 0.0, 0.0, nan],
+  )
+}
+
+test "at every level, exp overflows exactly where the true answer does" {
+  for version in versions<F64>(:exp) {
+    expect version.map([709.782712893384, 709.7827128933841]).map(y => y.is_finite())
+      == [true, false]
+  }
+
+  for version in versions<F32>(:exp) {
+    expect version.map([88.72283, 88.72284]).map(y => y.is_finite()) == [true, false]
+  }
+}
+
+test "at every level, exp fades through the subnormal numbers" {
+  for version in versions<F64>(:exp) { expect version.map([-744.0, -745.0]) == [1e-323, 5e-324] }
+  for version in versions<F32>(:exp) { expect version.map([-102.5, -103.5]) == [3e-45, 1e-45] }
+}
