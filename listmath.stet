@@ -8,11 +8,18 @@
 
 pub module
 
-part bounds
+part bounds, survey
 
+import random
 import ./kernels/exponentials { Exp }
-import ./kernels/real { Real }
+import ./kernels/real
 import ./kernels/rows { fill }
+import ./reference/exact { Exact }
+import ./reference/inputs
+import ./reference/series
+
+// F64 or F32.
+pub trait Real = real.Real
 
 pub type Function<T: Real> = exp
 

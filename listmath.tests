@@ -1,5 +1,3 @@
-import ./reference/series
-
 const infinity = F64.infinity()
 const nan = F64.nan()
 
@@ -127,4 +125,56 @@ test "at every level, exp overflows exactly where the true answer does" {
 test "at every level, exp fades through the subnormal numbers" {
   for version in versions<F64>(:exp) { expect version.map([-744.0, -745.0]) == [1e-323, 5e-324] }
   for version in versions<F32>(:exp) { expect version.map([-102.5, -103.5]) == [3e-45, 1e-45] }
+}
+
+// The survey
+
+fn expect_promises_kept<T: Real>(seed: Int) {
+  for version in all_versions<T>() {
+    expect version.survey(100, seed).worst.filter(found => found.error > version.max_error) == []
+  }
+}
+
+test "a short survey finds every version within its error" (seed: Int) {
+  expect_promises_kept<F64>(seed)
+  expect_promises_kept<F32>(seed)
+}
+
+test "a survey of given inputs reports the worst of them, once each" (picks: List<i8>) {
+  version = choose<F64>(:exp, 1e-3)
+  xs = picks.map(pick => F64(pick) / 7.0)
+  errors = Set.of(picks).keys().map(pick => {
+    x = F64(pick) / 7.0
+    (version.map([x])[0] / x.exp() - 1.0).abs()
+  })
+
+  expected = errors.sorted_by(error => -error)
+  survey = version.survey_of(xs, keep: 3)
+  expect survey.tried == xs.size and survey.worst.size == min(errors.size, 3)
+  for i, finding in survey.worst {
+    expect (finding.error - expected[i]).abs() < 1e-15
+    expect xs.has(finding.input) and [finding.result] == version.map([finding.input])
+  }
+}
+
+test "a survey catches a version that promises too much" {
+  boastful = Version<F64> { function: :exp, level: :fine, max_error: 1e-15 }
+  expect 1e-12 < boastful.survey(500).max_error() < 3e-12
+}
+
+test "a seed repeats a survey, which tries as many samples as it's told to" {
+  version = choose<F32>(:exp, 1e-6)
+  expect version.survey(300, seed: 1).worst == version.survey(300, seed: 1).worst
+  expect version.survey(300, seed: 1).worst != version.survey(300, seed: 2).worst
+  expect version.survey(300).tried == version.survey(0).tried + 300
+}
+
+test "a survey prints its findings" {
+  expect "{choose<F32>(:exp, 1e-3).survey_of([0.0, 1.0])}" == """
+    the worst of 2 inputs:
+      exp of 1 gave 2.7182083 for 2.718281828459045, an error of 2.71e-5
+      exp of 0 gave 1 for 1, an error of 0
+    """
+  expect [1.2301e-16, 0.5, 9.9901e-3, infinity].map(three_digits)
+    == ["1.24e-16", "5.00e-1", "1.00e-2", "Infinity"]
 }

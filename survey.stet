@@ -1,0 +1,108 @@
+// Measures a version's errors against the slow series in reference/.
+part of listmath
+
+// How many inputs are drawn before the survey looks at its findings again.
+const batch_size = 256
+
+// One input, with its result, its true answer rounded to an F64, and the relative error.
+pub data Finding<T: Real> { function: Function<T>, input: T, result: T, expected: F64, error: F64 }
+
+// The worst findings among the inputs that were tried, starting with the very worst.
+pub type Survey<T: Real> {
+  pub readonly tried: Int = 0,
+  pub readonly worst: List<Finding<T>> = [],
+  keep: KeepCount,
+}
+
+// How many findings a survey reports.
+pub type KeepCount = Int where it >= 1
+
+// The largest error that was found.
+pub fn Survey.max_error(self) -> F64 { @worst.first()?.error else 0.0 }
+
+// Tries the edge cases, and then as many inputs as `samples` says. Three quarters of those come
+// from all over the range, and the rest from near the worst ones so far. A seed repeats a survey
+// exactly.
+pub fn Version.survey(
+  self,
+  samples: Size = 20_000,
+  seed: Int = 0,
+  keep: KeepCount = 5,
+) -> Survey<T> {
+  var survey = @survey_of(inputs.landmarks<T>(), keep), rng = random.new(seed)
+  for done in 0..samples by batch_size {
+    xs = List.filled_by(min(batch_size, samples - done), i => {
+      if i % 4 < 3 { return inputs.any_number<T>(edit rng) }
+      inputs.near(edit rng, survey.worst[rng.below(survey.worst.size)].input)
+    })
+
+    survey.judge(@function, xs, @map(xs))
+  }
+
+  survey
+}
+
+// Measures the errors on your own inputs.
+pub fn Version.survey_of(self, xs: [T], keep: KeepCount = 5) -> Survey<T> {
+  var survey = Survey<T> { keep }
+  survey.judge(@function, xs, @map(xs))
+  survey
+}
+
+fn Survey.judge(edit self, function: Function<T>, xs: [T], results: [T]) {
+  require results.size == xs.size
+
+  for i, input in xs {
+    answer = true_answer(function, F64(input))
+    result = results[i]
+    @record(Finding {
+      function,
+      input,
+      result,
+      expected: answer.rounded(),
+      error: answer.error_of(result),
+    })
+  }
+}
+
+// Counts a finding, and keeps it if it's among the worst. Of equal errors, the earlier comes first.
+fn Survey.record(edit self, finding: Finding<T>) {
+  @tried += 1
+  at = @worst.find_where(kept => kept.error < finding.error) else @worst.size
+  if at >= @keep or @worst.any(kept => kept.has_same_input(finding)) { return }
+  @worst.insert(at, finding)
+  @worst.truncate(@keep)
+}
+
+fn Finding.has_same_input(self, other: Finding<T>) -> Bool {
+  @function == other.function and F64(@input).bits() == F64(other.input).bits()
+}
+
+fn true_answer<T: Real>(function: Function<T>, x: F64) -> Exact {
+  match function {
+    :exp => series.exp(x)
+  }
+}
+
+pub Survey<T> is Shown {
+  fn text(self) -> Text {
+    var text = "the worst of {@tried.with_noun("input", "inputs")}:"
+    for finding in @worst { text.add("\n  {finding}") }
+    text
+  }
+}
+
+pub Finding<T> is Shown {
+  fn text(self) -> Text {
+    "{@function} of {@input} gave {@result} for {@expected}, an error of {three_digits(@error)}"
+  }
+}
+
+// Writes an error with three digits. It rounds up, so that a report never understates one.
+fn three_digits(error: F64) -> Text {
+  (digits, exponent) = error.decimal_digits() else return "{error}"
+  if digits == 0 { return "0" }
+  extra = max("{digits}".size - 3, 0)
+  kept = "{digits.ceil_div(10.pow(extra))}"
+  "{kept[..1]}.{kept[1..].pad_end(2, '0')[..2]}e{exponent + extra + kept.size - 1}"
+}
