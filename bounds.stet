@@ -7,7 +7,11 @@ fn error_bounds<T: Real>(function: Function<T>) -> List<F64> {
 }
 
 table f64_bounds<T: Real>(function: Function<T>) -> List<F64> {
-  :exp => [2e-4, 1e-5, 1e-8, 3e-12, 3e-16]
+  :exp or :exp2 => [2e-4, 1e-5, 1e-8, 3e-12, 3e-16]
+  :expm1        => [7e-4, 3e-5, 2e-8, 8e-12, 4e-16]
 }
 
-table f32_bounds<T: Real>(function: Function<T>) -> List<F64> { :exp => [2e-4, 1e-5, 2e-7] }
+table f32_bounds<T: Real>(function: Function<T>) -> List<F64> {
+  :exp or :exp2 => [2e-4, 1e-5, 2e-7]
+  :expm1        => [7e-4, 3e-5, 2e-7]
+}

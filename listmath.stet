@@ -11,7 +11,7 @@ pub module
 part bounds, survey
 
 import random
-import ./kernels/exponentials { Exp }
+import ./kernels/exponentials { Exp, Exp2, Expm1 }
 import ./kernels/real
 import ./kernels/rows { fill }
 import ./reference/exact { Exact }
@@ -21,7 +21,10 @@ import ./reference/series
 // F64 or F32.
 pub trait Real = real.Real
 
-pub type Function<T: Real> = exp
+pub type Function<T: Real> =
+  | exp
+  | exp2
+  | expm1  // e^x - 1, which stays accurate near 0.
 
 // The accuracy levels, from the cheapest up. F32 has the first three.
 pub type Level = rough | fair | single | fine | double
@@ -88,5 +91,7 @@ fn fill_at<T: Real, level>(function: Function<T>, xs: [T], edit out: [T]) {
 
   match function {
     :exp => fill(Exp<T, level> {}, xs, edit out)
+    :exp2 => fill(Exp2<T, level> {}, xs, edit out)
+    :expm1 => fill(Expm1<T, level> {}, xs, edit out)
   }
 }

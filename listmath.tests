@@ -1,7 +1,10 @@
 const infinity = F64.infinity()
 const nan = F64.nan()
 
-fn all_versions<T: Real>() -> List<Version<T>> { versions<T>(:exp) }
+fn all_versions<T: Real>() -> List<Version<T>> {
+  functions: List<Function<T>> = [:exp, :exp2, :expm1]
+  functions.flat_map(function => versions(function))
+}
 
 // Whether two lists are the same, counting NaN as itself and telling 0 from -0.
 fn is_same<T: Real>(found: [T], expected: [T]) -> Bool {
@@ -125,6 +128,34 @@ test "at every level, exp overflows exactly where the true answer does" {
 test "at every level, exp fades through the subnormal numbers" {
   for version in versions<F64>(:exp) { expect version.map([-744.0, -745.0]) == [1e-323, 5e-324] }
   for version in versions<F32>(:exp) { expect version.map([-102.5, -103.5]) == [3e-45, 1e-45] }
+}
+
+test "exp2 of an integer is exact at every level" {
+  for version in versions<F64>(:exp2) {
+    expect version.map(List.filled_by(2120, n => F64(n - 1090)))
+      == List.filled_by(2120, n => F64(1).ldexp(n - 1090))
+  }
+
+  for version in versions<F32>(:exp2) {
+    expect version.map(List.filled_by(300, n => F32(n - 160)))
+      == List.filled_by(300, n => F32(1).ldexp(n - 160))
+  }
+}
+
+test "exp2 and expm1 of special values" {
+  xs = [0.0, -0.0, 1e-30, -1e-30, 1024.0, infinity, -1e30, -infinity, nan]
+  expect_exactly(:exp2, :exp2, xs, [1.0, 1.0, 1.0, 1.0, infinity, infinity, 0.0, 0.0, nan])
+  expect_exactly(:expm1, :expm1, xs, [
+    0.0,
+    -0.0,
+    1e-30,
+    -1e-30,
+    infinity,
+    infinity,
+    -1.0,
+    -1.0,
+    nan,
+  ])
 }
 
 // The survey

@@ -81,6 +81,8 @@ fn Finding.has_same_input(self, other: Finding<T>) -> Bool {
 fn true_answer<T: Real>(function: Function<T>, x: F64) -> Exact {
   match function {
     :exp => series.exp(x)
+    :exp2 => series.exp2(x)
+    :expm1 => series.expm1(x)
   }
 }
 

@@ -15,6 +15,12 @@ pub inline fn reduce<T: Real>(x: T, is_precise: Bool) -> Reduced<T> {
   Reduced { k_plus_rounder, rest: if is_precise { k.mul_add(-T.ln2_low, rest) } else { rest } }
 }
 
+// Reduces 2^x.
+inline fn reduce_base_two<T: Real>(x: T) -> Reduced<T> {
+  k_plus_rounder = x + T.rounder
+  Reduced { k_plus_rounder, rest: (x - (k_plus_rounder - T.rounder)) * ln2 }
+}
+
 // Returns (e^r - 1 - r) / r^2.
 inline fn exp_tail<T: Real, level>(r: T) -> T {
   if level == rough {
@@ -40,6 +46,13 @@ pub inline fn expand<T: Real, level>(reduced: Reduced<T>) -> T {
   exp_near_zero<T, level>(reduced.rest) * T.two_to(reduced.k_plus_rounder)
 }
 
+// Returns the number less 1, provided that |k| is at most safe_exponent. Near 0, no digits cancel.
+pub inline fn expand_less_one<T: Real, level>(reduced: Reduced<T>) -> T {
+  r = reduced.rest
+  scale = T.two_to(reduced.k_plus_rounder)
+  scale.mul_add((exp_tail<T, level>(r) * r).mul_add(r, r), scale - 1.0)
+}
+
 // Returns the number for any k. It scales in two halves, so that only the last step can overflow
 // or lose digits.
 pub inline fn expand_carefully<T: Real, level>(reduced: Reduced<T>) -> T {
@@ -51,10 +64,34 @@ pub inline fn expand_carefully<T: Real, level>(reduced: Reduced<T>) -> T {
   if k > limit { T.infinity() } else if k < -limit { 0.0 } else { result }
 }
 
+// Whether e^x and e^-x are both well within the normal floats.
+pub inline fn is_moderate<T: Real>(x: T) -> Bool { x.abs() < T.safe_exponent * ln2 }
+
 pub data Exp<T: Real, level> {}
 
 pub Exp<T, level> is Kernel<T> {
-  inline fn is_ordinary(self, x: T) -> Bool { x.abs() < T.safe_exponent * ln2 }
+  inline fn is_ordinary(self, x: T) -> Bool { is_moderate(x) }
   inline fn quick(self, x: T) -> T { expand<T, level>(reduce(x, level == T.best_level)) }
   inline fn careful(self, x: T) -> T { expand_carefully<T, level>(reduce(x, true)) }
+}
+
+pub data Exp2<T: Real, level> {}
+
+pub Exp2<T, level> is Kernel<T> {
+  inline fn is_ordinary(self, x: T) -> Bool { x.abs() < T.safe_exponent }
+  inline fn quick(self, x: T) -> T { expand<T, level>(reduce_base_two(x)) }
+  inline fn careful(self, x: T) -> T { expand_carefully<T, level>(reduce_base_two(x)) }
+}
+
+pub data Expm1<T: Real, level> {}
+
+pub Expm1<T, level> is Kernel<T> {
+  inline fn is_ordinary(self, x: T) -> Bool { is_moderate(x) }
+
+  inline fn quick(self, x: T) -> T {
+    result = expand_less_one<T, level>(reduce(x, level == T.best_level))
+    if x == 0.0 { x } else { result }  // This keeps the sign of -0.
+  }
+
+  inline fn careful(self, x: T) -> T { expand_carefully<T, level>(reduce(x, true)) - 1.0 }
 }

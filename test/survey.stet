@@ -16,7 +16,9 @@ fn is_sound<T: listmath.Real>(function: Function<T>) -> Bool {
   is_good
 }
 
-fn main() -> u8 {
-  results = [is_sound<F64>(:exp), is_sound<F32>(:exp)]
-  if results.has(false) { 1 } else { 0 }
+fn count_unsound<T: listmath.Real>() -> Int {
+  functions: List<Function<T>> = [:exp, :exp2, :expm1]
+  functions.count(function => not is_sound(function))
 }
+
+fn main() -> u8 { u8(count_unsound<F64>() + count_unsound<F32>() > 0) }
