@@ -12,6 +12,7 @@ part bounds, survey
 
 import random
 import ./kernels/exponentials { Exp, Exp2, Expm1 }
+import ./kernels/logarithms { Ln, Log10, Log1p, Log2 }
 import ./kernels/real
 import ./kernels/rows { fill }
 import ./reference/exact { Exact }
@@ -25,6 +26,10 @@ pub type Function<T: Real> =
   | exp
   | exp2
   | expm1  // e^x - 1, which stays accurate near 0.
+  | ln
+  | log2
+  | log10
+  | log1p  // ln(1 + x), which stays accurate near 0.
 
 // The accuracy levels, from the cheapest up. F32 has the first three.
 pub type Level = rough | fair | single | fine | double
@@ -93,5 +98,9 @@ fn fill_at<T: Real, level>(function: Function<T>, xs: [T], edit out: [T]) {
     :exp => fill(Exp<T, level> {}, xs, edit out)
     :exp2 => fill(Exp2<T, level> {}, xs, edit out)
     :expm1 => fill(Expm1<T, level> {}, xs, edit out)
+    :ln => fill(Ln<T, level> {}, xs, edit out)
+    :log2 => fill(Log2<T, level> {}, xs, edit out)
+    :log10 => fill(Log10<T, level> {}, xs, edit out)
+    :log1p => fill(Log1p<T, level> {}, xs, edit out)
   }
 }

@@ -2,7 +2,7 @@ const infinity = F64.infinity()
 const nan = F64.nan()
 
 fn all_versions<T: Real>() -> List<Version<T>> {
-  functions: List<Function<T>> = [:exp, :exp2, :expm1]
+  functions: List<Function<T>> = [:exp, :exp2, :expm1, :ln, :log2, :log10, :log1p]
   functions.flat_map(function => versions(function))
 }
 
@@ -156,6 +156,43 @@ test "exp2 and expm1 of special values" {
     -1.0,
     nan,
   ])
+}
+
+// Logarithms
+
+test "the logarithm of one is exactly zero, in every version" {
+  ones = List.filled(each(1, 40), 1.0)
+  zeros = ones.map(_ => 0.0)
+  expect_exactly(:ln, :ln, ones, zeros)
+  expect_exactly(:log2, :log2, ones, zeros)
+  expect_exactly(:log10, :log10, ones, zeros)
+  expect_exactly(:log1p, :log1p, zeros, zeros)
+}
+
+test "logarithms of special values" {
+  xs = [0.0, -0.0, infinity, -1e-40, -1.0, -infinity, nan]
+  expected = [-infinity, -infinity, infinity, nan, nan, nan, nan]
+  expect_exactly(:ln, :ln, xs, expected)
+  expect_exactly(:log2, :log2, xs, expected)
+  expect_exactly(:log10, :log10, xs, expected)
+  expect_exactly(
+    :log1p,
+    :log1p,
+    [-0.0, 1e-40, -1e-30, -1.0, -1.000001, infinity, -infinity, nan],
+    [-0.0, 1e-40, -1e-30, -infinity, nan, infinity, nan, nan],
+  )
+}
+
+test "log2 of a power of two is exact at every level, even a subnormal one" {
+  for version in versions<F64>(:log2) {
+    expect version.map(List.filled_by(2098, n => F64(1).ldexp(n - 1074)))
+      == List.filled_by(2098, n => F64(n - 1074))
+  }
+
+  for version in versions<F32>(:log2) {
+    expect version.map(List.filled_by(277, n => F32(1).ldexp(n - 149)))
+      == List.filled_by(277, n => F32(n - 149))
+  }
 }
 
 // The survey

@@ -83,6 +83,10 @@ fn true_answer<T: Real>(function: Function<T>, x: F64) -> Exact {
     :exp => series.exp(x)
     :exp2 => series.exp2(x)
     :expm1 => series.expm1(x)
+    :ln => series.ln(x)
+    :log2 => series.log2(x)
+    :log10 => series.log10(x)
+    :log1p => series.log1p(x)
   }
 }
 

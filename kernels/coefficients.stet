@@ -26,3 +26,30 @@ pub const exp_double = [  // 1.8e-17
   0.0013888888931564876, 0.00019841269719010583, 2.480150527379044e-5, 2.7557407538458544e-6,
   2.762603789083227e-7, 2.5053776513545063e-8,
 ]
+
+// ln(1 + f) = f + f^2 P(f), for 1 + f from sqrt(1/2) to sqrt(2).
+
+pub const ln_rough = [  // 4.6e-04
+  -0.5018380405754301, 0.35079178981515524, -0.2251179565201395,
+]
+
+pub const ln_fair = [  // 8.4e-06
+  -0.4999174059822038, 0.3327403128801276, -0.25387967430489716, 0.21928104820864477,
+  -0.14216052821003822,
+]
+
+pub const ln_single = [  // 3.0e-08
+  -0.4999999160647733, 0.33333950220903413, -0.25001755251950647, 0.1996207215806454,
+  -0.16570508129815387, 0.14917973305215765, -0.1430752226308448, 0.08734844746158246,
+]
+
+// ln(1 + f) = 2s + s^3 P(s^2) for the same f, where s = f / (2 + f).
+
+pub const atanh_fine = [  // 4.8e-12
+  0.6666666564545657, 0.4000033519080789, 0.28537308546024415, 0.23582151244879782,
+]
+
+pub const atanh_double = [  // 1.2e-18
+  0.6666666666666734, 0.3999999999941468, 0.28571428742387023, 0.2222219857324219,
+  0.18183564323283322, 0.15314050621264627, 0.14795949037775538,
+]

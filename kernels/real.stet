@@ -10,6 +10,9 @@ pub const double = 4
 pub const ln2 = 0.6931471805599453
 pub const log2_e = 1.4426950408889634
 
+// The number 2^exponent * (1 + f), where 1 + f is between sqrt(1/2) and sqrt(2).
+pub data Split<T: Float> { exponent: T, f: T }
+
 pub trait Real: Float + Ordered {
   // The level that uses all of the type's digits.
   const best_level: Int
@@ -26,6 +29,13 @@ pub trait Real: Float + Ordered {
 
   // Returns 2^k, given k + rounder. It's nonsense unless 2^k is a normal float.
   two_to(rounded: Self) -> Self uses nothing
+
+  // Splits x with no rounding. It's nonsense unless x is a positive normal float.
+  //
+  // The bits are shifted up so that sqrt(1/2) lands on 1, and the exponent field then has the
+  // answer. That becomes a float by way of the low bits of a large one, as AVX2 can't convert an
+  // Int.
+  split(x: Self) -> Split<Self> uses nothing
 }
 
 pub F64 is Real {
@@ -35,6 +45,15 @@ pub F64 is Real {
   rounder = F64((3 << 51) + 1023)
 
   inline fn two_to(rounded: F64) -> F64 { F64.from_bits(rounded.bits() <<% 52) }
+
+  inline fn split(x: F64) -> Split<F64> {
+    root_half: u64 = 0x3fe6_a09e_667f_3bcd
+    shifted = x.bits() +% ((1023 << 52) - root_half)
+    Split {
+      exponent: F64.from_bits((shifted >> 52) | ((1023 + 52) << 52)) - F64((1 << 52) + 1023),
+      f: F64.from_bits((shifted & ((1 << 52) - 1)) +% root_half) - 1.0,
+    }
+  }
 }
 
 pub F32 is Real {
@@ -44,6 +63,15 @@ pub F32 is Real {
   rounder = F32((3 << 22) + 127)
 
   inline fn two_to(rounded: F32) -> F32 { F32.from_bits(rounded.bits() <<% 23) }
+
+  inline fn split(x: F32) -> Split<F32> {
+    root_half: u32 = 0x3f35_04f3
+    shifted = x.bits() +% ((127 << 23) - root_half)
+    Split {
+      exponent: F32.from_bits((shifted >> 23) | ((127 + 23) << 23)) - F32((1 << 23) + 127),
+      f: F32.from_bits((shifted & ((1 << 23) - 1)) +% root_half) - 1.0,
+    }
+  }
 }
 
 // Evaluates a polynomial by Horner's rule.

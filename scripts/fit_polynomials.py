@@ -4,7 +4,7 @@
 """
 import textwrap
 
-from mpmath import cos, expm1, log, lu_solve, matrix, mp, pi, polyval
+from mpmath import atanh, cos, expm1, log, log1p, lu_solve, matrix, mp, pi, polyval, sqrt
 
 mp.dps = 60
 GRID = 2000
@@ -61,3 +61,12 @@ half_ln2 = log(2) / 2 * 1.0001  # Rounding can take a reduced input just past ln
 family("exp", "e^r - 1 = r + r^2 P(r), for |r| up to ln(2) / 2.",
        lambda r: (expm1(r) - r) / r**2, lambda r: r**2 / expm1(r), -half_ln2, half_ln2,
        rough=2, fair=3, single=5, fine=7, double=10)
+
+family("ln", "ln(1 + f) = f + f^2 P(f), for 1 + f from sqrt(1/2) to sqrt(2).",
+       lambda f: (log1p(f) - f) / f**2, lambda f: f**2 / log1p(f), sqrt(0.5) - 1, sqrt(2) - 1,
+       rough=3, fair=5, single=8)
+
+largest_s = 3 - 2 * sqrt(2)
+family("atanh", "ln(1 + f) = 2s + s^3 P(s^2) for the same f, where s = f / (2 + f).",
+       lambda z: (2 * atanh(sqrt(z)) / sqrt(z) - 2) / z, lambda z: z / 2, 0, largest_s**2,
+       fine=4, double=7)

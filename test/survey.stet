@@ -17,7 +17,7 @@ fn is_sound<T: listmath.Real>(function: Function<T>) -> Bool {
 }
 
 fn count_unsound<T: listmath.Real>() -> Int {
-  functions: List<Function<T>> = [:exp, :exp2, :expm1]
+  functions: List<Function<T>> = [:exp, :exp2, :expm1, :ln, :log2, :log10, :log1p]
   functions.count(function => not is_sound(function))
 }
 

@@ -1,0 +1,104 @@
+// Logarithms. The input's bits give a power of two and a factor near 1, which goes to a polynomial.
+import ./coefficients
+import ./real { Real, Split, fair, fine, ln2, log2_e, polynomial, rough, single }
+import ./rows { Kernel }
+
+const log10_2 = 0.3010299956639812
+const log10_e = 0.4342944819032518
+
+pub inline fn is_positive_normal<T: Real>(x: T) -> Bool {
+  (x >= T.smallest_normal()) & (x < T.infinity())
+}
+
+// Splits a number that's positive and finite, even if it's subnormal.
+pub inline fn split_carefully<T: Real>(x: T) -> Split<T> {
+  is_tiny = x < T.smallest_normal()
+  split = T.split(x * if is_tiny { T(1 << 60) } else { 1.0 })
+  Split { ..split, exponent: split.exponent - if is_tiny { T(60) } else { 0.0 } }
+}
+
+// Returns the logarithm that was computed if x is positive and finite, and otherwise the right one.
+pub inline fn or_special<T: Real>(x: T, computed: T) -> T {
+  if x > 0.0 {
+    if x < T.infinity() { computed } else { x }
+  } else {
+    if x == 0.0 { -T.infinity() } else { T.nan() }
+  }
+}
+
+// Returns ln(1 + f), for the f of a Split. It's f plus a multiple of f, so it's exactly 0 at 0.
+inline fn ln_near_one<T: Real, level>(f: T) -> T {
+  if level == rough {
+    f.mul_add(f * polynomial(f, coefficients.ln_rough), f)
+  } else if level == fair {
+    f.mul_add(f * polynomial(f, coefficients.ln_fair), f)
+  } else if level == single {
+    f.mul_add(f * polynomial(f, coefficients.ln_single), f)
+  } else {
+    // A division is cheaper than the 10 to 14 terms that it saves here.
+    s = f / (2.0 + f)
+    z = s * s
+    tail = if level == fine {
+      polynomial(z, coefficients.atanh_fine)
+    } else {
+      polynomial(z, coefficients.atanh_double)
+    }
+
+    s.mul_add(z.mul_add(tail, -f), f)  // 2s is f - sf, where the error in s matters less.
+  }
+}
+
+pub inline fn ln_of<T: Real, level>(split: Split<T>) -> T {
+  small = ln_near_one<T, level>(split.f)
+  rest = if level == T.best_level { split.exponent.mul_add(T.ln2_low, small) } else { small }
+  split.exponent.mul_add(ln2, rest)
+}
+
+inline fn log2_of<T: Real, level>(split: Split<T>) -> T {
+  ln_near_one<T, level>(split.f).mul_add(log2_e, split.exponent)
+}
+
+inline fn log10_of<T: Real, level>(split: Split<T>) -> T {
+  split.exponent.mul_add(log10_2, ln_near_one<T, level>(split.f) * log10_e)
+}
+
+pub data Ln<T: Real, level> {}
+
+pub Ln<T, level> is Kernel<T> {
+  inline fn is_ordinary(self, x: T) -> Bool { is_positive_normal(x) }
+  inline fn quick(self, x: T) -> T { ln_of<T, level>(T.split(x)) }
+  inline fn careful(self, x: T) -> T { or_special(x, ln_of<T, level>(split_carefully(x))) }
+}
+
+pub data Log2<T: Real, level> {}
+
+pub Log2<T, level> is Kernel<T> {
+  inline fn is_ordinary(self, x: T) -> Bool { is_positive_normal(x) }
+  inline fn quick(self, x: T) -> T { log2_of<T, level>(T.split(x)) }
+  inline fn careful(self, x: T) -> T { or_special(x, log2_of<T, level>(split_carefully(x))) }
+}
+
+pub data Log10<T: Real, level> {}
+
+pub Log10<T, level> is Kernel<T> {
+  inline fn is_ordinary(self, x: T) -> Bool { is_positive_normal(x) }
+  inline fn quick(self, x: T) -> T { log10_of<T, level>(T.split(x)) }
+  inline fn careful(self, x: T) -> T { or_special(x, log10_of<T, level>(split_carefully(x))) }
+}
+
+pub data Log1p<T: Real, level> {}
+
+pub Log1p<T, level> is Kernel<T> {
+  // Above 1e30, adding 1 makes no difference.
+  inline fn is_ordinary(self, x: T) -> Bool { (x > -1.0) & (x < 1e30) }
+
+  // 1 + x has lost digits, so it only gives the exponent, and f is worked out from x itself.
+  inline fn quick(self, x: T) -> T {
+    exponent = T.split(1.0 + x).exponent
+    scale = T.two_to(T.rounder - exponent)
+    result = ln_of<T, level>(Split { exponent, f: x.mul_add(scale, scale - 1.0) })
+    if x == 0.0 { x } else { result }  // This keeps the sign of -0.
+  }
+
+  inline fn careful(self, x: T) -> T { or_special(1.0 + x, ln_of<T, level>(T.split(x))) }
+}
