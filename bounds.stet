@@ -11,6 +11,7 @@ table f64_bounds<T: Real>(function: Function<T>) -> List<F64> {
   :expm1          => [7e-4, 3e-5, 2e-8, 8e-12, 4e-16]
   :ln or :log1p   => [5e-4, 1e-5, 4e-8, 5e-12, 4e-16]
   :log2 or :log10 => [5e-4, 1e-5, 4e-8, 5e-12, 5e-16]
+  :power(_)       => [7e-3, 4e-5, 1e-8, 3e-12, 4e-16]
 }
 
 table f32_bounds<T: Real>(function: Function<T>) -> List<F64> {
@@ -18,4 +19,5 @@ table f32_bounds<T: Real>(function: Function<T>) -> List<F64> {
   :expm1          => [7e-4, 3e-5, 2e-7]
   :ln or :log1p   => [5e-4, 1e-5, 2e-7]
   :log2 or :log10 => [5e-4, 1e-5, 3e-7]
+  :power(_)       => [1e-3, 3e-5, 2e-7]
 }

@@ -10,9 +10,10 @@ pub module
 
 part bounds, survey
 
-import random
+import random { Rng }
 import ./kernels/exponentials { Exp, Exp2, Expm1 }
 import ./kernels/logarithms { Ln, Log10, Log1p, Log2 }
+import ./kernels/powers { Power }
 import ./kernels/real
 import ./kernels/rows { fill }
 import ./reference/exact { Exact }
@@ -29,7 +30,8 @@ pub type Function<T: Real> =
   | ln
   | log2
   | log10
-  | log1p  // ln(1 + x), which stays accurate near 0.
+  | log1p     // ln(1 + x), which stays accurate near 0.
+  | power(T)  // x to this exponent.
 
 // The accuracy levels, from the cheapest up. F32 has the first three.
 pub type Level = rough | fair | single | fine | double
@@ -102,5 +104,6 @@ fn fill_at<T: Real, level>(function: Function<T>, xs: [T], edit out: [T]) {
     :log2 => fill(Log2<T, level> {}, xs, edit out)
     :log10 => fill(Log10<T, level> {}, xs, edit out)
     :log1p => fill(Log1p<T, level> {}, xs, edit out)
+    :power(exponent) => fill(Power<T, level> { exponent }, xs, edit out)
   }
 }

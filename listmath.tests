@@ -2,7 +2,17 @@ const infinity = F64.infinity()
 const nan = F64.nan()
 
 fn all_versions<T: Real>() -> List<Version<T>> {
-  functions: List<Function<T>> = [:exp, :exp2, :expm1, :ln, :log2, :log10, :log1p]
+  functions: List<Function<T>> = [
+    :exp,
+    :exp2,
+    :expm1,
+    :ln,
+    :log2,
+    :log10,
+    :log1p,
+    :power(2.2),
+    :power(-3.0),
+  ]
   functions.flat_map(function => versions(function))
 }
 
@@ -193,6 +203,56 @@ test "log2 of a power of two is exact at every level, even a subnormal one" {
     expect version.map(List.filled_by(277, n => F32(1).ldexp(n - 149)))
       == List.filled_by(277, n => F32(n - 149))
   }
+}
+
+// Powers
+
+const odd_numbers = [
+  0.0,
+  -0.0,
+  1.0,
+  -1.0,
+  0.5,
+  -0.5,
+  2.0,
+  -2.0,
+  3.0,
+  -3.0,
+  1e-40,
+  -1e-310,
+  16777215.0,
+  -9007199254740991.0,
+  3e38,
+  -1e308,
+  infinity,
+  -infinity,
+  nan,
+]
+
+fn expect_powers_like_std<T: Real>(y: T) {
+  xs = odd_numbers.map(x => T(x))
+  for version in versions<T>(:power(y)) {
+    for i, found in version.map(xs) {
+      expected = xs[i].pow(y)
+      if expected.is_finite() and expected != 0.0 and expected.abs() != 1.0 {
+        expect found != 0.0 and version.survey_of([xs[i]]).max_error() <= version.max_error
+      } else {
+        expect is_same([found], [expected])
+      }
+    }
+  }
+}
+
+test "powers have C's special values, for every pair of odd numbers" {
+  for y in odd_numbers {
+    expect_powers_like_std(y)
+    expect_powers_like_std(F32(y))
+  }
+}
+
+test "a base near 1 keeps its accuracy under a huge exponent" {
+  growth = choose<F64>(:power(3e18), 1e-15)
+  expect growth.survey_of([1.0000000000000002, 0.9999999999999999]).max_error() < 2e-16
 }
 
 // The survey

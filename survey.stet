@@ -32,7 +32,7 @@ pub fn Version.survey(
   var survey = @survey_of(inputs.landmarks<T>(), keep), rng = random.new(seed)
   for done in 0..samples by batch_size {
     xs = List.filled_by(min(batch_size, samples - done), i => {
-      if i % 4 < 3 { return inputs.any_number<T>(edit rng) }
+      if i % 4 < 3 { return draw_input(edit rng, @function) }
       inputs.near(edit rng, survey.worst[rng.below(survey.worst.size)].input)
     })
 
@@ -78,6 +78,16 @@ fn Finding.has_same_input(self, other: Finding<T>) -> Bool {
   @function == other.function and F64(@input).bits() == F64(other.input).bits()
 }
 
+// Draws any number, or half the time one from the range where this function's parameters matter.
+fn draw_input<T: Real>(edit rng: Rng, function: Function<T>) -> T {
+  if rng.chance(0.5) { return inputs.any_number<T>(edit rng) }
+
+  match function {
+    :power(exponent) => inputs.base_for(edit rng, exponent)
+    else => inputs.any_number<T>(edit rng)
+  }
+}
+
 fn true_answer<T: Real>(function: Function<T>, x: F64) -> Exact {
   match function {
     :exp => series.exp(x)
@@ -87,6 +97,7 @@ fn true_answer<T: Real>(function: Function<T>, x: F64) -> Exact {
     :log2 => series.log2(x)
     :log10 => series.log10(x)
     :log1p => series.log1p(x)
+    :power(exponent) => series.power(x, F64(exponent))
   }
 }
 

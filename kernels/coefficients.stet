@@ -53,3 +53,14 @@ pub const atanh_double = [  // 1.2e-18
   0.6666666666666734, 0.3999999999941468, 0.28571428742387023, 0.2222219857324219,
   0.18183564323283322, 0.15314050621264627, 0.14795949037775538,
 ]
+
+// ln(1 + f) = s + s^3 / 12 + s^5 P(s^2) for the same f, where s = f / (1 + f/2).
+
+pub const long_ln_single = [  // 8.4e-12
+  0.01250004755512828, 0.0022302448172629987, 0.0004573940552312791,
+]
+
+pub const long_ln_double = [  // 1.1e-20
+  0.012500000000000705, 0.0022321428570390668, 0.00043402778359035745, 8.877824402556844e-5,
+  1.8782662191129598e-5, 4.045663235781789e-6, 1.0067913375635084e-6,
+]

@@ -36,6 +36,9 @@ pub trait Real: Float + Ordered {
   // answer. That becomes a float by way of the low bits of a large one, as AVX2 can't convert an
   // Int.
   split(x: Self) -> Split<Self> uses nothing
+
+  // Whether x is negative or -0.
+  has_minus_sign(x: Self) -> Bool uses nothing
 }
 
 pub F64 is Real {
@@ -54,6 +57,8 @@ pub F64 is Real {
       f: F64.from_bits((shifted & ((1 << 52) - 1)) +% root_half) - 1.0,
     }
   }
+
+  inline fn has_minus_sign(x: F64) -> Bool { Int.wrap(x.bits()) < 0 }
 }
 
 pub F32 is Real {
@@ -72,6 +77,8 @@ pub F32 is Real {
       f: F32.from_bits((shifted & ((1 << 23) - 1)) +% root_half) - 1.0,
     }
   }
+
+  inline fn has_minus_sign(x: F32) -> Bool { i32.wrap(x.bits()) < 0 }
 }
 
 // Evaluates a polynomial by Horner's rule.

@@ -38,6 +38,12 @@ pub fn any_number<T: Float + Ordered>(edit rng: Rng) -> T {
   }
 }
 
+// Returns a base whose power is anywhere from just underflowing to just overflowing.
+pub fn base_for<T: Float + Ordered>(edit rng: Rng, exponent: T) -> T {
+  log2_of_power = 1.2 * F64(T.max_value()).log2() * either_sign(edit rng)
+  T((log2_of_power / F64(exponent)).exp2())
+}
+
 // Returns a number that shares anything from none to all of its leading digits with x.
 pub fn near<T: Float + Ordered>(edit rng: Rng, x: T) -> T {
   digits = 1 - F64(T.epsilon()).frexp().1

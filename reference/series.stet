@@ -101,3 +101,20 @@ pub fn log1p(x: F64) -> Exact {
   if x.abs() < 0.5 { return Exact.of(ln_near_one(Wide(x))) }
   if x > -1.0 and x.is_finite() { Exact.of(wide_ln(exact_sum(1.0, x))) } else { ln(1.0 + x) }
 }
+
+// Returns x^y, with the special cases of C's pow.
+pub fn power(x: F64, y: F64) -> Exact {
+  if y == 0.0 or x == 1.0 { return Exact.of(one) }
+  if x.is_nan() or y.is_nan() { return nan }
+
+  if F64(1).copysign(x) < 0.0 {
+    if y.is_finite() and y % 1.0 != 0.0 and x != 0.0 and x.is_finite() { return nan }
+    return if (y % 2.0).abs() == 1.0 { power(-x, y).negated() } else { power(-x, y) }
+  }
+
+  if x == 0.0 or not x.is_finite() {
+    return if (x > 1.0) == (y > 0.0) { infinity } else { :special(0.0) }
+  }
+
+  exp_of_product(y, wide_ln(Wide(x)))
+}

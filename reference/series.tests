@@ -76,3 +76,16 @@ test "the series agree with std on any number" (bits: u64, small: i16) {
   expect_agreement_with_std(F64.from_bits(bits))
   expect_agreement_with_std(F64(small) / 40.0)
 }
+
+test "powers are right to 27 digits" {
+  expect is_close(power(3.0, 0.5), 1.7320508075688772, 1.0035084221806903e-16)
+  expect is_close(power(1.41, 2050.0), 0.5645148271177863, 1.4254145413900655e-17, 1017)
+  expect is_close(power(1.0000000000000002, -3e18), 0.9808122177190542, 5.395060653002802e-17, -961)
+  expect is_close(power(-1e-300, 1.0), -0.6696928794914171, 0.0, -996)
+}
+
+test "powers agree with std on every pair of odd numbers" {
+  for x in odd_numbers {
+    for y in odd_numbers { expect agrees(power(x, y), x.pow(y)) }
+  }
+}

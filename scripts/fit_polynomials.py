@@ -70,3 +70,7 @@ largest_s = 3 - 2 * sqrt(2)
 family("atanh", "ln(1 + f) = 2s + s^3 P(s^2) for the same f, where s = f / (2 + f).",
        lambda z: (2 * atanh(sqrt(z)) / sqrt(z) - 2) / z, lambda z: z / 2, 0, largest_s**2,
        fine=4, double=7)
+
+family("long_ln", "ln(1 + f) = s + s^3 / 12 + s^5 P(s^2) for the same f, where s = f / (1 + f/2).",
+       lambda z: (2 * atanh(sqrt(z) / 2) / sqrt(z) - 1 - z / 12) / z**2, lambda z: z**2,
+       0, (2 * largest_s)**2, single=3, double=7)

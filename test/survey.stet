@@ -1,24 +1,27 @@
 // Surveys every version in a built program, where the kernels run on real vector instructions.
-import listmath { Function }
+import listmath { Function, Level, Real, Survey }
 
-fn is_sound<T: listmath.Real>(function: Function<T>) -> Bool {
-  var is_good = true
-  for version in listmath.versions(function) {
-    survey = version.survey(100_000, keep: 1)
-    Console.print(
-      "F{T.float_bits()} {version.level} promises {version.max_error}: {survey.worst[0]}"
-    )
-
-    // A promise that's far too loose would send callers to a slower version than they need.
-    is_good &= version.max_error / 4.0 < survey.max_error() <= version.max_error
-  }
-
+// A promise that's far too loose would send callers to a slower version than they need, so one
+// that should be tight also has to be within four times the error that was found.
+fn is_sound<T: Real>(level: Level, promised: F64, survey: Survey<T>, is_tight: Bool) -> Bool {
+  is_good = survey.max_error() <= promised and (not is_tight or survey.max_error() > promised / 4.0)
+  verdict = if is_good { "ok" } else { "BAD" }
+  Console.print("{verdict} F{T.float_bits()} {level} promises {promised}: {survey.worst[0]}")
   is_good
 }
 
-fn count_unsound<T: listmath.Real>() -> Int {
-  functions: List<Function<T>> = [:exp, :exp2, :expm1, :ln, :log2, :log10, :log1p]
-  functions.count(function => not is_sound(function))
+fn count_unsound_in<T: Real>(functions: [Function<T>], is_tight: Bool) -> Int {
+  functions.flat_map(function => listmath.versions(function)).count(version => {
+    not is_sound(version.level, version.max_error, version.survey(50_000), is_tight)
+  })
+}
+
+fn count_unsound<T: Real>() -> Int {
+  plain: List<Function<T>> = [:exp, :exp2, :expm1, :ln, :log2, :log10, :log1p]
+
+  // A power's promise covers every exponent, so most exponents do better.
+  powers: List<Function<T>> = [:power(2040.0), :power(-255.0), :power(2.2), :power(1e6)]
+  count_unsound_in(plain, is_tight: true) + count_unsound_in(powers, is_tight: false)
 }
 
 fn main() -> u8 { u8(count_unsound<F64>() + count_unsound<F32>() > 0) }

@@ -1,0 +1,101 @@
+// Powers, as x^y = e^(y ln x).
+//
+// The exponential multiplies the logarithm's relative error by up to 745. So each level takes its
+// logarithm from the level above, and the best level works out one that's longer than a float.
+import ./coefficients
+import ./exponentials { Reduced, expand, expand_carefully, reduce }
+import ./logarithms { is_positive_normal, ln_of, or_special, split_carefully }
+import ./real { Real, Split, ln2, polynomial }
+import ./rows { Kernel }
+
+// The sum of two floats, where low is about the size of high's last digit.
+data Long<T: Real> { high: T, low: T }
+
+// Adds with no rounding, provided that large is 0 or no smaller than small.
+inline fn long_sum<T: Real>(large: T, small: T) -> Long<T> {
+  high = large + small
+  Long { high, low: (large - high) + small }
+}
+
+inline fn long_product<T: Real>(a: Long<T>, b: T) -> Long<T> {
+  high = a.high * b
+  Long { high, low: a.low.mul_add(b, a.high.mul_add(b, -high)) }
+}
+
+// Returns a logarithm with about 11 bits more than T has. With s = f / (1 + f/2), ln(1 + f) is
+// s + s^3 (1/12 + s^2/80 + ...), and only the terms from s^5 on are small enough to round.
+inline fn long_ln<T: Real>(split: Split<T>) -> Long<T> {
+  divisor = long_sum(T(1), 0.5 * split.f)
+  inverse = 1.0 / divisor.high
+  s = split.f * inverse
+  s_low = (-s).mul_add(divisor.low, (-s).mul_add(divisor.high, split.f)) * inverse
+
+  z = s * s
+  cube = long_product(Long { high: z, low: s.mul_add(s, -z) }, s)
+  tail = if T.float_bits() == 64 {
+    polynomial(z, coefficients.long_ln_double)
+  } else {
+    polynomial(z, coefficients.long_ln_single)
+  }
+
+  twelfth = T(1) / 12.0
+  twelfth_low = twelfth.mul_add(-12.0, 1.0) / 12.0
+  factor = z.mul_add(tail, twelfth)
+  factor_low = z.mul_add(tail, twelfth - factor) + twelfth_low
+  cubic = long_product(cube, factor)
+
+  // The exponent's multiple of ln2 is the largest term unless it's 0, and then comes s.
+  twos = long_product(Long { high: T(ln2), low: T.ln2_low }, split.exponent)
+  first = long_sum(twos.high, s)
+  second = long_sum(first.high, cubic.high)
+
+  // s_low counts for the series' slope at s, which is 1 + z/4 + z^2/16 + ...
+  slope = z.mul_add(0.0625, 0.25).mul_add(z, 1.0)
+  lows = s_low.mul_add(slope, cube.high.mul_add(factor_low, cubic.low))
+  Long { high: second.high, low: (twos.low + first.low) + (lows + second.low) }
+}
+
+inline fn ln_for_power<T: Real, level>(split: Split<T>) -> Long<T> {
+  if level == T.best_level {
+    long_ln(split)
+  } else {
+    Long { high: ln_of<T, level + 1>(split), low: 0.0 }
+  }
+}
+
+// Reduces e^(exponent * ln).
+inline fn reduce_power<T: Real, level>(ln: Long<T>, exponent: T) -> Reduced<T> {
+  if level < T.best_level { return reduce(ln.high * exponent, false) }
+  product = long_product(ln, exponent)
+  reduced = reduce(product.high, true)
+  Reduced { ..reduced, rest: reduced.rest + product.low }
+}
+
+pub data Power<T: Real, level> { exponent: T }
+
+pub Power<T, level> is Kernel<T> {
+  // |log2(x)| is at most the split's |exponent| + 2|f|.
+  inline fn is_ordinary(self, x: T) -> Bool {
+    split = T.split(x)
+    largest_log2 = split.f.abs().mul_add(2.0, split.exponent.abs()) * @exponent.abs()
+    is_positive_normal(x) & (largest_log2 < T.safe_exponent)
+  }
+
+  inline fn quick(self, x: T) -> T {
+    expand<T, level>(reduce_power<T, level>(ln_for_power<T, level>(T.split(x)), @exponent))
+  }
+
+  // The special cases are those of C's pow.
+  inline fn careful(self, x: T) -> T {
+    y = @exponent
+    ln = ln_for_power<T, level>(split_carefully(x.abs()))
+    reduced = reduce_power<T, level>(Long { ..ln, high: or_special(x.abs(), ln.high) }, y)
+    expanded = expand_carefully<T, level>(reduced)
+    size = if (y == 0.0) | (x == 1.0) | ((x == -1.0) & (not y.is_nan())) { T(1) } else { expanded }
+
+    is_whole = y.trunc() == y
+    is_odd = is_whole & ((0.5 * y).trunc() != 0.5 * y)
+    is_complex = (x < 0.0) & (x > -T.infinity()) & (not is_whole)
+    if is_complex { T.nan() } else if is_odd & T.has_minus_sign(x) { -size } else { size }
+  }
+}
