@@ -8,14 +8,14 @@
 
 pub module
 
-part bounds, survey
+part bounds, pairs, survey
 
 import random { Rng }
 import ./kernels/exponentials { Exp, Exp2, Expm1 }
 import ./kernels/logarithms { Ln, Log10, Log1p, Log2 }
 import ./kernels/powers { Power }
 import ./kernels/real
-import ./kernels/rows { fill }
+import ./kernels/rows { fill, fill_by }
 import ./reference/exact { Exact }
 import ./reference/inputs
 import ./reference/series

@@ -255,6 +255,29 @@ test "a base near 1 keeps its accuracy under a huge exponent" {
   expect growth.survey_of([1.0000000000000002, 0.9999999999999999]).max_error() < 2e-16
 }
 
+fn expect_pairs_match_powers<T: Real>(picks: [(u8, u8)]) {
+  bases = picks.map(pick => number_for<T>(pick.0))
+  exponents = picks.map(pick => number_for<T>(pick.1))
+  for version in pair_versions<T>() {
+    alone = List.filled_by(picks.size, i => {
+      choose<T>(:power(exponents[i]), version.max_error).map([bases[i]])[0]
+    })
+
+    expect is_same(version.map(bases, exponents), alone)
+  }
+}
+
+test "a pair's power is the same in any list as it is alone" (picks: [(u8, u8); 50], size: u8) {
+  expect_pairs_match_powers<F64>(picks[..Int(size) % 51])
+  expect_pairs_match_powers<F32>(picks[..Int(size) % 51])
+}
+
+test "pairs get the cheapest version too, or are refused" {
+  expect choose_pairs<F32>(1e-3).level == :rough and choose_pairs<F64>(1e-3).level == :fair
+  expect choose_pairs<F64>(1e-15).map([2.0, -2.0, 16.0], [10.0, -1.0, 0.5]) == [1024.0, -0.5, 4.0]
+  expect choose_pairs<F32>(1e-15) fails :too_accurate(_)
+}
+
 // The survey
 
 fn expect_promises_kept<T: Real>(seed: Int) {
@@ -288,6 +311,12 @@ test "a survey of given inputs reports the worst of them, once each" (picks: Lis
 test "a survey catches a version that promises too much" {
   boastful = Version<F64> { function: :exp, level: :fine, max_error: 1e-15 }
   expect 1e-12 < boastful.survey(500).max_error() < 3e-12
+}
+
+test "a survey of pairs finds the large exponents that magnify an error" {
+  worst = choose_pairs<F64>(0.01).survey(1000).worst[0]
+  expect 5e-3 < worst.error < 7e-3
+  expect worst.function is :power(exponent) and exponent.abs() > 500.0
 }
 
 test "a seed repeats a survey, which tries as many samples as it's told to" {

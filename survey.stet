@@ -36,7 +36,7 @@ pub fn Version.survey(
       inputs.near(edit rng, survey.worst[rng.below(survey.worst.size)].input)
     })
 
-    survey.judge(@function, xs, @map(xs))
+    survey.judge_list(self, xs)
   }
 
   survey
@@ -45,24 +45,52 @@ pub fn Version.survey(
 // Measures the errors on your own inputs.
 pub fn Version.survey_of(self, xs: [T], keep: KeepCount = 5) -> Survey<T> {
   var survey = Survey<T> { keep }
-  survey.judge(@function, xs, @map(xs))
+  survey.judge_list(self, xs)
   survey
 }
 
-fn Survey.judge(edit self, function: Function<T>, xs: [T], results: [T]) {
-  require results.size == xs.size
-
-  for i, input in xs {
-    answer = true_answer(function, F64(input))
-    result = results[i]
-    @record(Finding {
-      function,
-      input,
-      result,
-      expected: answer.rounded(),
-      error: answer.error_of(result),
-    })
+// Surveys as Version.survey does. Each finding's function is a :power with the pair's exponent.
+pub fn PairVersion.survey(
+  self,
+  samples: Size = 20_000,
+  seed: Int = 0,
+  keep: KeepCount = 5,
+) -> Survey<T> {
+  var survey = Survey<T> { keep }, rng = random.new(seed)
+  landmarks = inputs.landmarks<T>()
+  for exponent in landmarks {
+    survey.judge_pairs(self, landmarks.map(base => (base, exponent)))
   }
+
+  for done in 0..samples by batch_size {
+    pairs = List.filled_by(min(batch_size, samples - done), i => {
+      bad = survey.worst[rng.below(survey.worst.size)]
+      if i % 4 == 3 and bad.function is :power(exponent) {
+        return (inputs.near(edit rng, bad.input), inputs.near(edit rng, exponent))
+      }
+
+      exponent = inputs.any_number<T>(edit rng)
+      (draw_input<T>(edit rng, :power(exponent)), exponent)
+    })
+
+    survey.judge_pairs(self, pairs)
+  }
+
+  survey
+}
+
+fn Survey.judge_pairs(edit self, version: PairVersion<T>, pairs: [(T, T)]) {
+  results = version.map(pairs.map(pair => pair.0), pairs.map(pair => pair.1))
+  for i, (base, exponent) in pairs { @record(judge(:power(exponent), base, results[i])) }
+}
+
+fn Survey.judge_list(edit self, version: Version<T>, xs: [T]) {
+  for i, result in version.map(xs) { @record(judge(version.function, xs[i], result)) }
+}
+
+fn judge<T: Real>(function: Function<T>, input: T, result: T) -> Finding<T> {
+  answer = true_answer(function, F64(input))
+  Finding { function, input, result, expected: answer.rounded(), error: answer.error_of(result) }
 }
 
 // Counts a finding, and keeps it if it's among the worst. Of equal errors, the earlier comes first.

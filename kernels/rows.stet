@@ -5,7 +5,7 @@ const row_size = 16
 
 // One version of one function. Its members have no loops and no branches that skip work, so that
 // they can run in SIMD lanes.
-pub trait Kernel<T: Real> {
+pub trait Kernel<T: Real>: Plain {
   is_ordinary(self, x: T) -> Bool uses nothing
 
   // The result for an ordinary input. It's harmless nonsense for any other.
@@ -23,31 +23,44 @@ pub inline fn result_of<T: Real, K: Kernel<T>>(kernel: K, x: T) -> T {
 pub simd fn fill<T: Real, K: Kernel<T>>(kernel: K, xs: [T], edit out: [T]) {
   require out.size == xs.size
 
+  fill_by(xs, edit out, _ => kernel)
+}
+
+// Like fill, with a kernel for each position. Call it from a simd function.
+pub inline fn fill_by<T: Real, K: Kernel<T>>(xs: [T], edit out: [T], kernel_at: pure fn(Int) -> K) {
+  require out.size == xs.size
+
   if xs.size < row_size {
-    for i, x in xs { out[i] = result_of(kernel, x) }
+    for i, x in xs { out[i] = result_of(kernel_at(i), x) }
     return
   }
 
   // The last row overlaps the one before it, unless the rows come out even.
   for start in 0..xs.size by row_size {
-    fill_row(kernel, xs, edit out, min(start, xs.size - row_size))
+    fill_row(xs, edit out, min(start, xs.size - row_size), kernel_at)
   }
 }
 
-inline fn fill_row<T: Real, K: Kernel<T>>(kernel: K, xs: [T], edit out: [T], at: Size) {
+inline fn fill_row<T: Real, K: Kernel<T>>(
+  xs: [T],
+  edit out: [T],
+  at: Size,
+  kernel_at: pure fn(Int) -> K,
+) {
   require at + row_size <= xs.size, out.size == xs.size
 
   var inputs: [T; row_size] = [0.0; row_size], results: [T; row_size] = [0.0; row_size]
   var unusual: u32 = 0
   for k in 0..row_size { inputs[k] = xs[at + k] }
   for k in 0..row_size {
-    unusual |= if kernel.is_ordinary(inputs[k]) { 0 } else { u32(1) << k }
+    unusual |= if kernel_at(at + k).is_ordinary(inputs[k]) { 0 } else { u32(1) << k }
   }
 
-  for k in 0..row_size { results[k] = kernel.quick(inputs[k]) }
+  for k in 0..row_size { results[k] = kernel_at(at + k).quick(inputs[k]) }
 
   if unusual != 0 {
     for k in 0..row_size {
+      kernel = kernel_at(at + k)
       careful = kernel.careful(inputs[k])
       results[k] = if kernel.is_ordinary(inputs[k]) { results[k] } else { careful }
     }

@@ -21,7 +21,13 @@ fn count_unsound<T: Real>() -> Int {
 
   // A power's promise covers every exponent, so most exponents do better.
   powers: List<Function<T>> = [:power(2040.0), :power(-255.0), :power(2.2), :power(1e6)]
-  count_unsound_in(plain, is_tight: true) + count_unsound_in(powers, is_tight: false)
+  unsound_pairs = listmath.pair_versions<T>().count(version => {
+    not is_sound(version.level, version.max_error, version.survey(200_000), is_tight: true)
+  })
+
+  count_unsound_in(plain, is_tight: true)
+    + count_unsound_in(powers, is_tight: false)
+    + unsound_pairs
 }
 
 fn main() -> u8 { u8(count_unsound<F64>() + count_unsound<F32>() > 0) }

@@ -1,0 +1,50 @@
+// Powers where each base has its own exponent.
+part of listmath
+
+// A version of :power that takes a list of exponents. It has the same levels and errors, and gives
+// the same result for each pair.
+pub type PairVersion<T: Real> { pub readonly level: Level, pub readonly max_error: F64 }
+
+// Returns the versions, from the cheapest to the most accurate.
+pub fn pair_versions<T: Real>() -> List<PairVersion<T>> { versions(any_power<T>()).map(for_pairs) }
+
+// Returns the cheapest version whose relative error is never more than max_error.
+pub fn choose_pairs<T: Real>(max_error: F64) -> PairVersion<T> fails Refusal {
+  for_pairs(choose(any_power<T>(), max_error))
+}
+
+// A power's errors are promised for every exponent, so this one stands for them all.
+fn any_power<T: Real>() -> Function<T> { :power(1.0) }
+
+fn for_pairs<T: Real>(version: Version<T>) -> PairVersion<T> {
+  PairVersion { level: version.level, max_error: version.max_error }
+}
+
+// Returns each base to the exponent at the same position.
+pub fn PairVersion.map(self, bases: [T], exponents: [T]) -> List<T> {
+  require exponents.size == bases.size
+
+  var out = List.filled(bases.size, T(0.0))
+  @map_into(bases, exponents, edit out)
+  out
+}
+
+// Writes each power to the same position in out, and allocates nothing.
+pub fn PairVersion.map_into(self, bases: [T], exponents: [T], edit out: [T]) {
+  require exponents.size == bases.size, out.size == bases.size
+
+  match @level {
+    :rough => fill_pairs_at<T, real.rough>(bases, exponents, edit out)
+    :fair => fill_pairs_at<T, real.fair>(bases, exponents, edit out)
+    :single => fill_pairs_at<T, real.single>(bases, exponents, edit out)
+    :fine => fill_pairs_at<T, real.fine>(bases, exponents, edit out)
+    :double => fill_pairs_at<T, real.double>(bases, exponents, edit out)
+  }
+}
+
+simd fn fill_pairs_at<T: Real, level>(bases: [T], exponents: [T], edit out: [T]) {
+  require exponents.size == bases.size, out.size == bases.size
+
+  if level > T.best_level { panic("the type has no such level") }
+  fill_by(bases, edit out, i => Power<T, level> { exponent: exponents[i] })
+}
