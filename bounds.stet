@@ -12,6 +12,8 @@ table f64_bounds<T: Real>(function: Function<T>) -> List<F64> {
   :ln or :log1p   => [5e-4, 1e-5, 4e-8, 5e-12, 4e-16]
   :log2 or :log10 => [5e-4, 1e-5, 4e-8, 5e-12, 5e-16]
   :power(_)       => [7e-3, 4e-5, 1e-8, 3e-12, 4e-16]
+  :logistic       => [2e-4, 1e-5, 1e-8, 3e-12, 5e-16]
+  :tanh           => [6e-4, 3e-5, 2e-8, 7e-12, 6e-16]
 }
 
 table f32_bounds<T: Real>(function: Function<T>) -> List<F64> {
@@ -20,4 +22,6 @@ table f32_bounds<T: Real>(function: Function<T>) -> List<F64> {
   :ln or :log1p   => [5e-4, 1e-5, 2e-7]
   :log2 or :log10 => [5e-4, 1e-5, 3e-7]
   :power(_)       => [1e-3, 3e-5, 2e-7]
+  :logistic       => [2e-4, 1e-5, 3e-7]
+  :tanh           => [6e-4, 3e-5, 3e-7]
 }

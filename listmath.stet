@@ -11,6 +11,7 @@ pub module
 part bounds, pairs, survey
 
 import random { Rng }
+import ./kernels/curves { Logistic, Tanh }
 import ./kernels/exponentials { Exp, Exp2, Expm1 }
 import ./kernels/logarithms { Ln, Log10, Log1p, Log2 }
 import ./kernels/powers { Power }
@@ -32,6 +33,8 @@ pub type Function<T: Real> =
   | log10
   | log1p     // ln(1 + x), which stays accurate near 0.
   | power(T)  // x to this exponent.
+  | logistic  // 1 / (1 + e^-x), also known as the sigmoid.
+  | tanh
 
 // The accuracy levels, from the cheapest up. F32 has the first three.
 pub type Level = rough | fair | single | fine | double
@@ -105,5 +108,7 @@ fn fill_at<T: Real, level>(function: Function<T>, xs: [T], edit out: [T]) {
     :log10 => fill(Log10<T, level> {}, xs, edit out)
     :log1p => fill(Log1p<T, level> {}, xs, edit out)
     :power(exponent) => fill(Power<T, level> { exponent }, xs, edit out)
+    :logistic => fill(Logistic<T, level> {}, xs, edit out)
+    :tanh => fill(Tanh<T, level> {}, xs, edit out)
   }
 }

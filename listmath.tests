@@ -12,6 +12,8 @@ fn all_versions<T: Real>() -> List<Version<T>> {
     :log1p,
     :power(2.2),
     :power(-3.0),
+    :logistic,
+    :tanh,
   ]
   functions.flat_map(function => versions(function))
 }
@@ -276,6 +278,31 @@ test "pairs get the cheapest version too, or are refused" {
   expect choose_pairs<F32>(1e-3).level == :rough and choose_pairs<F64>(1e-3).level == :fair
   expect choose_pairs<F64>(1e-15).map([2.0, -2.0, 16.0], [10.0, -1.0, 0.5]) == [1024.0, -0.5, 4.0]
   expect choose_pairs<F32>(1e-15) fails :too_accurate(_)
+}
+
+// Curves
+
+test "logistic and tanh of special values" {
+  xs = [0.0, -0.0, 1e-30, 40.0, 800.0, infinity, -800.0, -infinity, nan]
+  expect_exactly(:logistic, :logistic, xs, [0.5, 0.5, 0.5, 1.0, 1.0, 1.0, 0.0, 0.0, nan])
+  expect_exactly(:tanh, :tanh, xs, [0.0, -0.0, 1e-30, 1.0, 1.0, 1.0, -1.0, -1.0, nan])
+}
+
+test "logistic keeps its left tail where e^-x would overflow" {
+  for version in versions<F64>(:logistic) { expect version.map([-745.0]) == [5e-324] }
+}
+
+fn expect_curves_in_range<T: Real>(xs: [T]) {
+  for version in versions<T>(:logistic) { expect version.map(xs).all(y => 0.0 <= y <= 1.0) }
+  for version in versions<T>(:tanh) {
+    expect version.map(xs).all(y => -1.0 <= y <= 1.0)
+    expect is_same(version.map(xs.map(x => -x)), version.map(xs).map(y => -y))
+  }
+}
+
+test "no level takes logistic or tanh out of its range, and tanh is odd" (picks: List<i16>) {
+  expect_curves_in_range(picks.map(pick => F64(pick) / 700.0))
+  expect_curves_in_range(picks.map(pick => F32(pick) / 700.0))
 }
 
 // The survey

@@ -126,6 +126,8 @@ fn true_answer<T: Real>(function: Function<T>, x: F64) -> Exact {
     :log10 => series.log10(x)
     :log1p => series.log1p(x)
     :power(exponent) => series.power(x, F64(exponent))
+    :logistic => series.logistic(x)
+    :tanh => series.tanh(x)
   }
 }
 

@@ -118,3 +118,21 @@ pub fn power(x: F64, y: F64) -> Exact {
 
   exp_of_product(y, wide_ln(Wide(x)))
 }
+
+// Returns 1 / (1 + e^-x), which is also e^x / (1 + e^x).
+pub fn logistic(x: F64) -> Exact {
+  small = exp(-x.abs())
+  :scaled(value, exponent) = small else return if x > 0.0 { Exact.of(one) } else { small }
+  divisor = one.plus(value.scaled(exponent))
+  if x > 0.0 { Exact.of(one.over(divisor)) } else { :scaled(value.over(divisor), exponent) }
+}
+
+// Returns (e^2x - 1) / (e^2x + 1).
+pub fn tanh(x: F64) -> Exact {
+  if x > 0.0 { return tanh(-x).negated() }
+  :scaled(value, exponent) = expm1(2.0 * x) else return :special(x)
+  less_one = value.scaled(exponent)
+
+  // A tiny one keeps its digits.
+  :scaled(less_one.scaled(100).over(less_one.plus(Wide(2.0))), -100)
+}

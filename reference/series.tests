@@ -66,6 +66,8 @@ fn expect_agreement_with_std(x: F64) {
   expect agrees(log2(x), x.log2())
   expect agrees(log10(x), x.log10())
   expect agrees(log1p(x), x.log1p())
+  expect agrees(tanh(x), x.tanh())
+  expect x < -700.0 or agrees(logistic(x), 1.0 / (1.0 + (-x).exp()))
 }
 
 test "the series agree with std on odd numbers" {
@@ -88,4 +90,13 @@ test "powers agree with std on every pair of odd numbers" {
   for x in odd_numbers {
     for y in odd_numbers { expect agrees(power(x, y), x.pow(y)) }
   }
+}
+
+test "logistic and tanh are right to 27 digits" {
+  expect is_close(logistic(0.7), 0.668187772168166, 4.6882662817831034e-17)
+  expect is_close(logistic(-3.0), 0.04742587317756678, -1.793305391834216e-19)
+  expect is_close(logistic(-740.0), 0.6623518673749368, 7.069012233962438e-18, -1067)
+  expect is_close(tanh(0.1), 0.09966799462495582, 3.542433877641546e-18)
+  expect is_close(tanh(-5.0), -0.9999092042625951, -2.298523750966507e-17)
+  expect is_close(tanh(3e-308), 0.6741349255733685, 0.0, -1021)
 }

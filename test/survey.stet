@@ -17,7 +17,7 @@ fn count_unsound_in<T: Real>(functions: [Function<T>], is_tight: Bool) -> Int {
 }
 
 fn count_unsound<T: Real>() -> Int {
-  plain: List<Function<T>> = [:exp, :exp2, :expm1, :ln, :log2, :log10, :log1p]
+  plain: List<Function<T>> = [:exp, :exp2, :expm1, :ln, :log2, :log10, :log1p, :logistic, :tanh]
 
   // A power's promise covers every exponent, so most exponents do better.
   powers: List<Function<T>> = [:power(2040.0), :power(-255.0), :power(2.2), :power(1e6)]
