@@ -1,5 +1,6 @@
 // The relative error that each version promises, from the cheapest version to the most accurate.
-// Each is the worst error that has been measured, with some room above it.
+// The last is at the type's best level. Each is the worst error that has been measured, with some
+// room above it. A step approximates nothing, so its one bound is the sum of its roundings.
 part of listmath
 
 fn error_bounds<T: Real>(function: Function<T>) -> List<F64> {
@@ -7,21 +8,25 @@ fn error_bounds<T: Real>(function: Function<T>) -> List<F64> {
 }
 
 table f64_bounds<T: Real>(function: Function<T>) -> List<F64> {
-  :exp or :exp2   => [2e-4, 1e-5, 1e-8, 3e-12, 3e-16]
-  :expm1          => [7e-4, 3e-5, 2e-8, 8e-12, 4e-16]
-  :ln or :log1p   => [5e-4, 1e-5, 4e-8, 5e-12, 4e-16]
-  :log2 or :log10 => [5e-4, 1e-5, 4e-8, 5e-12, 5e-16]
-  :power(_)       => [7e-3, 4e-5, 1e-8, 3e-12, 4e-16]
-  :logistic       => [2e-4, 1e-5, 1e-8, 3e-12, 5e-16]
-  :tanh           => [6e-4, 3e-5, 2e-8, 7e-12, 6e-16]
+  :exp or :exp2       => [2e-4, 1e-5, 1e-8, 3e-12, 3e-16]
+  :expm1              => [7e-4, 3e-5, 2e-8, 8e-12, 4e-16]
+  :ln or :log1p       => [5e-4, 1e-5, 4e-8, 5e-12, 4e-16]
+  :log2 or :log10     => [5e-4, 1e-5, 4e-8, 5e-12, 5e-16]
+  :power(_)           => [7e-3, 4e-5, 1e-8, 3e-12, 4e-16]
+  :logistic           => [2e-4, 1e-5, 1e-8, 3e-12, 5e-16]
+  :tanh               => [6e-4, 3e-5, 2e-8, 7e-12, 6e-16]
+  :smoothstep(_, _)   => [1.3e-15]
+  :smootherstep(_, _) => [2e-15]
 }
 
 table f32_bounds<T: Real>(function: Function<T>) -> List<F64> {
-  :exp or :exp2   => [2e-4, 1e-5, 2e-7]
-  :expm1          => [7e-4, 3e-5, 2e-7]
-  :ln or :log1p   => [5e-4, 1e-5, 2e-7]
-  :log2 or :log10 => [5e-4, 1e-5, 3e-7]
-  :power(_)       => [1e-3, 3e-5, 2e-7]
-  :logistic       => [2e-4, 1e-5, 3e-7]
-  :tanh           => [6e-4, 3e-5, 3e-7]
+  :exp or :exp2       => [2e-4, 1e-5, 2e-7]
+  :expm1              => [7e-4, 3e-5, 2e-7]
+  :ln or :log1p       => [5e-4, 1e-5, 2e-7]
+  :log2 or :log10     => [5e-4, 1e-5, 3e-7]
+  :power(_)           => [1e-3, 3e-5, 2e-7]
+  :logistic           => [2e-4, 1e-5, 3e-7]
+  :tanh               => [6e-4, 3e-5, 3e-7]
+  :smoothstep(_, _)   => [7e-7]
+  :smootherstep(_, _) => [1.1e-6]
 }

@@ -11,7 +11,7 @@ pub module
 part bounds, pairs, survey
 
 import random { Rng }
-import ./kernels/curves { Logistic, Tanh }
+import ./kernels/curves { Logistic, Ramp, Smootherstep, Smoothstep, Tanh }
 import ./kernels/exponentials { Exp, Exp2, Expm1 }
 import ./kernels/logarithms { Ln, Log10, Log1p, Log2 }
 import ./kernels/powers { Power }
@@ -35,6 +35,8 @@ pub type Function<T: Real> =
   | power(T)  // x to this exponent.
   | logistic  // 1 / (1 + e^-x), also known as the sigmoid.
   | tanh
+  | smoothstep(T, T)  // A cubic from 0 at the first edge to 1 at the second, and flat outside them.
+  | smootherstep(T, T)  // The same with a quintic, whose curvature is continuous too.
 
 // The accuracy levels, from the cheapest up. F32 has the first three.
 pub type Level = rough | fair | single | fine | double
@@ -46,21 +48,37 @@ pub type Version<T: Real> {
   pub readonly max_error: F64,
 }
 
-// :too_accurate has the smallest error that could have been asked for.
-pub type Refusal = too_accurate(F64)
+// :too_accurate has the smallest error that could have been asked for. :bad_edges is for a step
+// whose edges are equal, or aren't finite.
+pub type Refusal = too_accurate(F64) | bad_edges
 
 Refusal is Shown {
   fn text(self) -> Text {
     match self {
       :too_accurate(best) => "no version is that accurate: the best has an error of up to {best}"
+      :bad_edges => "a step's edges have to be finite and different"
     }
   }
 }
 
-// Returns a function's versions, from the cheapest to the most accurate.
+// Returns a function's versions, from the cheapest to the most accurate. A step has just one, or
+// none if its edges are bad.
 pub fn versions<T: Real>(function: Function<T>) -> List<Version<T>> {
+  if has_bad_edges(function) { return [] }
   bounds = error_bounds(function)
-  List.filled_by(bounds.size, i => Version { function, level: Level.all[i], max_error: bounds[i] })
+  first_level = T.best_level + 1 - bounds.size
+  List.filled_by(bounds.size, i => {
+    Version { function, level: Level.all[first_level + i], max_error: bounds[i] }
+  })
+}
+
+fn has_bad_edges<T: Real>(function: Function<T>) -> Bool {
+  match function {
+    :smoothstep(start, end) | :smootherstep(start, end) => {
+      start == end or not start.is_finite() or not end.is_finite()
+    }
+    else => false
+  }
 }
 
 // Returns the cheapest version whose relative error is never more than max_error.
@@ -70,7 +88,8 @@ pub fn choose<T: Real>(function: Function<T>, max_error: F64) -> Version<T> fail
     if version.max_error <= max_error { return version }
   }
 
-  fail :too_accurate(offered[offered.size - 1].max_error)
+  best = offered.last() else fail :bad_edges
+  fail :too_accurate(best.max_error)
 }
 
 // Returns the function of each number.
@@ -110,5 +129,7 @@ fn fill_at<T: Real, level>(function: Function<T>, xs: [T], edit out: [T]) {
     :power(exponent) => fill(Power<T, level> { exponent }, xs, edit out)
     :logistic => fill(Logistic<T, level> {}, xs, edit out)
     :tanh => fill(Tanh<T, level> {}, xs, edit out)
+    :smoothstep(start, end) => fill(Smoothstep { ramp: Ramp(start, end) }, xs, edit out)
+    :smootherstep(start, end) => fill(Smootherstep { ramp: Ramp(start, end) }, xs, edit out)
   }
 }

@@ -112,6 +112,7 @@ fn draw_input<T: Real>(edit rng: Rng, function: Function<T>) -> T {
 
   match function {
     :power(exponent) => inputs.base_for(edit rng, exponent)
+    :smoothstep(start, end) | :smootherstep(start, end) => inputs.between(edit rng, start, end)
     else => inputs.any_number<T>(edit rng)
   }
 }
@@ -128,6 +129,8 @@ fn true_answer<T: Real>(function: Function<T>, x: F64) -> Exact {
     :power(exponent) => series.power(x, F64(exponent))
     :logistic => series.logistic(x)
     :tanh => series.tanh(x)
+    :smoothstep(start, end) => series.smoothstep(x, F64(start), F64(end))
+    :smootherstep(start, end) => series.smootherstep(x, F64(start), F64(end))
   }
 }
 

@@ -37,3 +37,37 @@ pub Tanh<T, level> is Kernel<T> {
 inline fn with_sign_of<T: Real>(x: T, size: T) -> T {
   if x > 0.0 { size } else if x < 0.0 { -size } else { x }
 }
+
+// Maps one edge to 0 and the other to 1. The inputs are first scaled by a power of two, so that
+// neither the distance between the edges nor its inverse can overflow or be subnormal.
+pub type Ramp<T: Real> { scale: T, scaled_start: T, inverse_width: T }
+
+pub fn Ramp.new(start: T, end: T) -> Ramp<T> {
+  scale = if (end - start).abs() < 1.0 { T(1 << 60) } else { 0.0625 }
+  Ramp { scale, scaled_start: start * scale, inverse_width: 1.0 / (end * scale - start * scale) }
+}
+
+// Returns a step's value, given its shape from 0 to 1/2. The upper half is a mirror image, since
+// there the polynomial's terms would cancel, and rounding could take it past 1.
+inline fn Ramp.step(self, x: T, lower_half: pure fn(T) -> T) -> T {
+  t = x.mul_add(@scale, -@scaled_start) * @inverse_width
+  to_edge = if t > 0.5 { 1.0 - t } else { t }
+  rise = lower_half(if to_edge <= 0.0 { 0.0 } else { to_edge })
+  if t > 0.5 { 1.0 - rise } else { rise }
+}
+
+// 3t^2 - 2t^3.
+pub data Smoothstep<T: Real> { ramp: Ramp<T> }
+
+pub Smoothstep<T> is Kernel<T> {
+  inline fn quick(self, x: T) -> T { @ramp.step(x, t => t.mul_add(-2.0, 3.0) * t * t) }
+}
+
+// 6t^5 - 15t^4 + 10t^3.
+pub data Smootherstep<T: Real> { ramp: Ramp<T> }
+
+pub Smootherstep<T> is Kernel<T> {
+  inline fn quick(self, x: T) -> T {
+    @ramp.step(x, t => t.mul_add(6.0, -15.0).mul_add(t, 10.0) * t * t * t)
+  }
+}

@@ -6,13 +6,14 @@ const row_size = 16
 // One version of one function. Its members have no loops and no branches that skip work, so that
 // they can run in SIMD lanes.
 pub trait Kernel<T: Real>: Plain {
-  is_ordinary(self, x: T) -> Bool uses nothing
+  // By default, the quick formula suits every input.
+  inline is_ordinary(self, _x: T) -> Bool uses nothing { true }
 
   // The result for an ordinary input. It's harmless nonsense for any other.
   quick(self, x: T) -> T uses nothing
 
   // The result for any other input.
-  careful(self, x: T) -> T uses nothing
+  inline careful(self, x: T) -> T uses nothing { @quick(x) }
 }
 
 // What a kernel gives for a number. The number alone chooses the formula, and never its neighbors.

@@ -44,6 +44,14 @@ pub fn base_for<T: Float + Ordered>(edit rng: Rng, exponent: T) -> T {
   T((log2_of_power / F64(exponent)).exp2())
 }
 
+// Returns a number between two edges or just outside them, and often very near one.
+pub fn between<T: Float + Ordered>(edit rng: Rng, start: T, end: T) -> T {
+  depth = rng.below(if rng.chance(0.5) { 1 } else if rng.chance(0.5) { 60 } else { 600 })
+  share = either_sign(edit rng).ldexp(-depth)
+  (from, to) = if rng.chance(0.7) { (F64(start), F64(end)) } else { (F64(end), F64(start)) }
+  T(from + (share * to - share * from))
+}
+
 // Returns a number that shares anything from none to all of its leading digits with x.
 pub fn near<T: Float + Ordered>(edit rng: Rng, x: T) -> T {
   digits = 1 - F64(T.epsilon()).frexp().1

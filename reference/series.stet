@@ -136,3 +136,34 @@ pub fn tanh(x: F64) -> Exact {
   // A tiny one keeps its digits.
   :scaled(less_one.scaled(100).over(less_one.plus(Wide(2.0))), -100)
 }
+
+pub fn smoothstep(x: F64, start: F64, end: F64) -> Exact { step(x, start, end, 2, [3.0, -2.0]) }
+
+pub fn smootherstep(x: F64, start: F64, end: F64) -> Exact {
+  step(x, start, end, 3, [10.0, -15.0, 6.0])
+}
+
+// Returns a polynomial in how far x is from start to end, whose lowest term has this degree.
+fn step(x: F64, start: F64, end: F64, degree: Int, coefficients: [F64]) -> Exact {
+  if x.is_nan() { return nan }
+  if start > end { return step(-x, -start, -end, degree, coefficients) }
+  if x <= start { return :special(0.0) }
+  if x >= end { return Exact.of(one) }
+
+  (distance, distance_exponent) = difference(x, start)
+  (width, width_exponent) = difference(end, start)
+  fraction = distance.over(width)
+  exponent = distance_exponent - width_exponent
+  var sum = Wide(0.0)
+  for c in reverse coefficients { sum = sum.times(fraction.scaled(exponent)).plus(Wide(c)) }
+  for _ in 0..degree { sum = sum.times(fraction) }
+  :scaled(sum, exponent * degree)
+}
+
+// Returns a - b as a number near 1 and a power of two, even if it's too large for a float.
+fn difference(a: F64, b: F64) -> (Wide, Int) {
+  halvings = Int(not (a - b).is_finite())
+  value = exact_sum(a.ldexp(-halvings), -b.ldexp(-halvings))
+  exponent = value.high.frexp().1
+  (value.scaled(-exponent), exponent + halvings)
+}

@@ -100,3 +100,15 @@ test "logistic and tanh are right to 27 digits" {
   expect is_close(tanh(-5.0), -0.9999092042625951, -2.298523750966507e-17)
   expect is_close(tanh(3e-308), 0.6741349255733685, 0.0, -1021)
 }
+
+test "steps are right to 27 digits" {
+  expect is_close(smoothstep(0.3, 0.1, 0.7), 0.25925925925925924, 1.439177994884462e-17)
+  expect is_close(smoothstep(1e-200, 0.0, 3.0), 0.7812193258931329, -9.881057213873064e-18, -1330)
+  expect is_close(smoothstep(1.5e-323, 0.0, 3.5e-323), 0.3935860058309038, -1.666952937848267e-17)
+  expect is_close(smootherstep(0.3, 1.0, -0.1), 0.7432862881944229, 1.1840717777862409e-17)
+  expect is_close(
+    smootherstep(1e308, -1.7e308, 1.6e308),
+    0.9550949699163619,
+    1.0318373825011696e-17,
+  )
+}

@@ -19,14 +19,23 @@ fn count_unsound_in<T: Real>(functions: [Function<T>], is_tight: Bool) -> Int {
 fn count_unsound<T: Real>() -> Int {
   plain: List<Function<T>> = [:exp, :exp2, :expm1, :ln, :log2, :log10, :log1p, :logistic, :tanh]
 
-  // A power's promise covers every exponent, so most exponents do better.
-  powers: List<Function<T>> = [:power(2040.0), :power(-255.0), :power(2.2), :power(1e6)]
+  // These promises cover every exponent and all edges, so most do better.
+  with_parameters: List<Function<T>> = [
+    :power(2040.0),
+    :power(-255.0),
+    :power(2.2),
+    :power(1e6),
+    :smoothstep(0.1, 0.7),
+    :smoothstep(3e38, -3e38),
+    :smootherstep(0.0, 1.0),
+    :smootherstep(-0.3, 1.6),
+  ]
   unsound_pairs = listmath.pair_versions<T>().count(version => {
     not is_sound(version.level, version.max_error, version.survey(200_000), is_tight: true)
   })
 
   count_unsound_in(plain, is_tight: true)
-    + count_unsound_in(powers, is_tight: false)
+    + count_unsound_in(with_parameters, is_tight: false)
     + unsound_pairs
 }
 
