@@ -24,6 +24,9 @@ import ./reference/series
 // F64 or F32.
 pub trait Real = real.Real
 
+// How many numbers map_in_place copies aside at a time.
+const buffer_size = 256
+
 pub type Function<T: Real> =
   | exp
   | exp2
@@ -97,6 +100,16 @@ pub fn Version.map(self, xs: [T]) -> List<T> {
   var out = List.filled(xs.size, T(0.0))
   @map_into(xs, edit out)
   out
+}
+
+// Replaces each number with its function, and allocates nothing.
+pub fn Version.map_in_place(self, edit xs: [T]) {
+  var buffer: [T; buffer_size] = [0.0; buffer_size]
+  for start in 0..xs.size by buffer_size {
+    size = min(buffer_size, xs.size - start)
+    buffer[..size].copy_from(xs[start..start + size])
+    @map_into(buffer[..size], edit xs[start..start + size])
+  }
 }
 
 // Writes the function of each number to the same position in out, and allocates nothing.
