@@ -106,17 +106,18 @@ pub fn log1p(x: F64) -> Exact {
 pub fn power(x: F64, y: F64) -> Exact {
   if y == 0.0 or x == 1.0 { return Exact.of(one) }
   if x.is_nan() or y.is_nan() { return nan }
+  is_fraction = y.is_finite() and y % 1.0 != 0.0
+  if x < 0.0 and x.is_finite() and is_fraction { return nan }
 
-  if F64(1).copysign(x) < 0.0 {
-    if y.is_finite() and y % 1.0 != 0.0 and x != 0.0 and x.is_finite() { return nan }
-    return if (y % 2.0).abs() == 1.0 { power(-x, y).negated() } else { power(-x, y) }
+  size = if x == -1.0 {
+    Exact.of(one)
+  } else if x == 0.0 or not x.is_finite() {
+    if (x != 0.0) == (y > 0.0) { infinity } else { Exact.special(0.0) }
+  } else {
+    exp_of_product(y, wide_ln(Wide(x.abs())))
   }
 
-  if x == 0.0 or not x.is_finite() {
-    return if (x > 1.0) == (y > 0.0) { infinity } else { :special(0.0) }
-  }
-
-  exp_of_product(y, wide_ln(Wide(x)))
+  if F64(1).copysign(x) < 0.0 and (y % 2.0).abs() == 1.0 { size.negated() } else { size }
 }
 
 // Returns 1 / (1 + e^-x), which is also e^x / (1 + e^x).
@@ -129,12 +130,12 @@ pub fn logistic(x: F64) -> Exact {
 
 // Returns (e^2x - 1) / (e^2x + 1).
 pub fn tanh(x: F64) -> Exact {
-  if x > 0.0 { return tanh(-x).negated() }
-  :scaled(value, exponent) = expm1(2.0 * x) else return :special(x)
+  :scaled(value, exponent) = expm1(-2.0 * x.abs()) else return :special(x)
   less_one = value.scaled(exponent)
 
-  // A tiny one keeps its digits.
-  :scaled(less_one.scaled(100).over(less_one.plus(Wide(2.0))), -100)
+  // This is scaled up so that a tiny answer keeps its digits.
+  left_side = Exact.scaled(less_one.scaled(100).over(less_one.plus(Wide(2.0))), -100)
+  if x < 0.0 { left_side } else { left_side.negated() }
 }
 
 pub fn smoothstep(x: F64, start: F64, end: F64) -> Exact { step(x, start, end, 2, [3.0, -2.0]) }
@@ -146,9 +147,8 @@ pub fn smootherstep(x: F64, start: F64, end: F64) -> Exact {
 // Returns a polynomial in how far x is from start to end, whose lowest term has this degree.
 fn step(x: F64, start: F64, end: F64, degree: Int, coefficients: [F64]) -> Exact {
   if x.is_nan() { return nan }
-  if start > end { return step(-x, -start, -end, degree, coefficients) }
-  if x <= start { return :special(0.0) }
-  if x >= end { return Exact.of(one) }
+  if x <= start < end or x >= start > end { return :special(0.0) }
+  if start < end <= x or start > end >= x { return Exact.of(one) }
 
   (distance, distance_exponent) = difference(x, start)
   (width, width_exponent) = difference(end, start)
