@@ -1,0 +1,104 @@
+// Times every version against a loop that calls std's function, in nanoseconds for each number.
+// The argument is the length of the list.
+import listmath { Function, Level, Real }
+import random
+
+// How many numbers each cell of the table is timed on in all, and in each round at least.
+const numbers_per_cell = 30_000_000
+const numbers_per_round = 200_000
+
+data BadArguments {}
+
+BadArguments is Shown {
+  fn text(self) -> Text { "usage: bench [LENGTH], where LENGTH is at least 1" }
+}
+
+// The best time so far for std and then for each level. A round times every cell once, so a busy
+// moment on the machine can't spoil all of one cell's rounds.
+type Table { size: Int where it >= 1, rows: Map<Text, [F64; 6]> = Map() }
+
+fn Table.time(edit self, row: Str, column: Int, work: fn()) {
+  repeats = numbers_per_round.ceil_div(@size)
+  start = Clock.monotonic()
+  for _ in 0..repeats { work() }
+  nanoseconds = (Clock.monotonic() - start).float_seconds() * 1e9 / F64(repeats * @size)
+  edit best = @rows.get_or_insert(row, [F64.infinity(); 6])[column]
+  best = min(best, nanoseconds)
+}
+
+fn Table.time_row<T: Real>(
+  edit self,
+  function: Function<T>,
+  xs: [T],
+  note: Str,
+  plain: fn(T) -> T,
+) {
+  row = "F{T.float_bits()} {function}{note}"
+  var out = copy xs
+  @time(row, 0, () => for i, x in xs { out[i] = plain(x) })
+  for version in listmath.versions(function) {
+    @time(row, 1 + Int(version.level), () => version.map_into(xs, edit out))
+  }
+}
+
+fn Table.time_pairs<T: Real>(edit self, bases: [T], exponents: [T]) {
+  row = "F{T.float_bits()} pairs"
+  var out = copy bases
+  @time(row, 0, () => for i, base in bases { out[i] = base.pow(exponents[i]) })
+  for version in listmath.pair_versions<T>() {
+    @time(row, 1 + Int(version.level), () => version.map_into(bases, exponents, edit out))
+  }
+}
+
+fn Table.time_round<T: Real>(edit self) {
+  var rng = random.new(1)
+  signed = List.filled_by(@size, _ => T(20.0 * rng.float() - 10.0))
+  positive = signed.map(x => x.abs() + 0.001)
+  @time_row(:exp, signed, "", x => x.exp())
+  @time_row(:exp2, signed, "", x => x.exp2())
+  @time_row(:expm1, signed, "", x => x.expm1())
+  @time_row(:ln, positive, "", x => x.ln())
+  @time_row(:log2, positive, "", x => x.log2())
+  @time_row(:log10, positive, "", x => x.log10())
+  @time_row(:log1p, positive, "", x => x.log1p())
+  @time_row<T>(:power(2.2), positive, "", x => x.pow(2.2))
+  @time_pairs(positive, signed)
+  @time_row(:logistic, signed, "", x => 1.0 / (1.0 + (-x).exp()))
+  @time_row(:tanh, signed, "", x => x.tanh())
+  @time_row<T>(:smoothstep(-3.0, 4.0), signed, "", x => {
+    t = ((x + 3.0) / 7.0).clamp(0.0, 1.0)
+    t * t * (3.0 - 2.0 * t)
+  })
+
+  // Nearly every row of these has an input that takes the careful path.
+  masked = signed.map(x => if rng.chance(0.3) { -T.infinity() } else { x })
+  sparse = positive.map(x => if rng.chance(0.3) { T(0) } else { x })
+  @time_row(:exp, masked, ", 30% -inf", x => x.exp())
+  @time_row(:ln, sparse, ", 30% zeros", x => x.ln())
+  @time_row<T>(:power(2.2), sparse, ", 30% zeros", x => x.pow(2.2))
+}
+
+fn Table.print(self) {
+  Console.print("std".pad_start(34) + Level.all.map(level => level.name.pad_start(8)).join(""))
+  for row, times in @rows {
+    cells = times.map(time => (if time.is_finite() { time.to_fixed(2) } else { "" }).pad_start(8))
+    Console.print((row.pad_end(26) + cells.join("")).trim_end())
+  }
+}
+
+fn main() {
+  size = match Env.args() {
+    [] => 2000
+    [length] => length.to_int() else fail BadArguments {}
+    else => fail BadArguments {}
+  }
+
+  if size < 1 { fail BadArguments {} }
+  var times = Table { size }
+  for _ in 0..numbers_per_cell.ceil_div(max(size, numbers_per_round)) {
+    times.time_round<F64>()
+    times.time_round<F32>()
+  }
+
+  times.print()
+}
