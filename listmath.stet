@@ -67,6 +67,14 @@ Refusal is Shown {
 // Returns a function's versions, from the cheapest to the most accurate. A step has just one, or
 // none if its edges are bad.
 pub fn versions<T: Real>(function: Function<T>) -> List<Version<T>> {
+  claim result.is_empty() == has_bad_edges(function)
+  claim every version in result { identical(version.function, function) }
+  claim every i in 0..result.size {
+    every j in 0..i {
+      Int(result[j].level) < Int(result[i].level) and result[j].max_error > result[i].max_error
+    }
+  }
+
   if has_bad_edges(function) { return [] }
   bounds = error_bounds(function)
   first_level = T.best_level + 1 - bounds.size
@@ -86,6 +94,21 @@ fn has_bad_edges<T: Real>(function: Function<T>) -> Bool {
 
 // Returns the cheapest version whose relative error is never more than max_error.
 pub fn choose<T: Real>(function: Function<T>, max_error: F64) -> Version<T> fails Refusal {
+  claim fails == not versions(function).any(version => version.max_error <= max_error)
+  claim if succeeds {
+    any version in versions(function) { identical(version, result) }
+  }
+
+  claim if succeeds {
+    result.max_error <= max_error and identical(result.function, function)
+  }
+
+  claim if succeeds {
+    every version in versions(function) {
+      if version.max_error <= max_error { Int(result.level) <= Int(version.level) }
+    }
+  }
+
   offered = versions(function)
   for version in offered {
     if version.max_error <= max_error { return version }
