@@ -8,7 +8,7 @@
 
 pub module
 
-part bounds, pairs, survey
+part bounds, pairs, results, survey
 
 import random { Rng }
 import ./kernels/curves { Logistic, Ramp, Smootherstep, Smoothstep, Tanh }
@@ -16,7 +16,7 @@ import ./kernels/exponentials { Exp, Exp2, Expm1 }
 import ./kernels/logarithms { Ln, Log10, Log1p, Log2 }
 import ./kernels/powers { Power }
 import ./kernels/real
-import ./kernels/rows { fill, fill_by }
+import ./kernels/rows { fill, fill_by, result_of }
 import ./reference/exact { Exact }
 import ./reference/inputs
 import ./reference/series
@@ -50,6 +50,7 @@ pub type Version<T: Real> {
   pub readonly level: Level,
   pub readonly max_error: F64,
 }
+  claim Int(@level) <= T.best_level
 
 // :too_accurate has the smallest error that could have been asked for. :bad_edges is for a step
 // whose edges are equal, or aren't finite.
@@ -120,6 +121,10 @@ pub fn choose<T: Real>(function: Function<T>, max_error: F64) -> Version<T> fail
 
 // Returns the function of each number.
 pub fn Version.map(self, xs: [T]) -> List<T> {
+  claim result.size == xs.size
+  claim every i in 0..xs.size { identical(result[i], @result_for(xs[i])) }
+  claim never panics
+
   var out = List.filled(xs.size, T(0.0))
   @map_into(xs, edit out)
   out
@@ -127,8 +132,15 @@ pub fn Version.map(self, xs: [T]) -> List<T> {
 
 // Replaces each number with its function, and allocates nothing.
 pub fn Version.map_in_place(self, edit xs: [T]) {
+  claim every i in 0..xs.size { identical(xs[i], @result_for((old xs)[i])) }
+  claim never panics
+  claim never allocates
+
   var buffer: [T; buffer_size] = [0.0; buffer_size]
   for start in 0..xs.size by buffer_size {
+    invariant every i in 0..min(start, xs.size) { identical(xs[i], @result_for((old xs)[i])) }
+    invariant every i in start..xs.size { identical(xs[i], (old xs)[i]) }
+
     size = min(buffer_size, xs.size - start)
     buffer[..size].copy_from(xs[start..start + size])
     @map_into(buffer[..size], edit xs[start..start + size])
@@ -138,6 +150,10 @@ pub fn Version.map_in_place(self, edit xs: [T]) {
 // Writes the function of each number to the same position in out, and allocates nothing.
 pub fn Version.map_into(self, xs: [T], edit out: [T]) {
   require out.size == xs.size
+
+  claim every i in 0..xs.size { identical(out[i], @result_for(xs[i])) }
+  claim never panics
+  claim never allocates
 
   match @level {
     :rough => fill_at<T, real.rough>(@function, xs, edit out)
@@ -150,6 +166,8 @@ pub fn Version.map_into(self, xs: [T], edit out: [T]) {
 
 fn fill_at<T: Real, level>(function: Function<T>, xs: [T], edit out: [T]) {
   require out.size == xs.size
+
+  claim every i in 0..xs.size { identical(out[i], result_at<T, level>(function, xs[i])) }
 
   // This also keeps the kernels of such a level out of the program.
   if level > T.best_level { panic("the type has no such level") }

@@ -4,12 +4,21 @@ part of listmath
 // A version of :power that takes a list of exponents. It has the same levels and errors, and gives
 // the same result for each pair.
 pub type PairVersion<T: Real> { pub readonly level: Level, pub readonly max_error: F64 }
+  claim Int(@level) <= T.best_level
 
 // Returns the versions, from the cheapest to the most accurate.
 pub fn pair_versions<T: Real>() -> List<PairVersion<T>> { versions(any_power<T>()).map(for_pairs) }
 
 // Returns the cheapest version whose relative error is never more than max_error.
 pub fn choose_pairs<T: Real>(max_error: F64) -> PairVersion<T> fails Refusal {
+  claim fails == not versions(any_power<T>()).any(version => version.max_error <= max_error)
+  claim if succeeds { result.max_error <= max_error }
+  claim if succeeds {
+    every version in versions(any_power<T>()) {
+      if version.max_error <= max_error { Int(result.level) <= Int(version.level) }
+    }
+  }
+
   for_pairs(choose(any_power<T>(), max_error))
 }
 
@@ -24,6 +33,10 @@ fn for_pairs<T: Real>(version: Version<T>) -> PairVersion<T> {
 pub fn PairVersion.map(self, bases: [T], exponents: [T]) -> List<T> {
   require exponents.size == bases.size
 
+  claim result.size == bases.size
+  claim every i in 0..bases.size { identical(result[i], @result_for(bases[i], exponents[i])) }
+  claim never panics
+
   var out = List.filled(bases.size, T(0.0))
   @map_into(bases, exponents, edit out)
   out
@@ -32,6 +45,10 @@ pub fn PairVersion.map(self, bases: [T], exponents: [T]) -> List<T> {
 // Writes each power to the same position in out, and allocates nothing.
 pub fn PairVersion.map_into(self, bases: [T], exponents: [T], edit out: [T]) {
   require exponents.size == bases.size, out.size == bases.size
+
+  claim every i in 0..bases.size { identical(out[i], @result_for(bases[i], exponents[i])) }
+  claim never panics
+  claim never allocates
 
   match @level {
     :rough => fill_pairs_at<T, real.rough>(bases, exponents, edit out)
@@ -44,6 +61,10 @@ pub fn PairVersion.map_into(self, bases: [T], exponents: [T], edit out: [T]) {
 
 simd fn fill_pairs_at<T: Real, level>(bases: [T], exponents: [T], edit out: [T]) {
   require exponents.size == bases.size, out.size == bases.size
+
+  claim every i in 0..bases.size {
+    identical(out[i], result_at<T, level>(:power(exponents[i]), bases[i]))
+  }
 
   if level > T.best_level { panic("the type has no such level") }
   fill_by(bases, edit out, i => Power<T, level> { exponent: exponents[i] })

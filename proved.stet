@@ -1,11 +1,27 @@
 // Laws that are only here for their proofs. The package's users can't import this file.
-import ./listmath { Function, Version, choose }
+import ./listmath { Function, Real, Version, choose, choose_pairs }
 
-// A generic function is proved for the types that it's called with.
-pub fn choose_f64(function: Function<F64>, max_error: F64) -> Version<F64> {
-  choose(function, max_error)
+// A number's result is the same at any position in any list, whatever else the list holds.
+pub proof fn position_is_ignored<T: Real>(version: Version<T>, xs: [T], ys: [T]) {
+  claim every i in 0..xs.size {
+    every j in 0..ys.size {
+      if identical(xs[i], ys[j]) { identical(version.map(xs)[i], version.map(ys)[j]) }
+    }
+  }
 }
 
-pub fn choose_f32(function: Function<F32>, max_error: F64) -> Version<F32> {
-  choose(function, max_error)
+// A generic function is proved for the types that it's used with, so all are used with both.
+fn use_all<T: Real>(function: Function<T>, max_error: F64, edit xs: [T]) -> List<T> {
+  version = choose(function, max_error)
+  proof position_is_ignored(version, xs, xs)
+  version.map_in_place(edit xs)
+  choose_pairs<T>(max_error).map(xs, version.map(xs))
+}
+
+pub fn use_f64(function: Function<F64>, max_error: F64, edit xs: [F64]) -> List<F64> {
+  use_all(function, max_error, edit xs)
+}
+
+pub fn use_f32(function: Function<F32>, max_error: F64, edit xs: [F32]) -> List<F32> {
+  use_all(function, max_error, edit xs)
 }

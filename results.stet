@@ -1,0 +1,36 @@
+// What each version gives for one number, for the claims to use. Nothing here can see a list, so a
+// list that's proved to hold these results has no neighbors that disturb each other.
+part of listmath
+
+pub spec fn Version.result_for(self, x: T) -> T { result_at_level(@function, @level, x) }
+
+pub spec fn PairVersion.result_for(self, base: T, exponent: T) -> T {
+  result_at_level<T>(:power(exponent), @level, base)
+}
+
+spec fn result_at_level<T: Real>(function: Function<T>, level: Level, x: T) -> T {
+  match level {
+    :rough => result_at<T, real.rough>(function, x)
+    :fair => result_at<T, real.fair>(function, x)
+    :single => result_at<T, real.single>(function, x)
+    :fine => result_at<T, real.fine>(function, x)
+    :double => result_at<T, real.double>(function, x)
+  }
+}
+
+spec fn result_at<T: Real, level>(function: Function<T>, x: T) -> T {
+  match function {
+    :exp => result_of(Exp<T, level> {}, x)
+    :exp2 => result_of(Exp2<T, level> {}, x)
+    :expm1 => result_of(Expm1<T, level> {}, x)
+    :ln => result_of(Ln<T, level> {}, x)
+    :log2 => result_of(Log2<T, level> {}, x)
+    :log10 => result_of(Log10<T, level> {}, x)
+    :log1p => result_of(Log1p<T, level> {}, x)
+    :power(exponent) => result_of(Power<T, level> { exponent }, x)
+    :logistic => result_of(Logistic<T, level> {}, x)
+    :tanh => result_of(Tanh<T, level> {}, x)
+    :smoothstep(start, end) => result_of(Smoothstep { ramp: Ramp(start, end) }, x)
+    :smootherstep(start, end) => result_of(Smootherstep { ramp: Ramp(start, end) }, x)
+  }
+}
