@@ -10,10 +10,24 @@ pub proof fn position_is_ignored<T: Real>(version: Version<T>, xs: [T], ys: [T])
   }
 }
 
+// The logarithm of one is exactly zero, and not -0.
+pub proof fn log_of_one_is_zero<T: Real>(version: Version<T>) {
+  claim if version.function is :ln | :log2 | :log10 { identical(version.result_for(1.0), T(0)) }
+}
+
+// A step never overshoots: its result is from 0 to 1, unless it's NaN.
+pub proof fn steps_stay_in_range<T: Real>(version: Version<T>, x: T) {
+  claim if version.function is :smoothstep(_, _) | :smootherstep(_, _) {
+    not (version.result_for(x) < 0.0 or version.result_for(x) > 1.0)
+  }
+}
+
 // A generic function is proved for the types that it's used with, so all are used with both.
 fn use_all<T: Real>(function: Function<T>, max_error: F64, edit xs: [T]) -> List<T> {
   version = choose(function, max_error)
   proof position_is_ignored(version, xs, xs)
+  proof log_of_one_is_zero(version)
+  proof steps_stay_in_range(version, T(0))
   version.map_in_place(edit xs)
   choose_pairs<T>(max_error).map(xs, version.map(xs))
 }
