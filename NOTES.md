@@ -15,3 +15,16 @@
 6. An extreme input gets its true answer, be it an infinity, a zero or a NaN, and never a
    plausible wrong number.
 7. The survey never makes a version look better than it is.
+
+## Other rules
+- Rule 6 has one margin. A power whose true answer is within its version's error of the largest
+  float may land on either side of overflow. exp and exp2 overflow exactly where they should.
+- A request for an error of zero, a negative error or NaN is refused, as no version meets it.
+- A power's promise covers every exponent, so a small exponent doesn't get a cheaper version.
+- An F32 function's exponent and edges are F32s, and its error is measured for those rounded values.
+- A step's edges may be in either order, so it can fall as well as rise. It's exactly 0 at the first
+  and exactly 1 at the second. Edges that are equal or not finite are refused.
+- At every level, exp of 0, exp2 of an integer and log2 of a power of two are exact, and tanh is
+  exactly odd. Other round answers, such as log10 of 1000 or 3 squared, are only within the error.
+- Results aren't promised to be monotonic: two close inputs may swap order, within the error.
+- Lists of different lengths in one call are the caller's bug, and panic.
