@@ -25,9 +25,9 @@ pub proof fn steps_stay_in_range<T: Real>(version: Version<T>, x: T) {
 // A generic function is proved for the types that it's used with, so all are used with both.
 fn use_all<T: Real>(function: Function<T>, max_error: F64, edit xs: [T]) -> List<T> {
   version = choose(function, max_error)
-  proof position_is_ignored(version, xs, xs)
-  proof log_of_one_is_zero(version)
-  proof steps_stay_in_range(version, T(0))
+  proof position_is_ignored(version, xs, xs)  // Citing a law is what gets it proved for this T.
+  proof log_of_one_is_zero(version)           // Likewise.
+  proof steps_stay_in_range(version, T(0))    // Likewise.
   version.map_in_place(edit xs)
   choose_pairs<T>(max_error).map(xs, version.map(xs))
 }
