@@ -41,6 +41,25 @@ pub type Function<T: Real> =
   | smoothstep(T, T)  // A cubic from 0 at the first edge to 1 at the second, and flat outside them.
   | smootherstep(T, T)  // The same with a quintic, whose curvature is continuous too.
 
+pub Function<T> is Shown {
+  fn text(self) -> Text {
+    match self {
+      :exp => "exp"
+      :exp2 => "exp2"
+      :expm1 => "expm1"
+      :ln => "ln"
+      :log2 => "log2"
+      :log10 => "log10"
+      :log1p => "log1p"
+      :power(exponent) => "power({exponent})"
+      :logistic => "logistic"
+      :tanh => "tanh"
+      :smoothstep(start, end) => "smoothstep({start}, {end})"
+      :smootherstep(start, end) => "smootherstep({start}, {end})"
+    }
+  }
+}
+
 // The accuracy levels, from the cheapest up. F32 has the first three.
 pub type Level = rough | fair | single | fine | double
 

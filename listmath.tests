@@ -33,6 +33,15 @@ fn expect_exactly(f64: Function<F64>, f32: Function<F32>, xs: [F64], expected: [
   }
 }
 
+test "a function prints as it's written" {
+  names = all_versions<F32>()
+    .filter(version => version.level == :single)
+    .map(version => "{version.function}")
+  expect names.join(" ")
+    == "exp exp2 expm1 ln log2 log10 log1p power(2.2) power(-3) logistic tanh "
+      + "smoothstep(0.1, 2.3) smootherstep(2, -0.5)"
+}
+
 // Choosing a version
 
 test "a looser request gets a cheaper version" {
