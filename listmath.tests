@@ -157,6 +157,16 @@ test "at every level, exp overflows exactly where the true answer does" {
   }
 }
 
+test "at every level, exp2 overflows exactly where the true answer does" {
+  for version in versions<F64>(:exp2) {
+    expect version.map([1023.9999999999999, 1024.0]).map(y => y.is_finite()) == [true, false]
+  }
+
+  for version in versions<F32>(:exp2) {
+    expect version.map([127.99999, 128.0]).map(y => y.is_finite()) == [true, false]
+  }
+}
+
 test "at every level, exp fades through the subnormal numbers" {
   for version in versions<F64>(:exp) { expect version.map([-744.0, -745.0]) == [1e-323, 5e-324] }
   for version in versions<F32>(:exp) { expect version.map([-102.5, -103.5]) == [3e-45, 1e-45] }
