@@ -1,3 +1,5 @@
+import ./reference/plain
+
 const infinity = F64.infinity()
 const nan = F64.nan()
 
@@ -90,6 +92,18 @@ fn expect_same_as_alone<T: Real>(picks: [u8]) {
 test "a number's result is the same in any list as it is alone" (picks: [u8; 70], size: u8) {
   expect_same_as_alone<F64>(picks[..Int(size) % 71])
   expect_same_as_alone<F32>(picks[..Int(size) % 71])
+}
+
+fn expect_same_as_plain<T: Real>(xs: [T]) {
+  for version in all_versions<T>() {
+    expect is_same(version.map(xs), xs.map(x => plain.result(version.function, version.level, x)))
+  }
+}
+
+test "every version gives the plain one's results" (numbers: List<F64>, picks: List<u8>) {
+  xs = numbers + picks.map(pick => number_for<F64>(pick))
+  expect_same_as_plain(xs)
+  expect_same_as_plain(xs.map(x => F32(x)))
 }
 
 fn expect_undisturbed<T: Real>(intruder: T) {
