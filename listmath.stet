@@ -141,7 +141,7 @@ pub fn choose<T: Real>(function: Function<T>, max_error: F64) -> Version<T> fail
 // Returns the function of each number.
 pub fn Version.map(self, xs: [T]) -> List<T> {
   claim result.size == xs.size
-  claim every i in 0..xs.size { identical(result[i], @result_for(xs[i])) }
+  tested claim every i in 0..xs.size { identical(result[i], @result_for(xs[i])) }
   claim never panics
 
   var out = List.filled(xs.size, T(0.0))
@@ -151,7 +151,7 @@ pub fn Version.map(self, xs: [T]) -> List<T> {
 
 // Replaces each number with its function, and allocates nothing.
 pub fn Version.map_in_place(self, edit xs: [T]) {
-  claim every i in 0..xs.size { identical(xs[i], @result_for((old xs)[i])) }
+  tested claim every i in 0..xs.size { identical(xs[i], @result_for((old xs)[i])) }
   claim never panics
   claim never allocates
 
@@ -170,7 +170,7 @@ pub fn Version.map_in_place(self, edit xs: [T]) {
 pub fn Version.map_into(self, xs: [T], edit out: [T]) {
   require out.size == xs.size
 
-  claim every i in 0..xs.size { identical(out[i], @result_for(xs[i])) }
+  tested claim every i in 0..xs.size { identical(out[i], @result_for(xs[i])) }
   claim never panics
   claim never allocates
 
@@ -186,7 +186,7 @@ pub fn Version.map_into(self, xs: [T], edit out: [T]) {
 fn fill_at<T: Real, level>(function: Function<T>, xs: [T], edit out: [T]) {
   require out.size == xs.size
 
-  claim every i in 0..xs.size { identical(out[i], result_at<T, level>(function, xs[i])) }
+  tested claim every i in 0..xs.size { identical(out[i], result_at<T, level>(function, xs[i])) }
 
   // This also keeps the kernels of such a level out of the program.
   if level > T.best_level { panic("the type has no such level") }

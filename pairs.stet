@@ -34,7 +34,10 @@ pub fn PairVersion.map(self, bases: [T], exponents: [T]) -> List<T> {
   require exponents.size == bases.size
 
   claim result.size == bases.size
-  claim every i in 0..bases.size { identical(result[i], @result_for(bases[i], exponents[i])) }
+  tested claim every i in 0..bases.size {
+    identical(result[i], @result_for(bases[i], exponents[i]))
+  }
+
   claim never panics
 
   var out = List.filled(bases.size, T(0.0))
@@ -46,7 +49,7 @@ pub fn PairVersion.map(self, bases: [T], exponents: [T]) -> List<T> {
 pub fn PairVersion.map_into(self, bases: [T], exponents: [T], edit out: [T]) {
   require exponents.size == bases.size, out.size == bases.size
 
-  claim every i in 0..bases.size { identical(out[i], @result_for(bases[i], exponents[i])) }
+  tested claim every i in 0..bases.size { identical(out[i], @result_for(bases[i], exponents[i])) }
   claim never panics
   claim never allocates
 
@@ -62,7 +65,7 @@ pub fn PairVersion.map_into(self, bases: [T], exponents: [T], edit out: [T]) {
 simd fn fill_pairs_at<T: Real, level>(bases: [T], exponents: [T], edit out: [T]) {
   require exponents.size == bases.size, out.size == bases.size
 
-  claim every i in 0..bases.size {
+  tested claim every i in 0..bases.size {
     identical(out[i], result_at<T, level>(:power(exponents[i]), bases[i]))
   }
 

@@ -1,15 +1,14 @@
 // Curves that step smoothly from one value to another.
 import ./exponentials { expand, expand_carefully, expand_less_one, is_moderate, reduce }
 import ./real { Real }
-import ./rows { Kernel }
+import ./rows { Attempt, Kernel }
 
 pub data Logistic<T: Real, level> {}
 
 pub Logistic<T, level> is Kernel<T> {
-  inline fn is_ordinary(self, x: T) -> Bool { is_moderate(x) }
-
-  inline fn quick(self, x: T) -> T {
-    1.0 / (1.0 + expand<T, level>(reduce(-x, level == T.best_level)))
+  inline fn quick(self, x: T) -> Attempt<T> {
+    result = 1.0 / (1.0 + expand<T, level>(reduce(-x, level == T.best_level)))
+    Attempt { result, is_right: is_moderate(x) }
   }
 
   // Far to the left, e^-x would overflow, but the curve has the same digits as e^x.
@@ -22,15 +21,12 @@ pub Logistic<T, level> is Kernel<T> {
 pub data Tanh<T: Real, level> {}
 
 pub Tanh<T, level> is Kernel<T> {
-  inline fn is_ordinary(self, x: T) -> Bool { x.abs() < 32.0 }
-
-  // This works on |x|, so that tanh(-x) is exactly -tanh(x).
-  inline fn quick(self, x: T) -> T {
-    grown = expand_less_one<T, level>(reduce(2.0 * x.abs(), level == T.best_level))
-    with_sign_of(x, grown / (grown + 2.0))
+  // This works on |x|, so that tanh(-x) is exactly -tanh(x). From 32 on, the formula rounds to 1.
+  inline fn quick(self, x: T) -> Attempt<T> {
+    size = if x.abs() > 32.0 { 32.0 } else { x.abs() }
+    grown = expand_less_one<T, level>(reduce(2.0 * size, level == T.best_level))
+    Attempt { result: with_sign_of(x, grown / (grown + 2.0)), is_right: true }
   }
-
-  inline fn careful(self, x: T) -> T { with_sign_of(x, 1.0) }
 }
 
 // A zero or a NaN is returned as it is.
@@ -49,25 +45,25 @@ pub fn Ramp.new(start: T, end: T) -> Ramp<T> {
 
 // Returns a step's value, given its shape from 0 to 1/2. The upper half is a mirror image, since
 // there the polynomial's terms would cancel, and rounding could take it past 1.
-inline fn Ramp.step(self, x: T, lower_half: pure fn(T) -> T) -> T {
+inline fn Ramp.step(self, x: T, lower_half: pure fn(T) -> T) -> Attempt<T> {
   t = x.mul_add(@scale, -@scaled_start) * @inverse_width
   to_edge = if t > 0.5 { 1.0 - t } else { t }
   rise = lower_half(if to_edge <= 0.0 { 0.0 } else { to_edge })
-  if t > 0.5 { 1.0 - rise } else { rise }
+  Attempt { result: if t > 0.5 { 1.0 - rise } else { rise }, is_right: true }
 }
 
 // 3t^2 - 2t^3.
 pub data Smoothstep<T: Real> { ramp: Ramp<T> }
 
 pub Smoothstep<T> is Kernel<T> {
-  inline fn quick(self, x: T) -> T { @ramp.step(x, t => t.mul_add(-2.0, 3.0) * t * t) }
+  inline fn quick(self, x: T) -> Attempt<T> { @ramp.step(x, t => t.mul_add(-2.0, 3.0) * t * t) }
 }
 
 // 6t^5 - 15t^4 + 10t^3.
 pub data Smootherstep<T: Real> { ramp: Ramp<T> }
 
 pub Smootherstep<T> is Kernel<T> {
-  inline fn quick(self, x: T) -> T {
+  inline fn quick(self, x: T) -> Attempt<T> {
     @ramp.step(x, t => t.mul_add(6.0, -15.0).mul_add(t, 10.0) * t * t * t)
   }
 }

@@ -2,7 +2,7 @@
 // rest, which goes to a polynomial.
 import ./coefficients
 import ./real { Real, fair, fine, ln2, log2_e, polynomial, rough, single }
-import ./rows { Kernel }
+import ./rows { Attempt, Kernel }
 
 // The number 2^k * e^rest, where k is an integer and |rest| is at most about ln(2) / 2.
 pub data Reduced<T: Real> { k_plus_rounder: T, rest: T }
@@ -67,30 +67,45 @@ pub inline fn expand_carefully<T: Real, level>(reduced: Reduced<T>) -> T {
 // Whether e^x and e^-x are both well within the normal floats.
 pub inline fn is_moderate<T: Real>(x: T) -> Bool { x.abs() < T.safe_exponent * ln2 }
 
+// Attempts a power of e or of 2, which is right if |x| is below the limit. Far enough to the left,
+// the answer is just 0.
+inline fn attempt_power<T: Real>(x: T, power: T, limit: T) -> Attempt<T> {
+  vanishes = x < -2.0 * limit
+  Attempt {
+    result: if vanishes { 0.0 } else { power },
+    is_right: (if vanishes { 0.0 } else { x.abs() }) < limit,
+  }
+}
+
 pub data Exp<T: Real, level> {}
 
 pub Exp<T, level> is Kernel<T> {
-  inline fn is_ordinary(self, x: T) -> Bool { is_moderate(x) }
-  inline fn quick(self, x: T) -> T { expand<T, level>(reduce(x, level == T.best_level)) }
+  inline fn quick(self, x: T) -> Attempt<T> {
+    attempt_power(x, expand<T, level>(reduce(x, level == T.best_level)), T.safe_exponent * ln2)
+  }
+
   inline fn careful(self, x: T) -> T { expand_carefully<T, level>(reduce(x, true)) }
 }
 
 pub data Exp2<T: Real, level> {}
 
 pub Exp2<T, level> is Kernel<T> {
-  inline fn is_ordinary(self, x: T) -> Bool { x.abs() < T.safe_exponent }
-  inline fn quick(self, x: T) -> T { expand<T, level>(reduce_base_two(x)) }
+  inline fn quick(self, x: T) -> Attempt<T> {
+    attempt_power(x, expand<T, level>(reduce_base_two(x)), T.safe_exponent)
+  }
+
   inline fn careful(self, x: T) -> T { expand_carefully<T, level>(reduce_base_two(x)) }
 }
 
 pub data Expm1<T: Real, level> {}
 
 pub Expm1<T, level> is Kernel<T> {
-  inline fn is_ordinary(self, x: T) -> Bool { is_moderate(x) }
-
-  inline fn quick(self, x: T) -> T {
+  inline fn quick(self, x: T) -> Attempt<T> {
     result = expand_less_one<T, level>(reduce(x, level == T.best_level))
-    if x == 0.0 { x } else { result }  // This keeps the sign of -0.
+    Attempt {
+      result: if x == 0.0 { x } else { result },  // This keeps the sign of -0.
+      is_right: is_moderate(x),
+    }
   }
 
   inline fn careful(self, x: T) -> T { expand_carefully<T, level>(reduce(x, true)) - 1.0 }

@@ -1,13 +1,25 @@
 // Logarithms. The input's bits give a power of two and a factor near 1, which goes to a polynomial.
 import ./coefficients
 import ./real { Real, Split, fair, fine, ln2, log2_e, polynomial, rough, single }
-import ./rows { Kernel }
+import ./rows { Attempt, Kernel }
 
 const log10_2 = 0.3010299956639812
 const log10_e = 0.4342944819032518
 
-pub inline fn is_positive_normal<T: Real>(x: T) -> Bool {
-  (x >= T.smallest_normal()) & (x < T.infinity())
+// Like clamp, but NaN becomes low. Taking the bits of a float is free if it can't be NaN.
+inline fn confine<T: Real>(x: T, low: T, high: T) -> T {
+  raised = if x > low { x } else { low }
+  if raised < high { raised } else { high }
+}
+
+// Attempts a logarithm, which is right for 0 and for the positive normal floats.
+inline fn attempt_log<T: Real>(x: T, log_of: pure fn(Split<T>) -> T) -> Attempt<T> {
+  normal = confine(x, T.smallest_normal(), T.max_value())
+  result = log_of(T.split(normal))
+  Attempt {
+    result: if x == 0.0 { -T.infinity() } else { result },
+    is_right: x == if x == 0.0 { 0.0 } else { normal },
+  }
 }
 
 // Splits a number that's positive and finite, even if it's subnormal.
@@ -65,39 +77,38 @@ inline fn log10_of<T: Real, level>(split: Split<T>) -> T {
 pub data Ln<T: Real, level> {}
 
 pub Ln<T, level> is Kernel<T> {
-  inline fn is_ordinary(self, x: T) -> Bool { is_positive_normal(x) }
-  inline fn quick(self, x: T) -> T { ln_of<T, level>(T.split(x)) }
+  inline fn quick(self, x: T) -> Attempt<T> { attempt_log(x, split => ln_of<T, level>(split)) }
   inline fn careful(self, x: T) -> T { or_special(x, ln_of<T, level>(split_carefully(x))) }
 }
 
 pub data Log2<T: Real, level> {}
 
 pub Log2<T, level> is Kernel<T> {
-  inline fn is_ordinary(self, x: T) -> Bool { is_positive_normal(x) }
-  inline fn quick(self, x: T) -> T { log2_of<T, level>(T.split(x)) }
+  inline fn quick(self, x: T) -> Attempt<T> { attempt_log(x, split => log2_of<T, level>(split)) }
   inline fn careful(self, x: T) -> T { or_special(x, log2_of<T, level>(split_carefully(x))) }
 }
 
 pub data Log10<T: Real, level> {}
 
 pub Log10<T, level> is Kernel<T> {
-  inline fn is_ordinary(self, x: T) -> Bool { is_positive_normal(x) }
-  inline fn quick(self, x: T) -> T { log10_of<T, level>(T.split(x)) }
+  inline fn quick(self, x: T) -> Attempt<T> { attempt_log(x, split => log10_of<T, level>(split)) }
   inline fn careful(self, x: T) -> T { or_special(x, log10_of<T, level>(split_carefully(x))) }
 }
 
 pub data Log1p<T: Real, level> {}
 
 pub Log1p<T, level> is Kernel<T> {
-  // Above 1e30, adding 1 makes no difference.
-  inline fn is_ordinary(self, x: T) -> Bool { (x > -1.0) & (x < 1e30) }
-
-  // 1 + x has lost digits, so it only gives the exponent, and f is worked out from x itself.
-  inline fn quick(self, x: T) -> T {
-    exponent = T.split(1.0 + x).exponent
+  // 1 + x has lost digits, so it only gives the exponent, and f is worked out from x itself. Above
+  // 1e30, adding 1 makes no difference.
+  inline fn quick(self, x: T) -> Attempt<T> {
+    sum = confine(1.0 + x, T.smallest_normal(), 1e30)
+    exponent = T.split(sum).exponent
     scale = T.two_to(T.rounder - exponent)
     result = ln_of<T, level>(Split { exponent, f: x.mul_add(scale, scale - 1.0) })
-    if x == 0.0 { x } else { result }  // This keeps the sign of -0.
+    Attempt {
+      result: if x == 0.0 { x } else { result },  // This keeps the sign of -0.
+      is_right: sum == 1.0 + x,
+    }
   }
 
   inline fn careful(self, x: T) -> T { or_special(1.0 + x, ln_of<T, level>(T.split(x))) }

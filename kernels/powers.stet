@@ -4,9 +4,9 @@
 // logarithm from the level above, and the best level works out one that's longer than a float.
 import ./coefficients
 import ./exponentials { Reduced, expand, expand_carefully, reduce }
-import ./logarithms { is_positive_normal, ln_of, or_special, split_carefully }
+import ./logarithms { ln_of, or_special, split_carefully }
 import ./real { Real, Split, ln2, polynomial }
-import ./rows { Kernel }
+import ./rows { Attempt, Kernel }
 
 // The sum of two floats, where low is about the size of high's last digit.
 data Long<T: Real> { high: T, low: T }
@@ -74,15 +74,17 @@ inline fn reduce_power<T: Real, level>(ln: Long<T>, exponent: T) -> Reduced<T> {
 pub data Power<T: Real, level> { exponent: T }
 
 pub Power<T, level> is Kernel<T> {
-  // |log2(x)| is at most the split's |exponent| + 2|f|.
-  inline fn is_ordinary(self, x: T) -> Bool {
-    split = T.split(x)
-    largest_log2 = split.f.abs().mul_add(2.0, split.exponent.abs()) * @exponent.abs()
-    is_positive_normal(x) & (largest_log2 < T.safe_exponent)
-  }
-
-  inline fn quick(self, x: T) -> T {
-    expand<T, level>(reduce_power<T, level>(ln_for_power<T, level>(T.split(x)), @exponent))
+  // Unless x is a positive normal float, its split has an exponent beyond safe_exponent. So one
+  // test of the logarithm covers both x and its power.
+  inline fn quick(self, x: T) -> Attempt<T> {
+    ln = ln_for_power<T, level>(T.split(x))
+    result = expand<T, level>(reduce_power<T, level>(ln, @exponent))
+    vanishes = T.is_plus_zero(x, @exponent > 0.0)
+    stretch = if @exponent.abs() < 1.0 { 1.0 } else { @exponent.abs() }
+    Attempt {
+      result: if vanishes { 0.0 } else { result },
+      is_right: (if vanishes { 0.0 } else { ln.high.abs() }) * stretch < T.safe_exponent * ln2,
+    }
   }
 
   // The special cases are those of C's pow.

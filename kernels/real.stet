@@ -39,6 +39,9 @@ pub trait Real: Float + Ordered {
 
   // Whether x is negative or -0.
   has_minus_sign(x: Self) -> Bool uses nothing
+
+  // Whether x is 0 and not -0, given that it's wanted. That takes just one comparison.
+  is_plus_zero(x: Self, is_wanted: Bool) -> Bool uses nothing
 }
 
 pub F64 is Real {
@@ -59,6 +62,10 @@ pub F64 is Real {
   }
 
   inline fn has_minus_sign(x: F64) -> Bool { Int.wrap(x.bits()) < 0 }
+
+  inline fn is_plus_zero(x: F64, is_wanted: Bool) -> Bool {
+    x.bits() < if is_wanted { u64(1) } else { 0 }
+  }
 }
 
 pub F32 is Real {
@@ -79,6 +86,10 @@ pub F32 is Real {
   }
 
   inline fn has_minus_sign(x: F32) -> Bool { i32.wrap(x.bits()) < 0 }
+
+  inline fn is_plus_zero(x: F32, is_wanted: Bool) -> Bool {
+    x.bits() < if is_wanted { u32(1) } else { 0 }
+  }
 }
 
 // Evaluates a polynomial by Horner's rule.

@@ -3,28 +3,31 @@ import ./real { Real }
 
 const row_size = 16
 
+// A quick formula's result, which is harmless nonsense unless it's right. Make is_right a single
+// comparison, since `and` and `or` cost several instructions each in SIMD lanes.
+pub data Attempt<T: Real> { result: T, is_right: Bool }
+
 // One version of one function. Its members have no loops and no branches that skip work, so that
 // they can run in SIMD lanes.
 pub trait Kernel<T: Real>: Plain {
-  // By default, the quick formula suits every input.
-  inline is_ordinary(self, _x: T) -> Bool uses nothing { true }
+  // Tries a formula that suits everyday inputs, including a probability of 0 or a score of minus
+  // infinity.
+  quick(self, x: T) -> Attempt<T> uses nothing
 
-  // The result for an ordinary input. It's harmless nonsense for any other.
-  quick(self, x: T) -> T uses nothing
-
-  // The result for any other input.
-  inline careful(self, x: T) -> T uses nothing { @quick(x) }
+  // The result for an input that quick gets wrong. By default, there are none.
+  inline careful(self, x: T) -> T uses nothing { @quick(x).result }
 }
 
 // What a kernel gives for a number. The number alone chooses the formula, and never its neighbors.
 pub inline fn result_of<T: Real, K: Kernel<T>>(kernel: K, x: T) -> T {
-  if kernel.is_ordinary(x) { kernel.quick(x) } else { kernel.careful(x) }
+  attempt = kernel.quick(x)
+  if attempt.is_right { attempt.result } else { kernel.careful(x) }
 }
 
 pub simd fn fill<T: Real, K: Kernel<T>>(kernel: K, xs: [T], edit out: [T]) {
   require out.size == xs.size
 
-  claim every i in 0..xs.size { identical(out[i], result_of(kernel, xs[i])) }
+  tested claim every i in 0..xs.size { identical(out[i], result_of(kernel, xs[i])) }
 
   fill_by(xs, edit out, _ => kernel)
 }
@@ -33,7 +36,7 @@ pub simd fn fill<T: Real, K: Kernel<T>>(kernel: K, xs: [T], edit out: [T]) {
 pub inline fn fill_by<T: Real, K: Kernel<T>>(xs: [T], edit out: [T], kernel_at: pure fn(Int) -> K) {
   require out.size == xs.size
 
-  claim every i in 0..xs.size { identical(out[i], result_of(kernel_at(i), xs[i])) }
+  tested claim every i in 0..xs.size { identical(out[i], result_of(kernel_at(i), xs[i])) }
 
   if xs.size < row_size {
     for i, x in xs { out[i] = result_of(kernel_at(i), x) }
@@ -58,8 +61,8 @@ inline fn fill_row<T: Real, K: Kernel<T>>(
 ) {
   require at + row_size <= xs.size, out.size == xs.size
 
-  claim every i in at..at + row_size { identical(out[i], result_of(kernel_at(i), xs[i])) }
-  claim every i in 0..at { identical(out[i], (old out)[i]) }
+  tested claim every i in at..at + row_size { identical(out[i], result_of(kernel_at(i), xs[i])) }
+  tested claim every i in 0..at { identical(out[i], (old out)[i]) }
 
   var inputs: [T; row_size] = [0.0; row_size], results: [T; row_size] = [0.0; row_size]
   var unusual: u32 = 0
@@ -70,17 +73,17 @@ inline fn fill_row<T: Real, K: Kernel<T>>(
   }
 
   for k in 0..row_size {
-    invariant if unusual == 0 {
-      every j in 0..k { kernel_at(at + j).is_ordinary(inputs[j]) }
+    invariant every j in 0..k {
+      identical(results[j], kernel_at(at + j).quick(inputs[j]).result)
     }
 
-    unusual |= if kernel_at(at + k).is_ordinary(inputs[k]) { 0 } else { u32(1) << k }
-  }
+    invariant if unusual == 0 {
+      every j in 0..k { kernel_at(at + j).quick(inputs[j]).is_right }
+    }
 
-  for k in 0..row_size {
-    invariant every j in 0..k { identical(results[j], kernel_at(at + j).quick(inputs[j])) }
-
-    results[k] = kernel_at(at + k).quick(inputs[k])
+    attempt = kernel_at(at + k).quick(inputs[k])
+    results[k] = attempt.result
+    unusual |= if attempt.is_right { 0 } else { u32(1) << k }
   }
 
   if unusual != 0 {
@@ -89,11 +92,7 @@ inline fn fill_row<T: Real, K: Kernel<T>>(
         identical(results[j], result_of(kernel_at(at + j), inputs[j]))
       }
 
-      invariant every j in k..row_size { identical(results[j], kernel_at(at + j).quick(inputs[j])) }
-
-      kernel = kernel_at(at + k)
-      careful = kernel.careful(inputs[k])
-      results[k] = if kernel.is_ordinary(inputs[k]) { results[k] } else { careful }
+      results[k] = result_of(kernel_at(at + k), inputs[k])
     }
   }
 
