@@ -199,7 +199,7 @@ fn fill_at<T: Real, level>(function: Function<T>, xs: [T], edit out: [T]) {
     :log2 => fill(Log2<T, level> {}, xs, edit out)
     :log10 => fill(Log10<T, level> {}, xs, edit out)
     :log1p => fill(Log1p<T, level> {}, xs, edit out)
-    :power(exponent) => fill(Power<T, level> { exponent }, xs, edit out)
+    :power(exponent) => fill(Power<T, level>(exponent), xs, edit out)
     :logistic => fill(Logistic<T, level> {}, xs, edit out)
     :tanh => fill(Tanh<T, level> {}, xs, edit out)
     :smoothstep(start, end) => fill(Smoothstep { ramp: Ramp(start, end) }, xs, edit out)

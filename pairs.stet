@@ -70,5 +70,5 @@ simd fn fill_pairs_at<T: Real, level>(bases: [T], exponents: [T], edit out: [T])
   }
 
   if level > T.best_level { panic("the type has no such level") }
-  fill_by(bases, edit out, i => Power<T, level> { exponent: exponents[i] })
+  fill_by(bases, edit out, i => Power<T, level>(exponents[i]))
 }

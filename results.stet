@@ -27,7 +27,7 @@ spec fn result_at<T: Real, level>(function: Function<T>, x: T) -> T {
     :log2 => result_of(Log2<T, level> {}, x)
     :log10 => result_of(Log10<T, level> {}, x)
     :log1p => result_of(Log1p<T, level> {}, x)
-    :power(exponent) => result_of(Power<T, level> { exponent }, x)
+    :power(exponent) => result_of(Power<T, level>(exponent), x)
     :logistic => result_of(Logistic<T, level> {}, x)
     :tanh => result_of(Tanh<T, level> {}, x)
     :smoothstep(start, end) => result_of(Smoothstep { ramp: Ramp(start, end) }, x)

@@ -1,13 +1,13 @@
 // Curves that step smoothly from one value to another.
-import ./exponentials { expand, expand_carefully, expand_less_one, is_moderate, reduce }
-import ./real { Real }
+import ./exponentials { expand_carefully, expand_less_one, expand_plus_one, is_moderate, reduce }
+import ./real { Real, without_nan }
 import ./rows { Attempt, Kernel }
 
 pub data Logistic<T: Real, level> {}
 
 pub Logistic<T, level> is Kernel<T> {
   inline fn quick(self, x: T) -> Attempt<T> {
-    result = 1.0 / (1.0 + expand<T, level>(reduce(-x, level == T.best_level)))
+    result = 1.0 / expand_plus_one<T, level>(reduce(-x, level == T.best_level))
     Attempt { result, is_right: is_moderate(x) }
   }
 
@@ -25,13 +25,12 @@ pub Tanh<T, level> is Kernel<T> {
   inline fn quick(self, x: T) -> Attempt<T> {
     size = if x.abs() > 32.0 { 32.0 } else { x.abs() }
     grown = expand_less_one<T, level>(reduce(2.0 * size, level == T.best_level))
-    Attempt { result: with_sign_of(x, grown / (grown + 2.0)), is_right: true }
+    ratio = grown / (grown + 2.0)
+    Attempt {
+      result: if T.has_minus_sign(without_nan(x)) { -ratio } else { ratio },
+      is_right: true,
+    }
   }
-}
-
-// A zero or a NaN is returned as it is.
-inline fn with_sign_of<T: Real>(x: T, size: T) -> T {
-  if x > 0.0 { size } else if x < 0.0 { -size } else { x }
 }
 
 // Maps one edge to 0 and the other to 1. The inputs are first scaled by a power of two, so that

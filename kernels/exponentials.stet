@@ -46,6 +46,11 @@ pub inline fn expand<T: Real, level>(reduced: Reduced<T>) -> T {
   exp_near_zero<T, level>(reduced.rest) * T.two_to(reduced.k_plus_rounder)
 }
 
+// Returns the number plus 1, provided that |k| is at most safe_exponent.
+pub inline fn expand_plus_one<T: Real, level>(reduced: Reduced<T>) -> T {
+  exp_near_zero<T, level>(reduced.rest).mul_add(T.two_to(reduced.k_plus_rounder), 1.0)
+}
+
 // Returns the number less 1, provided that |k| is at most safe_exponent. Near 0, no digits cancel.
 pub inline fn expand_less_one<T: Real, level>(reduced: Reduced<T>) -> T {
   r = reduced.rest

@@ -6,7 +6,7 @@ import ./rows { Attempt, Kernel }
 const log10_2 = 0.3010299956639812
 const log10_e = 0.4342944819032518
 
-// Like clamp, but NaN becomes low. Taking the bits of a float is free if it can't be NaN.
+// Like clamp, but NaN becomes low, and so the result's bits cost nothing.
 inline fn confine<T: Real>(x: T, low: T, high: T) -> T {
   raised = if x > low { x } else { low }
   if raised < high { raised } else { high }

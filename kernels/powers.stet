@@ -5,7 +5,7 @@
 import ./coefficients
 import ./exponentials { Reduced, expand, expand_carefully, reduce }
 import ./logarithms { ln_of, or_special, split_carefully }
-import ./real { Real, Split, ln2, polynomial }
+import ./real { Real, Split, ln2, polynomial, without_nan }
 import ./rows { Attempt, Kernel }
 
 // The sum of two floats, where low is about the size of high's last digit.
@@ -25,7 +25,8 @@ inline fn long_product<T: Real>(a: Long<T>, b: T) -> Long<T> {
 // Returns a logarithm with about 11 bits more than T has. With s = f / (1 + f/2), ln(1 + f) is
 // s + s^3 (1/12 + s^2/80 + ...), and only the terms from s^5 on are small enough to round.
 inline fn long_ln<T: Real>(split: Split<T>) -> Long<T> {
-  divisor = long_sum(T(1), 0.5 * split.f)
+  high = split.f.mul_add(0.5, 1.0)
+  divisor = Long { high, low: split.f.mul_add(0.5, 1.0 - high) }
   inverse = 1.0 / divisor.high
   s = split.f * inverse
   s_low = (-s).mul_add(divisor.low, (-s).mul_add(divisor.high, split.f)) * inverse
@@ -71,19 +72,34 @@ inline fn reduce_power<T: Real, level>(ln: Long<T>, exponent: T) -> Reduced<T> {
   Reduced { ..reduced, rest: reduced.rest + product.low }
 }
 
-pub data Power<T: Real, level> { exponent: T }
+// The last two fields follow from the exponent, and are here so that a loop needn't work them out.
+pub type Power<T: Real, level> {
+  exponent: T,
+  // The larger of 1 and |exponent|.
+  stretch: T,
+  // The base whose power is simply 0. That's 0 if the exponent is positive, and otherwise a number
+  // that without_nan never gives.
+  vanishing_base: T,
+}
+
+pub inline fn Power.new(exponent: T) -> Power<T, level> {
+  Power {
+    exponent,
+    stretch: if exponent.abs() < 1.0 { 1.0 } else { exponent.abs() },
+    vanishing_base: if exponent > 0.0 { 0.0 } else { -2.0 },
+  }
+}
 
 pub Power<T, level> is Kernel<T> {
   // Unless x is a positive normal float, its split has an exponent beyond safe_exponent. So one
   // test of the logarithm covers both x and its power.
   inline fn quick(self, x: T) -> Attempt<T> {
-    ln = ln_for_power<T, level>(T.split(x))
+    ln = ln_for_power<T, level>(T.split(without_nan(x)))
     result = expand<T, level>(reduce_power<T, level>(ln, @exponent))
-    vanishes = T.is_plus_zero(x, @exponent > 0.0)
-    stretch = if @exponent.abs() < 1.0 { 1.0 } else { @exponent.abs() }
+    vanishes = T.has_same_bits(without_nan(x), @vanishing_base)
     Attempt {
       result: if vanishes { 0.0 } else { result },
-      is_right: (if vanishes { 0.0 } else { ln.high.abs() }) * stretch < T.safe_exponent * ln2,
+      is_right: (if vanishes { 0.0 } else { ln.high.abs() * @stretch }) < T.safe_exponent * ln2,
     }
   }
 

@@ -27,21 +27,20 @@ pub trait Real: Float + Ordered {
   // sum's lowest bits.
   const rounder: Self
 
-  // Returns 2^k, given k + rounder. It's nonsense unless 2^k is a normal float.
+  // Returns 2^k, given k + rounder. It's nonsense unless 2^k is a normal float. Its lower limit is
+  // there for the same reason as without_nan's.
   two_to(rounded: Self) -> Self uses nothing
 
   // Splits x with no rounding. It's nonsense unless x is a positive normal float.
   //
-  // The bits are shifted up so that sqrt(1/2) lands on 1, and the exponent field then has the
-  // answer. That becomes a float by way of the low bits of a large one, as AVX2 can't convert an
-  // Int.
+  // Subtracting the bits of sqrt(1/2) leaves the exponent in the top bits.
   split(x: Self) -> Split<Self> uses nothing
 
   // Whether x is negative or -0.
   has_minus_sign(x: Self) -> Bool uses nothing
 
-  // Whether x is 0 and not -0, given that it's wanted. That takes just one comparison.
-  is_plus_zero(x: Self, is_wanted: Bool) -> Bool uses nothing
+  // Like ==, but it tells 0 from -0.
+  has_same_bits(a: Self, b: Self) -> Bool uses nothing
 }
 
 pub F64 is Real {
@@ -50,22 +49,21 @@ pub F64 is Real {
   safe_exponent = 1020.0
   rounder = F64((3 << 51) + 1023)
 
-  inline fn two_to(rounded: F64) -> F64 { F64.from_bits(rounded.bits() <<% 52) }
+  inline fn two_to(rounded: F64) -> F64 {
+    F64.from_bits(rounded.max_ignoring_nan(F64(3 << 51)).bits() <<% 52)
+  }
 
   inline fn split(x: F64) -> Split<F64> {
     root_half: u64 = 0x3fe6_a09e_667f_3bcd
-    shifted = x.bits() +% ((1023 << 52) - root_half)
+    shifted = x.bits() -% root_half
     Split {
-      exponent: F64.from_bits((shifted >> 52) | ((1023 + 52) << 52)) - F64((1 << 52) + 1023),
+      exponent: F64(Int.wrap(shifted) >> 52),
       f: F64.from_bits((shifted & ((1 << 52) - 1)) +% root_half) - 1.0,
     }
   }
 
   inline fn has_minus_sign(x: F64) -> Bool { Int.wrap(x.bits()) < 0 }
-
-  inline fn is_plus_zero(x: F64, is_wanted: Bool) -> Bool {
-    x.bits() < if is_wanted { u64(1) } else { 0 }
-  }
+  inline fn has_same_bits(a: F64, b: F64) -> Bool { a.bits() == b.bits() }
 }
 
 pub F32 is Real {
@@ -74,23 +72,26 @@ pub F32 is Real {
   safe_exponent = 124.0
   rounder = F32((3 << 22) + 127)
 
-  inline fn two_to(rounded: F32) -> F32 { F32.from_bits(rounded.bits() <<% 23) }
+  inline fn two_to(rounded: F32) -> F32 {
+    F32.from_bits(rounded.max_ignoring_nan(F32(3 << 22)).bits() <<% 23)
+  }
 
   inline fn split(x: F32) -> Split<F32> {
     root_half: u32 = 0x3f35_04f3
-    shifted = x.bits() +% ((127 << 23) - root_half)
+    shifted = x.bits() -% root_half
     Split {
-      exponent: F32.from_bits((shifted >> 23) | ((127 + 23) << 23)) - F32((1 << 23) + 127),
+      exponent: F32(i32.wrap(shifted) >> 23),
       f: F32.from_bits((shifted & ((1 << 23) - 1)) +% root_half) - 1.0,
     }
   }
 
   inline fn has_minus_sign(x: F32) -> Bool { i32.wrap(x.bits()) < 0 }
-
-  inline fn is_plus_zero(x: F32, is_wanted: Bool) -> Bool {
-    x.bits() < if is_wanted { u32(1) } else { 0 }
-  }
+  inline fn has_same_bits(a: F32, b: F32) -> Bool { a.bits() == b.bits() }
 }
+
+// Turns NaN, and any number below -1, into -1. The bits of a float that may be NaN cost two
+// instructions, and this costs one.
+pub inline fn without_nan<T: Real>(x: T) -> T { x.max_ignoring_nan(-1.0) }
 
 // Evaluates a polynomial by Horner's rule.
 pub inline fn polynomial<T: Real, n>(x: T, coefficients: [F64; n]) -> T {
