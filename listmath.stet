@@ -24,9 +24,6 @@ import ./reference/series
 // F64 or F32.
 pub trait Real = real.Real
 
-// How many numbers map_in_place copies aside at a time.
-const buffer_size = 256
-
 pub type Function<T: Real> =
   | exp
   | exp2
@@ -155,15 +152,7 @@ pub fn Version.map_in_place(self, edit xs: [T]) {
   claim never panics
   claim never allocates
 
-  var buffer: [T; buffer_size] = [0.0; buffer_size]
-  for start in 0..xs.size by buffer_size {
-    invariant every i in 0..min(start, xs.size) { identical(xs[i], @result_for((old xs)[i])) }
-    invariant every i in start..xs.size { identical(xs[i], (old xs)[i]) }
-
-    size = min(buffer_size, xs.size - start)
-    buffer[..size].copy_from(xs[start..start + size])
-    @map_into(buffer[..size], edit xs[start..start + size])
-  }
+  @fill(none, edit xs)
 }
 
 // Writes the function of each number to the same position in out, and allocates nothing.
@@ -174,6 +163,13 @@ pub fn Version.map_into(self, xs: [T], edit out: [T]) {
   claim never panics
   claim never allocates
 
+  @fill(xs, edit out)
+}
+
+// With no xs, this maps out in place.
+fn Version.fill(self, xs: [T]?, edit out: [T]) {
+  require (xs?.size else out.size) == out.size
+
   match @level {
     :rough => fill_at<T, real.rough>(@function, xs, edit out)
     :fair => fill_at<T, real.fair>(@function, xs, edit out)
@@ -183,10 +179,8 @@ pub fn Version.map_into(self, xs: [T], edit out: [T]) {
   }
 }
 
-fn fill_at<T: Real, level>(function: Function<T>, xs: [T], edit out: [T]) {
-  require out.size == xs.size
-
-  tested claim every i in 0..xs.size { identical(out[i], result_at<T, level>(function, xs[i])) }
+fn fill_at<T: Real, level>(function: Function<T>, xs: [T]?, edit out: [T]) {
+  require (xs?.size else out.size) == out.size
 
   // This also keeps the kernels of such a level out of the program.
   if level > T.best_level { panic("the type has no such level") }

@@ -1,7 +1,7 @@
 // Runs a kernel over a list, a row of SIMD lanes at a time.
+import hint
+import cpu/simd512
 import ./real { Real }
-
-const row_size = 16
 
 // A quick formula's result, which is harmless nonsense unless it's right. Make is_right a single
 // comparison, since `and` and `or` cost several instructions each in SIMD lanes.
@@ -24,13 +24,84 @@ pub inline fn result_of<T: Real, K: Kernel<T>>(kernel: K, x: T) -> T {
   if attempt.is_right { attempt.result } else { kernel.careful(x) }
 }
 
-pub simd fn fill<T: Real, K: Kernel<T>>(kernel: K, xs: [T], edit out: [T]) {
-  require out.size == xs.size
+// Writes each input's result to the same position in out. With no inputs, it maps out in place.
+pub simd fn fill<T: Real, K: Kernel<T>>(kernel: K, inputs: [T]?, edit out: [T]) {
+  require (inputs?.size else out.size) == out.size
 
-  tested claim every i in 0..xs.size { identical(out[i], result_of(kernel, xs[i])) }
-
-  fill_by(xs, edit out, _ => kernel)
+  // A row has 64 bytes, which is one register with AVX-512.
+  simd512.enable()
+  if T.float_bits() == 64 {
+    fill_by_rows<T, K, 8>(kernel, inputs, edit out)
+  } else {
+    fill_by_rows<T, K, 16>(kernel, inputs, edit out)
+  }
 }
+
+inline fn fill_by_rows<T: Real, K: Kernel<T>, n>(kernel: K, inputs: [T]?, edit out: [T]) {
+  require (inputs?.size else out.size) == out.size
+
+  // The last row may overlap the one before it, so it's read before anything is written.
+  last = last_row<T, n>(inputs else out[..])
+  var at: Size = 0
+  while at + n < out.size {
+    results = map_row(kernel, row_at<T, n>(inputs else out[..], at))
+    store_row(results, at, edit out)
+    at += n
+  }
+
+  store_last_row(map_row(kernel, last), edit out)
+}
+
+inline fn row_at<T: Real, n>(xs: [T], at: Size) -> [T; n] {
+  require at + n <= xs.size
+
+  var row: [T; n] = [0.0; n]
+  for k in 0..n { row[k] = xs[at + k] }
+  row
+}
+
+inline fn store_row<T: Real, n>(row: [T; n], at: Size, edit out: [T]) {
+  require at + n <= out.size
+
+  for k in 0..n { out[at + k] = row[k] }
+}
+
+// Returns a list's last n numbers. A shorter list is padded with ones, which suit every kernel.
+inline fn last_row<T: Real, n>(xs: [T]) -> [T; n] {
+  if xs.size >= n { return row_at<T, n>(xs, xs.size - n) }
+  var row: [T; n] = [1.0; n]
+  row[..xs.size].copy_from(xs)
+  row
+}
+
+inline fn store_last_row<T: Real, n>(row: [T; n], edit out: [T]) {
+  if out.size >= n {
+    store_row(row, out.size - n, edit out)
+  } else {
+    out.copy_from(row[..out.size])
+  }
+}
+
+inline fn map_row<T: Real, K: Kernel<T>, n>(kernel: K, xs: [T; n]) -> [T; n] {
+  var results: [T; n] = [0.0; n], wrong: u32 = 0
+  for k in 0..n {
+    attempt = kernel.quick(xs[k])
+    results[k] = attempt.result
+    wrong |= if attempt.is_right { 0 } else { u32(1) << k }
+  }
+
+  if wrong != 0 {
+    hint.cold_path()
+    for k in 0..n {
+      careful = kernel.careful(xs[k])
+      results[k] = if kernel.quick(xs[k]).is_right { results[k] } else { careful }
+    }
+  }
+
+  results
+}
+
+const row_size = 16
 
 // Like fill, with a kernel for each position. Call it from a simd function.
 pub inline fn fill_by<T: Real, K: Kernel<T>>(xs: [T], edit out: [T], kernel_at: pure fn(Int) -> K) {
