@@ -14,9 +14,10 @@ import random { Rng }
 import ./kernels/curves { Logistic, Ramp, Smootherstep, Smoothstep, Tanh }
 import ./kernels/exponentials { Exp, Exp2, Expm1 }
 import ./kernels/logarithms { Ln, Log10, Log1p, Log2 }
+import ./kernels/power_rows { fill_pairs, fill_powers }
 import ./kernels/powers { Power }
 import ./kernels/real
-import ./kernels/rows { fill, fill_by, result_of }
+import ./kernels/rows { fill, result_of }
 import ./reference/exact { Exact }
 import ./reference/inputs
 import ./reference/series
@@ -193,7 +194,7 @@ fn fill_at<T: Real, level>(function: Function<T>, xs: [T]?, edit out: [T]) {
     :log2 => fill(Log2<T, level> {}, xs, edit out)
     :log10 => fill(Log10<T, level> {}, xs, edit out)
     :log1p => fill(Log1p<T, level> {}, xs, edit out)
-    :power(exponent) => fill(Power<T, level>(exponent), xs, edit out)
+    :power(exponent) => fill_powers(Power<T, level>(exponent), xs, edit out)
     :logistic => fill(Logistic<T, level> {}, xs, edit out)
     :tanh => fill(Tanh<T, level> {}, xs, edit out)
     :smoothstep(start, end) => fill(Smoothstep { ramp: Ramp(start, end) }, xs, edit out)

@@ -62,7 +62,7 @@ pub fn PairVersion.map_into(self, bases: [T], exponents: [T], edit out: [T]) {
   }
 }
 
-simd fn fill_pairs_at<T: Real, level>(bases: [T], exponents: [T], edit out: [T]) {
+fn fill_pairs_at<T: Real, level>(bases: [T], exponents: [T], edit out: [T]) {
   require exponents.size == bases.size, out.size == bases.size
 
   tested claim every i in 0..bases.size {
@@ -70,5 +70,5 @@ simd fn fill_pairs_at<T: Real, level>(bases: [T], exponents: [T], edit out: [T])
   }
 
   if level > T.best_level { panic("the type has no such level") }
-  fill_by(bases, edit out, i => Power<T, level>(exponents[i]))
+  fill_pairs<T, level>(bases, exponents, edit out)
 }

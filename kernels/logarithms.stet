@@ -38,8 +38,18 @@ pub inline fn or_special<T: Real>(x: T, computed: T) -> T {
   }
 }
 
-// Returns ln(1 + f), for the f of a Split. It's f plus a multiple of f, so it's exactly 0 at 0.
-inline fn ln_near_one<T: Real, level>(f: T) -> T {
+// A Split with the quotient that its logarithm needs, if any. Dividing is slow, so it's a step of
+// its own.
+pub data Divided<T: Real> { exponent: T, f: T, quotient: T }
+
+pub inline fn divide<T: Real, level>(split: Split<T>) -> Divided<T> {
+  quotient = if level > single { split.f / (2.0 + split.f) } else { 0.0 }
+  Divided { exponent: split.exponent, f: split.f, quotient }
+}
+
+// Returns ln(1 + f). It's f plus a multiple of f, so it's exactly 0 at 0.
+inline fn ln_near_one<T: Real, level>(parts: Divided<T>) -> T {
+  f = parts.f
   if level == rough {
     f.mul_add(f * polynomial(f, coefficients.ln_rough), f)
   } else if level == fair {
@@ -48,7 +58,7 @@ inline fn ln_near_one<T: Real, level>(f: T) -> T {
     f.mul_add(f * polynomial(f, coefficients.ln_single), f)
   } else {
     // A division is cheaper than the 10 to 14 terms that it saves here.
-    s = f / (2.0 + f)
+    s = parts.quotient
     z = s * s
     tail = if level == fine {
       polynomial(z, coefficients.atanh_fine)
@@ -60,18 +70,22 @@ inline fn ln_near_one<T: Real, level>(f: T) -> T {
   }
 }
 
-pub inline fn ln_of<T: Real, level>(split: Split<T>) -> T {
-  small = ln_near_one<T, level>(split.f)
-  rest = if level == T.best_level { split.exponent.mul_add(T.ln2_low, small) } else { small }
-  split.exponent.mul_add(ln2, rest)
+pub inline fn ln_of_divided<T: Real, level>(parts: Divided<T>) -> T {
+  small = ln_near_one<T, level>(parts)
+  rest = if level == T.best_level { parts.exponent.mul_add(T.ln2_low, small) } else { small }
+  parts.exponent.mul_add(ln2, rest)
+}
+
+inline fn ln_of<T: Real, level>(split: Split<T>) -> T {
+  ln_of_divided<T, level>(divide<T, level>(split))
 }
 
 inline fn log2_of<T: Real, level>(split: Split<T>) -> T {
-  ln_near_one<T, level>(split.f).mul_add(log2_e, split.exponent)
+  ln_near_one<T, level>(divide<T, level>(split)).mul_add(log2_e, split.exponent)
 }
 
 inline fn log10_of<T: Real, level>(split: Split<T>) -> T {
-  split.exponent.mul_add(log10_2, ln_near_one<T, level>(split.f) * log10_e)
+  split.exponent.mul_add(log10_2, ln_near_one<T, level>(divide<T, level>(split)) * log10_e)
 }
 
 pub data Ln<T: Real, level> {}

@@ -4,12 +4,12 @@
 // logarithm from the level above, and the best level works out one that's longer than a float.
 import ./coefficients
 import ./exponentials { Reduced, expand, expand_carefully, reduce }
-import ./logarithms { ln_of, or_special, split_carefully }
+import ./logarithms { Divided, divide, ln_of_divided, or_special, split_carefully }
 import ./real { Real, Split, ln2, polynomial, without_nan }
 import ./rows { Attempt, Kernel }
 
 // The sum of two floats, where low is about the size of high's last digit.
-data Long<T: Real> { high: T, low: T }
+pub data Long<T: Real> { high: T, low: T }
 
 // Adds with no rounding, provided that large is 0 or no smaller than small.
 inline fn long_sum<T: Real>(large: T, small: T) -> Long<T> {
@@ -24,12 +24,12 @@ inline fn long_product<T: Real>(a: Long<T>, b: T) -> Long<T> {
 
 // Returns a logarithm with about 11 bits more than T has. With s = f / (1 + f/2), ln(1 + f) is
 // s + s^3 (1/12 + s^2/80 + ...), and only the terms from s^5 on are small enough to round.
-inline fn long_ln<T: Real>(split: Split<T>) -> Long<T> {
-  high = split.f.mul_add(0.5, 1.0)
-  divisor = Long { high, low: split.f.mul_add(0.5, 1.0 - high) }
-  inverse = 1.0 / divisor.high
-  s = split.f * inverse
-  s_low = (-s).mul_add(divisor.low, (-s).mul_add(divisor.high, split.f)) * inverse
+inline fn long_ln<T: Real>(parts: Divided<T>) -> Long<T> {
+  high = parts.f.mul_add(0.5, 1.0)
+  divisor = Long { high, low: parts.f.mul_add(0.5, 1.0 - high) }
+  inverse = parts.quotient
+  s = parts.f * inverse
+  s_low = (-s).mul_add(divisor.low, (-s).mul_add(divisor.high, parts.f)) * inverse
 
   z = s * s
   cube = long_product(Long { high: z, low: s.mul_add(s, -z) }, s)
@@ -46,7 +46,7 @@ inline fn long_ln<T: Real>(split: Split<T>) -> Long<T> {
   cubic = long_product(cube, factor)
 
   // The exponent's multiple of ln2 is the largest term unless it's 0, and then comes s.
-  twos = long_product(Long { high: T(ln2), low: T.ln2_low }, split.exponent)
+  twos = long_product(Long { high: T(ln2), low: T.ln2_low }, parts.exponent)
   first = long_sum(twos.high, s)
   second = long_sum(first.high, cubic.high)
 
@@ -56,11 +56,22 @@ inline fn long_ln<T: Real>(split: Split<T>) -> Long<T> {
   Long { high: second.high, low: (twos.low + first.low) + (lows + second.low) }
 }
 
-inline fn ln_for_power<T: Real, level>(split: Split<T>) -> Long<T> {
+inline fn divide_for_power<T: Real, level>(split: Split<T>) -> Divided<T> {
+  if level < T.best_level { return divide<T, level + 1>(split) }
+  Divided { exponent: split.exponent, f: split.f, quotient: 1.0 / split.f.mul_add(0.5, 1.0) }
+}
+
+// The first of the quick formula's three stages.
+pub inline fn divide_base<T: Real, level>(x: T) -> Divided<T> {
+  divide_for_power<T, level>(T.split(without_nan(x)))
+}
+
+// The second stage.
+pub inline fn ln_for_power<T: Real, level>(parts: Divided<T>) -> Long<T> {
   if level == T.best_level {
-    long_ln(split)
+    long_ln(parts)
   } else {
-    Long { high: ln_of<T, level + 1>(split), low: 0.0 }
+    Long { high: ln_of_divided<T, level + 1>(parts), low: 0.0 }
   }
 }
 
@@ -90,23 +101,26 @@ pub inline fn Power.new(exponent: T) -> Power<T, level> {
   }
 }
 
+// The third stage. Unless x is a positive normal float, its split has an exponent beyond
+// safe_exponent. So one test of the logarithm covers both x and its power.
+pub inline fn Power.raise(self, x: T, ln: Long<T>) -> Attempt<T> {
+  result = expand<T, level>(reduce_power<T, level>(ln, @exponent))
+  vanishes = T.has_same_bits(without_nan(x), @vanishing_base)
+  Attempt {
+    result: if vanishes { 0.0 } else { result },
+    is_right: (if vanishes { 0.0 } else { ln.high.abs() * @stretch }) < T.safe_exponent * ln2,
+  }
+}
+
 pub Power<T, level> is Kernel<T> {
-  // Unless x is a positive normal float, its split has an exponent beyond safe_exponent. So one
-  // test of the logarithm covers both x and its power.
   inline fn quick(self, x: T) -> Attempt<T> {
-    ln = ln_for_power<T, level>(T.split(without_nan(x)))
-    result = expand<T, level>(reduce_power<T, level>(ln, @exponent))
-    vanishes = T.has_same_bits(without_nan(x), @vanishing_base)
-    Attempt {
-      result: if vanishes { 0.0 } else { result },
-      is_right: (if vanishes { 0.0 } else { ln.high.abs() * @stretch }) < T.safe_exponent * ln2,
-    }
+    @raise(x, ln_for_power<T, level>(divide_base<T, level>(x)))
   }
 
   // The special cases are those of C's pow.
   inline fn careful(self, x: T) -> T {
     y = @exponent
-    ln = ln_for_power<T, level>(split_carefully(x.abs()))
+    ln = ln_for_power<T, level>(divide_for_power<T, level>(split_carefully(x.abs())))
     reduced = reduce_power<T, level>(Long { ..ln, high: or_special(x.abs(), ln.high) }, y)
     expanded = expand_carefully<T, level>(reduced)
     size = if (y == 0.0) | (x == 1.0) | ((x == -1.0) & (not y.is_nan())) { T(1) } else { expanded }

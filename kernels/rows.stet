@@ -52,7 +52,7 @@ inline fn fill_by_rows<T: Real, K: Kernel<T>, n>(kernel: K, inputs: [T]?, edit o
   store_last_row(map_row(kernel, last), edit out)
 }
 
-inline fn row_at<T: Real, n>(xs: [T], at: Size) -> [T; n] {
+pub inline fn row_at<T: Real, n>(xs: [T], at: Size) -> [T; n] {
   require at + n <= xs.size
 
   var row: [T; n] = [0.0; n]
@@ -60,21 +60,21 @@ inline fn row_at<T: Real, n>(xs: [T], at: Size) -> [T; n] {
   row
 }
 
-inline fn store_row<T: Real, n>(row: [T; n], at: Size, edit out: [T]) {
+pub inline fn store_row<T: Real, n>(row: [T; n], at: Size, edit out: [T]) {
   require at + n <= out.size
 
   for k in 0..n { out[at + k] = row[k] }
 }
 
 // Returns a list's last n numbers. A shorter list is padded with ones, which suit every kernel.
-inline fn last_row<T: Real, n>(xs: [T]) -> [T; n] {
+pub inline fn last_row<T: Real, n>(xs: [T]) -> [T; n] {
   if xs.size >= n { return row_at<T, n>(xs, xs.size - n) }
   var row: [T; n] = [1.0; n]
   row[..xs.size].copy_from(xs)
   row
 }
 
-inline fn store_last_row<T: Real, n>(row: [T; n], edit out: [T]) {
+pub inline fn store_last_row<T: Real, n>(row: [T; n], edit out: [T]) {
   if out.size >= n {
     store_row(row, out.size - n, edit out)
   } else {
@@ -83,9 +83,18 @@ inline fn store_last_row<T: Real, n>(row: [T; n], edit out: [T]) {
 }
 
 inline fn map_row<T: Real, K: Kernel<T>, n>(kernel: K, xs: [T; n]) -> [T; n] {
+  settle_row(xs, _ => kernel, k => kernel.quick(xs[k]))
+}
+
+// Returns each lane's attempt if it's right, and otherwise its kernel's careful result.
+pub inline fn settle_row<T: Real, K: Kernel<T>, n>(
+  xs: [T; n],
+  kernel_at: pure fn(Int) -> K,
+  attempt_at: pure fn(Int) -> Attempt<T>,
+) -> [T; n] {
   var results: [T; n] = [0.0; n], wrong: u32 = 0
   for k in 0..n {
-    attempt = kernel.quick(xs[k])
+    attempt = attempt_at(k)
     results[k] = attempt.result
     wrong |= if attempt.is_right { 0 } else { u32(1) << k }
   }
@@ -93,88 +102,10 @@ inline fn map_row<T: Real, K: Kernel<T>, n>(kernel: K, xs: [T; n]) -> [T; n] {
   if wrong != 0 {
     hint.cold_path()
     for k in 0..n {
-      careful = kernel.careful(xs[k])
-      results[k] = if kernel.quick(xs[k]).is_right { results[k] } else { careful }
+      careful = kernel_at(k).careful(xs[k])
+      results[k] = if attempt_at(k).is_right { results[k] } else { careful }
     }
   }
 
   results
-}
-
-const row_size = 16
-
-// Like fill, with a kernel for each position. Call it from a simd function.
-pub inline fn fill_by<T: Real, K: Kernel<T>>(xs: [T], edit out: [T], kernel_at: pure fn(Int) -> K) {
-  require out.size == xs.size
-
-  tested claim every i in 0..xs.size { identical(out[i], result_of(kernel_at(i), xs[i])) }
-
-  if xs.size < row_size {
-    for i, x in xs { out[i] = result_of(kernel_at(i), x) }
-    return
-  }
-
-  // The last row overlaps the one before it, unless the rows come out even.
-  for start in 0..xs.size by row_size {
-    invariant every i in 0..min(start, xs.size) {
-      identical(out[i], result_of(kernel_at(i), xs[i]))
-    }
-
-    fill_row(xs, edit out, min(start, xs.size - row_size), kernel_at)
-  }
-}
-
-inline fn fill_row<T: Real, K: Kernel<T>>(
-  xs: [T],
-  edit out: [T],
-  at: Size,
-  kernel_at: pure fn(Int) -> K,
-) {
-  require at + row_size <= xs.size, out.size == xs.size
-
-  tested claim every i in at..at + row_size { identical(out[i], result_of(kernel_at(i), xs[i])) }
-  tested claim every i in 0..at { identical(out[i], (old out)[i]) }
-
-  var inputs: [T; row_size] = [0.0; row_size], results: [T; row_size] = [0.0; row_size]
-  var unusual: u32 = 0
-  for k in 0..row_size {
-    invariant every j in 0..k { identical(inputs[j], xs[at + j]) }
-
-    inputs[k] = xs[at + k]
-  }
-
-  for k in 0..row_size {
-    invariant every j in 0..k {
-      identical(results[j], kernel_at(at + j).quick(inputs[j]).result)
-    }
-
-    invariant if unusual == 0 {
-      every j in 0..k { kernel_at(at + j).quick(inputs[j]).is_right }
-    }
-
-    attempt = kernel_at(at + k).quick(inputs[k])
-    results[k] = attempt.result
-    unusual |= if attempt.is_right { 0 } else { u32(1) << k }
-  }
-
-  if unusual != 0 {
-    for k in 0..row_size {
-      invariant every j in 0..k {
-        identical(results[j], result_of(kernel_at(at + j), inputs[j]))
-      }
-
-      results[k] = result_of(kernel_at(at + k), inputs[k])
-    }
-  }
-
-  prove every j in 0..row_size {
-    identical(results[j], result_of(kernel_at(at + j), xs[at + j]))
-  }
-
-  for k in 0..row_size {
-    invariant every i in at..at + k { identical(out[i], results[i - at]) }
-    invariant every i in 0..at { identical(out[i], (old out)[i]) }
-
-    out[at + k] = results[k]
-  }
 }
