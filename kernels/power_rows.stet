@@ -6,7 +6,7 @@ import cpu/simd512
 import ./logarithms { Divided }
 import ./powers { Long, Power, divide_base, ln_for_power }
 import ./real { Real }
-import ./rows { last_row, row_at, settle_row, store_last_row, store_row }
+import ./rows { last_row, prefetch, row_at, settle_row, store_last_row, store_row }
 
 // Like rows.fill.
 pub simd fn fill_powers<T: Real, level>(power: Power<T, level>, bases: [T]?, edit out: [T]) {
@@ -28,14 +28,14 @@ pub simd fn fill_pairs<T: Real, level>(bases: [T], exponents: [T], edit out: [T]
     fill_in_stages<T, level, 8>(
       bases,
       edit out,
-      at => row_from<T, 8>(exponents, at),
+      at => exponents_from<T, 8>(exponents, at),
       y => Power<T, level>(y),
     )
   } else {
     fill_in_stages<T, level, 16>(
       bases,
       edit out,
-      at => row_from<T, 16>(exponents, at),
+      at => exponents_from<T, 16>(exponents, at),
       y => Power<T, level>(y),
     )
   }
@@ -44,6 +44,11 @@ pub simd fn fill_pairs<T: Real, level>(bases: [T], exponents: [T], edit out: [T]
 // Returns the row that starts at `at`, or the last row if no other comes after that one.
 inline fn row_from<T: Real, n>(xs: [T], at: Size) -> [T; n] {
   if at + n < xs.size { row_at<T, n>(xs, at) } else { last_row<T, n>(xs) }
+}
+
+inline fn exponents_from<T: Real, n>(exponents: [T], at: Size) -> [T; n] {
+  prefetch<T, n>(exponents, at)
+  row_from<T, n>(exponents, at)
 }
 
 // A row of bases after the first stage, and after the second. A field is a row of its own, so that
@@ -90,7 +95,7 @@ inline fn raise_row<T: Real, level, n>(
 inline fn fill_in_stages<T: Real, level, n>(
   bases: [T]?,
   edit out: [T],
-  exponents_from: pure fn(Size) -> [T; n],
+  exponents_at: pure fn(Size) -> [T; n],
   power_for: pure fn(T) -> Power<T, level>,
 ) {
   require (bases?.size else out.size) == out.size
@@ -101,13 +106,15 @@ inline fn fill_in_stages<T: Real, level, n>(
   for at in 0..out.size + 2 * n by n {
     var next_divided = divided, next_lns = lns
     if at < out.size {
+      prefetch<T, n>(bases else out[..], at)
+      prefetch<T, n>(out, at)
       next_divided = divide_row<T, level, n>(row_from<T, n>(bases else out[..], at))
     }
 
     if n <= at < out.size + n { next_lns = ln_row<T, level, n>(divided) }
     if at >= 2 * n {
       start = at - 2 * n
-      exponents = exponents_from(start)
+      exponents = exponents_at(start)
       results = raise_row<T, level, n>(lns, k => power_for(exponents[k]))
       if start + n < out.size {
         store_row(results, start, edit out)

@@ -3,6 +3,9 @@ import hint
 import cpu/simd512
 import ./real { Real }
 
+// How far ahead of its work a loop asks for memory, which is 4 KB.
+const rows_ahead = 64
+
 // A quick formula's result, which is harmless nonsense unless it's right. Make is_right a single
 // comparison, since `and` and `or` cost several instructions each in SIMD lanes.
 pub data Attempt<T: Real> { result: T, is_right: Bool }
@@ -44,6 +47,8 @@ inline fn fill_by_rows<T: Real, K: Kernel<T>, n>(kernel: K, inputs: [T]?, edit o
   last = last_row<T, n>(inputs else out[..])
   var at: Size = 0
   while at + n < out.size {
+    prefetch<T, n>(inputs else out[..], at)
+    prefetch<T, n>(out, at)
     results = map_row(kernel, row_at<T, n>(inputs else out[..], at))
     store_row(results, at, edit out)
     at += n
@@ -51,6 +56,9 @@ inline fn fill_by_rows<T: Real, K: Kernel<T>, n>(kernel: K, inputs: [T]?, edit o
 
   store_last_row(map_row(kernel, last), edit out)
 }
+
+// Asks for a row that will be needed soon. The processor's own guesses stop at each page's end.
+pub inline fn prefetch<T: Real, n>(xs: [T], at: Size) { xs.prefetch(at + rows_ahead * n) }
 
 pub inline fn row_at<T: Real, n>(xs: [T], at: Size) -> [T; n] {
   require at + n <= xs.size
