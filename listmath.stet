@@ -8,7 +8,7 @@
 
 pub module
 
-part bounds, pairs, results, survey
+part bounds, new_lists, pairs, results, survey
 
 import random { Rng }
 import ./kernels/curves { Logistic, Ramp, Smootherstep, Smoothstep, Tanh }
@@ -136,15 +136,16 @@ pub fn choose<T: Real>(function: Function<T>, max_error: F64) -> Version<T> fail
   fail :too_accurate(best.max_error)
 }
 
-// Returns the function of each number.
+// Returns the function of each number. A long list is shared among the idle cores.
 pub fn Version.map(self, xs: [T]) -> List<T> {
   claim result.size == xs.size
   tested claim every i in 0..xs.size { identical(result[i], @result_for(xs[i])) }
   claim never panics
 
-  var out = List.filled(xs.size, T(0.0))
-  @map_into(xs, edit out)
-  out
+  long_size = if @function is :power(_) { long_power_list_size } else { long_list_size }
+  new_list<T>(xs.size, long_size, (start, edit part) => {
+    @map_into(xs[start..start + part.size], edit part)
+  })
 }
 
 // Replaces each number with its function, and allocates nothing.

@@ -136,6 +136,20 @@ test "mapping in place gives the same results, though the last row overlaps anot
   }
 }
 
+test "a new list is the same whether it's made whole, in pieces or in shares" {
+  size = each(piece_size, piece_size + 1, 3 * piece_size - 1, long_power_list_size + 3)
+  xs = List.filled_by(size, i => F32(i) / 9000.0)
+  var expected = copy xs
+  power = choose<F32>(:power(2.2), 1e-3)
+  power.map_into(xs, edit expected)
+  expect is_same(power.map(xs), expected)
+
+  pairs = choose_pairs<F32>(1e-3)
+  exponents = xs.reversed()
+  pairs.map_into(xs, exponents, edit expected)
+  expect is_same(pairs.map(xs, exponents), expected)
+}
+
 test "an empty list gives an empty list" {
   for version in all_versions<F64>() { expect version.map([]).is_empty() }
 }

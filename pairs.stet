@@ -29,7 +29,8 @@ fn for_pairs<T: Real>(version: Version<T>) -> PairVersion<T> {
   PairVersion { level: version.level, max_error: version.max_error }
 }
 
-// Returns each base to the exponent at the same position.
+// Returns each base to the exponent at the same position. A long list is shared among the idle
+// cores.
 pub fn PairVersion.map(self, bases: [T], exponents: [T]) -> List<T> {
   require exponents.size == bases.size
 
@@ -40,9 +41,10 @@ pub fn PairVersion.map(self, bases: [T], exponents: [T]) -> List<T> {
 
   claim never panics
 
-  var out = List.filled(bases.size, T(0.0))
-  @map_into(bases, exponents, edit out)
-  out
+  new_list<T>(bases.size, long_power_list_size, (start, edit part) => {
+    end = start + part.size
+    @map_into(bases[start..end], exponents[start..end], edit part)
+  })
 }
 
 // Writes each power to the same position in out, and allocates nothing.

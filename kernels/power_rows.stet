@@ -90,8 +90,8 @@ inline fn raise_row<T: Real, level, n>(
   })
 }
 
-// A row is written two passes after it's read, so the last row is read before any that it overlaps
-// is written.
+// A row is read three passes before it's written, as in rows.fill. So the last row is read before
+// the one that it overlaps is written.
 inline fn fill_in_stages<T: Real, level, n>(
   bases: [T]?,
   edit out: [T],
@@ -103,12 +103,14 @@ inline fn fill_in_stages<T: Real, level, n>(
   zeros: [T; n] = [0.0; n]
   var divided = DividedRow { bases: zeros, exponents: zeros, fs: zeros, quotients: zeros }
   var lns = LnRow { bases: zeros, highs: zeros, lows: zeros }
+  var unstarted = row_from<T, n>(bases else out[..], 0)
   for at in 0..out.size + 2 * n by n {
     var next_divided = divided, next_lns = lns
     if at < out.size {
       prefetch<T, n>(bases else out[..], at)
       prefetch<T, n>(out, at)
-      next_divided = divide_row<T, level, n>(row_from<T, n>(bases else out[..], at))
+      next_divided = divide_row<T, level, n>(unstarted)
+      unstarted = row_from<T, n>(bases else out[..], at + n)
     }
 
     if n <= at < out.size + n { next_lns = ln_row<T, level, n>(divided) }

@@ -45,13 +45,20 @@ inline fn fill_by_rows<T: Real, K: Kernel<T>, n>(kernel: K, inputs: [T]?, edit o
 
   // The last row may overlap the one before it, so it's read before anything is written.
   last = last_row<T, n>(inputs else out[..])
-  var at: Size = 0
-  while at + n < out.size {
-    prefetch<T, n>(inputs else out[..], at)
-    prefetch<T, n>(out, at)
-    results = map_row(kernel, row_at<T, n>(inputs else out[..], at))
-    store_row(results, at, edit out)
-    at += n
+  if out.size > n {
+    // A row is read three passes early. Long lists often lie a few rows apart, give or take whole
+    // megabytes, and a processor then makes a read wait for a recent write to the other list.
+    end = out.size - n
+    var first = row_at<T, n>(inputs else out[..], 0)
+    var second = row_at<T, n>(inputs else out[..], min(n, end))
+    var third = row_at<T, n>(inputs else out[..], min(2 * n, end))
+    for at in 0..end by n {
+      prefetch<T, n>(inputs else out[..], at)
+      prefetch<T, n>(out, at)
+      fourth = row_at<T, n>(inputs else out[..], min(at + 3 * n, end))
+      store_row(map_row(kernel, first), at, edit out)
+      (first, second, third) = (second, third, fourth)
+    }
   }
 
   store_last_row(map_row(kernel, last), edit out)
