@@ -117,7 +117,7 @@ pub Log1p<T, level> is Kernel<T> {
   inline fn quick(self, x: T) -> Attempt<T> {
     sum = confine(1.0 + x, T.smallest_normal(), 1e30)
     exponent = T.split(sum).exponent
-    scale = T.two_to(T.rounder - exponent)
+    scale = T.split_scale(sum)
     result = ln_of<T, level>(Split { exponent, f: x.mul_add(scale, scale - 1.0) })
     Attempt {
       result: if x == 0.0 { x } else { result },  // This keeps the sign of -0.

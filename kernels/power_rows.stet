@@ -43,10 +43,14 @@ pub simd fn fill_pairs<T: Real, level>(bases: [T], exponents: [T], edit out: [T]
 
 // Returns the row that starts at `at`, or the last row if no other comes after that one.
 inline fn row_from<T: Real, n>(xs: [T], at: Size) -> [T; n] {
+  require xs.size > 0
+
   if at + n < xs.size { row_at<T, n>(xs, at) } else { last_row<T, n>(xs) }
 }
 
 inline fn exponents_from<T: Real, n>(exponents: [T], at: Size) -> [T; n] {
+  require exponents.size > 0
+
   prefetch<T, n>(exponents, at)
   row_from<T, n>(exponents, at)
 }
@@ -100,6 +104,7 @@ inline fn fill_in_stages<T: Real, level, n>(
 ) {
   require (bases?.size else out.size) == out.size
 
+  if out.is_empty() { return }
   zeros: [T; n] = [0.0; n]
   var divided = DividedRow { bases: zeros, exponents: zeros, fs: zeros, quotients: zeros }
   var lns = LnRow { bases: zeros, highs: zeros, lows: zeros }
@@ -110,7 +115,7 @@ inline fn fill_in_stages<T: Real, level, n>(
       prefetch<T, n>(bases else out[..], at)
       prefetch<T, n>(out, at)
       next_divided = divide_row<T, level, n>(unstarted)
-      unstarted = row_from<T, n>(bases else out[..], at + n)
+      if at + n < out.size { unstarted = row_from<T, n>(bases else out[..], at + n) }
     }
 
     if n <= at < out.size + n { next_lns = ln_row<T, level, n>(divided) }

@@ -10,6 +10,10 @@ pub const double = 4
 pub const ln2 = 0.6931471805599453
 pub const log2_e = 1.4426950408889634
 
+// The bits of sqrt(1/2).
+const f64_root_half: u64 = 0x3fe6_a09e_667f_3bcd
+const f32_root_half: u32 = 0x3f35_04f3
+
 // The number 2^exponent * (1 + f), where 1 + f is between sqrt(1/2) and sqrt(2).
 pub data Split<T: Float> { exponent: T, f: T }
 
@@ -36,6 +40,9 @@ pub trait Real: Float + Ordered {
   // Subtracting the bits of sqrt(1/2) leaves the exponent in the top bits.
   split(x: Self) -> Split<Self> uses nothing
 
+  // Returns 2 to minus the exponent of x's split. It's nonsense unless both are normal floats.
+  split_scale(x: Self) -> Self uses nothing
+
   // Whether x is negative or -0.
   has_minus_sign(x: Self) -> Bool uses nothing
 
@@ -54,12 +61,15 @@ pub F64 is Real {
   }
 
   inline fn split(x: F64) -> Split<F64> {
-    root_half: u64 = 0x3fe6_a09e_667f_3bcd
-    shifted = x.bits() -% root_half
+    shifted = x.bits() -% f64_root_half
     Split {
       exponent: F64(Int.wrap(shifted) >> 52),
-      f: F64.from_bits((shifted & ((1 << 52) - 1)) +% root_half) - 1.0,
+      f: F64.from_bits((shifted & ((1 << 52) - 1)) +% f64_root_half) - 1.0,
     }
+  }
+
+  inline fn split_scale(x: F64) -> F64 {
+    F64.from_bits((1023 << 52) -% ((x.bits() -% f64_root_half) & (0xfff << 52)))
   }
 
   inline fn has_minus_sign(x: F64) -> Bool { Int.wrap(x.bits()) < 0 }
@@ -77,12 +87,15 @@ pub F32 is Real {
   }
 
   inline fn split(x: F32) -> Split<F32> {
-    root_half: u32 = 0x3f35_04f3
-    shifted = x.bits() -% root_half
+    shifted = x.bits() -% f32_root_half
     Split {
       exponent: F32(i32.wrap(shifted) >> 23),
-      f: F32.from_bits((shifted & ((1 << 23) - 1)) +% root_half) - 1.0,
+      f: F32.from_bits((shifted & ((1 << 23) - 1)) +% f32_root_half) - 1.0,
     }
+  }
+
+  inline fn split_scale(x: F32) -> F32 {
+    F32.from_bits((127 << 23) -% ((x.bits() -% f32_root_half) & (0x1ff << 23)))
   }
 
   inline fn has_minus_sign(x: F32) -> Bool { i32.wrap(x.bits()) < 0 }

@@ -43,6 +43,8 @@ pub simd fn fill<T: Real, K: Kernel<T>>(kernel: K, inputs: [T]?, edit out: [T]) 
 inline fn fill_by_rows<T: Real, K: Kernel<T>, n>(kernel: K, inputs: [T]?, edit out: [T]) {
   require (inputs?.size else out.size) == out.size
 
+  if out.is_empty() { return }
+
   // The last row may overlap the one before it, so it's read before anything is written.
   last = last_row<T, n>(inputs else out[..])
   if out.size > n {
@@ -81,11 +83,17 @@ pub inline fn store_row<T: Real, n>(row: [T; n], at: Size, edit out: [T]) {
   for k in 0..n { out[at + k] = row[k] }
 }
 
-// Returns a list's last n numbers. A shorter list is padded with ones, which suit every kernel.
+// Returns a list's last n numbers. A shorter list is padded with copies of its last number. Those
+// are loaded one by one, since copying them through memory stalls a processor without AVX-512.
 pub inline fn last_row<T: Real, n>(xs: [T]) -> [T; n] {
+  require xs.size > 0
+
   if xs.size >= n { return row_at<T, n>(xs, xs.size - n) }
-  var row: [T; n] = [1.0; n]
-  row[..xs.size].copy_from(xs)
+  var row: [T; n] = [xs[0]; n]
+  if xs.size > 1 {
+    for k in 0..n { row[k] = xs[min(k, xs.size - 1)] }
+  }
+
   row
 }
 
