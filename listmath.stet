@@ -139,7 +139,7 @@ pub fn choose<T: Real>(function: Function<T>, max_error: F64) -> Version<T> fail
 // Returns the function of each number. A long list is shared among the idle cores.
 pub fn Version.map(self, xs: [T]) -> List<T> {
   claim result.size == xs.size
-  tested claim every i in 0..xs.size { identical(result[i], @result_for(xs[i])) }
+  claim every i in 0..xs.size { identical(result[i], @result_for(xs[i])) }
   claim never panics
 
   long_size = if @function is :power(_) { long_power_list_size } else { long_list_size }
@@ -150,7 +150,7 @@ pub fn Version.map(self, xs: [T]) -> List<T> {
 
 // Replaces each number with its function, and allocates nothing.
 pub fn Version.map_in_place(self, edit xs: [T]) {
-  tested claim every i in 0..xs.size { identical(xs[i], @result_for((old xs)[i])) }
+  claim every i in 0..xs.size { identical(xs[i], @result_for((old xs)[i])) }
   claim never panics
   claim never allocates
 
@@ -161,7 +161,7 @@ pub fn Version.map_in_place(self, edit xs: [T]) {
 pub fn Version.map_into(self, xs: [T], edit out: [T]) {
   require out.size == xs.size
 
-  tested claim every i in 0..xs.size { identical(out[i], @result_for(xs[i])) }
+  claim every i in 0..xs.size { identical(out[i], @result_for(xs[i])) }
   claim never panics
   claim never allocates
 
@@ -171,6 +171,8 @@ pub fn Version.map_into(self, xs: [T], edit out: [T]) {
 // With no xs, this maps out in place.
 fn Version.fill(self, xs: [T]?, edit out: [T]) {
   require (xs?.size else out.size) == out.size
+
+  claim every i in 0..out.size { identical(out[i], @result_for((xs else old out)[i])) }
 
   match @level {
     :rough => fill_at<T, real.rough>(@function, xs, edit out)
@@ -183,6 +185,10 @@ fn Version.fill(self, xs: [T]?, edit out: [T]) {
 
 fn fill_at<T: Real, level>(function: Function<T>, xs: [T]?, edit out: [T]) {
   require (xs?.size else out.size) == out.size
+
+  claim every i in 0..out.size {
+    identical(out[i], result_at<T, level>(function, (xs else old out)[i]))
+  }
 
   // This also keeps the kernels of such a level out of the program.
   if level > T.best_level { panic("the type has no such level") }

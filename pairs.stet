@@ -35,9 +35,7 @@ pub fn PairVersion.map(self, bases: [T], exponents: [T]) -> List<T> {
   require exponents.size == bases.size
 
   claim result.size == bases.size
-  tested claim every i in 0..bases.size {
-    identical(result[i], @result_for(bases[i], exponents[i]))
-  }
+  claim every i in 0..bases.size { identical(result[i], @result_for(bases[i], exponents[i])) }
 
   claim never panics
 
@@ -51,7 +49,7 @@ pub fn PairVersion.map(self, bases: [T], exponents: [T]) -> List<T> {
 pub fn PairVersion.map_into(self, bases: [T], exponents: [T], edit out: [T]) {
   require exponents.size == bases.size, out.size == bases.size
 
-  tested claim every i in 0..bases.size { identical(out[i], @result_for(bases[i], exponents[i])) }
+  claim every i in 0..bases.size { identical(out[i], @result_for(bases[i], exponents[i])) }
   claim never panics
   claim never allocates
 
@@ -67,7 +65,7 @@ pub fn PairVersion.map_into(self, bases: [T], exponents: [T], edit out: [T]) {
 fn fill_pairs_at<T: Real, level>(bases: [T], exponents: [T], edit out: [T]) {
   require exponents.size == bases.size, out.size == bases.size
 
-  tested claim every i in 0..bases.size {
+  claim every i in 0..bases.size {
     identical(out[i], result_at<T, level>(:power(exponents[i]), bases[i]))
   }
 

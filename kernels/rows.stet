@@ -22,8 +22,11 @@ pub trait Kernel<T: Real>: Plain {
 }
 
 // What a kernel gives for a number. The number alone chooses the formula, and never its neighbors.
-pub inline fn result_of<T: Real, K: Kernel<T>>(kernel: K, x: T) -> T {
-  attempt = kernel.quick(x)
+pub spec fn result_of<T: Real, K: Kernel<T>>(kernel: K, x: T) -> T {
+  settled(kernel, x, kernel.quick(x))
+}
+
+pub spec fn settled<T: Real, K: Kernel<T>>(kernel: K, x: T, attempt: Attempt<T>) -> T {
   if attempt.is_right { attempt.result } else { kernel.careful(x) }
 }
 
@@ -31,9 +34,12 @@ pub inline fn result_of<T: Real, K: Kernel<T>>(kernel: K, x: T) -> T {
 pub simd fn fill<T: Real, K: Kernel<T>>(kernel: K, inputs: [T]?, edit out: [T]) {
   require (inputs?.size else out.size) == out.size
 
-  // A row has 64 bytes, which is one register with AVX-512.
+  claim every i in 0..out.size {
+    identical(out[i], result_of(kernel, (inputs else old out)[i]))
+  }
+
   simd512.enable()
-  if T.float_bits() == 64 {
+  if T.row_size == 8 {
     fill_by_rows<T, K, 8>(kernel, inputs, edit out)
   } else {
     fill_by_rows<T, K, 16>(kernel, inputs, edit out)
@@ -43,6 +49,11 @@ pub simd fn fill<T: Real, K: Kernel<T>>(kernel: K, inputs: [T]?, edit out: [T]) 
 inline fn fill_by_rows<T: Real, K: Kernel<T>, n>(kernel: K, inputs: [T]?, edit out: [T]) {
   require (inputs?.size else out.size) == out.size
 
+  claim every i in 0..out.size {
+    identical(out[i], result_of(kernel, (inputs else old out)[i]))
+  }
+
+  spec xs = inputs else old out
   if out.is_empty() { return }
 
   // The last row may overlap the one before it, so it's read before anything is written.
@@ -55,6 +66,12 @@ inline fn fill_by_rows<T: Real, K: Kernel<T>, n>(kernel: K, inputs: [T]?, edit o
     var second = row_at<T, n>(inputs else out[..], min(n, end))
     var third = row_at<T, n>(inputs else out[..], min(2 * n, end))
     for at in 0..end by n {
+      invariant every i in 0..at { identical(out[i], result_of(kernel, xs[i])) }
+      invariant every i in at..out.size { identical(out[i], (old out)[i]) }
+      invariant if at < end { is_row(first, xs, at) }
+      invariant if at + n < end { is_row(second, xs, at + n) }
+      invariant if at + 2 * n < end { is_row(third, xs, at + 2 * n) }
+
       prefetch<T, n>(inputs else out[..], at)
       prefetch<T, n>(out, at)
       fourth = row_at<T, n>(inputs else out[..], min(at + 3 * n, end))
@@ -69,18 +86,45 @@ inline fn fill_by_rows<T: Real, K: Kernel<T>, n>(kernel: K, inputs: [T]?, edit o
 // Asks for a row that will be needed soon. The processor's own guesses stop at each page's end.
 pub inline fn prefetch<T: Real, n>(xs: [T], at: Size) { xs.prefetch(at + rows_ahead * n) }
 
+// Whether a row has a list's numbers from start on, as far as the list goes.
+pub spec fn is_row<T: Real, n>(row: [T; n], xs: [T], start: Int) -> Bool {
+  start >= 0 and every i in start..min(start + n, xs.size) { identical(row[i - start], xs[i]) }
+}
+
 pub inline fn row_at<T: Real, n>(xs: [T], at: Size) -> [T; n] {
   require at + n <= xs.size
 
+  claim is_row(result, xs, at)
+
   var row: [T; n] = [0.0; n]
-  for k in 0..n { row[k] = xs[at + k] }
+  for k in 0..n {
+    invariant every j in 0..k { identical(row[j], xs[at + j]) }
+
+    row[k] = xs[at + k]
+  }
+
   row
+}
+
+// Whether a row has been written from start on, as far as the list goes, and nothing else has.
+pub spec fn is_stored<T: Real, n>(row: [T; n], start: Int, before: [T], after: [T]) -> Bool {
+  after.size == before.size and every i in 0..after.size {
+    identical(after[i], if start <= i < start + n { row[i - start] } else { before[i] })
+  }
 }
 
 pub inline fn store_row<T: Real, n>(row: [T; n], at: Size, edit out: [T]) {
   require at + n <= out.size
 
-  for k in 0..n { out[at + k] = row[k] }
+  claim is_stored(row, at, old out, out)
+
+  for k in 0..n {
+    invariant every i in 0..out.size {
+      identical(out[i], if at <= i < at + k { row[i - at] } else { (old out)[i] })
+    }
+
+    out[at + k] = row[k]
+  }
 }
 
 // Returns a list's last n numbers. A shorter list is padded with copies of its last number. Those
@@ -88,16 +132,24 @@ pub inline fn store_row<T: Real, n>(row: [T; n], at: Size, edit out: [T]) {
 pub inline fn last_row<T: Real, n>(xs: [T]) -> [T; n] {
   require xs.size > 0
 
+  claim is_row(result, xs, max(0, xs.size - n))
+
   if xs.size >= n { return row_at<T, n>(xs, xs.size - n) }
   var row: [T; n] = [xs[0]; n]
   if xs.size > 1 {
-    for k in 0..n { row[k] = xs[min(k, xs.size - 1)] }
+    for k in 0..n {
+      invariant every j in 0..min(k, xs.size) { identical(row[j], xs[j]) }
+
+      row[k] = xs[min(k, xs.size - 1)]
+    }
   }
 
   row
 }
 
 pub inline fn store_last_row<T: Real, n>(row: [T; n], edit out: [T]) {
+  claim is_stored(row, max(0, out.size - n), old out, out)
+
   if out.size >= n {
     store_row(row, out.size - n, edit out)
   } else {
@@ -106,6 +158,8 @@ pub inline fn store_last_row<T: Real, n>(row: [T; n], edit out: [T]) {
 }
 
 inline fn map_row<T: Real, K: Kernel<T>, n>(kernel: K, xs: [T; n]) -> [T; n] {
+  claim every k in 0..n { identical(result[k], result_of(kernel, xs[k])) }
+
   settle_row(xs, _ => kernel, k => kernel.quick(xs[k]))
 }
 
@@ -115,8 +169,17 @@ pub inline fn settle_row<T: Real, K: Kernel<T>, n>(
   kernel_at: pure fn(Int) -> K,
   attempt_at: pure fn(Int) -> Attempt<T>,
 ) -> [T; n] {
+  claim every k in 0..n {
+    identical(result[k], settled(kernel_at(k), xs[k], attempt_at(k)))
+  }
+
   var results: [T; n] = [0.0; n], wrong: u32 = 0
   for k in 0..n {
+    invariant every j in 0..k { identical(results[j], attempt_at(j).result) }
+    invariant if wrong == 0 {
+      every j in 0..k { attempt_at(j).is_right }
+    }
+
     attempt = attempt_at(k)
     results[k] = attempt.result
     wrong |= if attempt.is_right { 0 } else { u32(1) << k }
@@ -125,6 +188,12 @@ pub inline fn settle_row<T: Real, K: Kernel<T>, n>(
   if wrong != 0 {
     hint.cold_path()
     for k in 0..n {
+      invariant every j in 0..k {
+        identical(results[j], settled(kernel_at(j), xs[j], attempt_at(j)))
+      }
+
+      invariant every j in k..n { identical(results[j], attempt_at(j).result) }
+
       careful = kernel_at(k).careful(xs[k])
       results[k] = if attempt_at(k).is_right { results[k] } else { careful }
     }
