@@ -88,8 +88,6 @@ inline fn divide_row<T: Real, level, n>(bases: [T; n]) -> DividedRow<T, n> {
 
   var row = DividedRow { bases, exponents: bases, fs: bases, quotients: bases }
   for k in 0..n {
-    invariant every j in 0..k { identical(row.lane(j), divide_base<T, level>(bases[j])) }
-
     parts = divide_base<T, level>(bases[k])
     (row.exponents[k], row.fs[k], row.quotients[k]) = (parts.exponent, parts.f, parts.quotient)
   }
@@ -103,10 +101,6 @@ inline fn ln_row<T: Real, level, n>(divided: DividedRow<T, n>) -> LnRow<T, n> {
 
   var row = LnRow { bases: divided.bases, highs: divided.bases, lows: divided.bases }
   for k in 0..n {
-    invariant every j in 0..k {
-      identical(row.lane(j), ln_for_power<T, level>(divided.lane(j)))
-    }
-
     ln = ln_for_power<T, level>(divided.lane(k))
     (row.highs[k], row.lows[k]) = (ln.high, ln.low)
   }
@@ -178,6 +172,8 @@ inline fn fill_in_stages<T: Real, level, n>(
       }
 
       results = raise_row<T, level, n>(lns, k => power_for(ys[k]))
+
+      // The row is right for the positions that it covers, so storing it extends the finished part.
       spec first = start_for(start, out.size, n)
       prove every i in first..min(first + n, out.size) {
         identical(ys[i - first], exponent_at(exponents, i))

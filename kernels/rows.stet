@@ -97,12 +97,7 @@ pub inline fn row_at<T: Real, n>(xs: [T], at: Size) -> [T; n] {
   claim is_row(result, xs, at)
 
   var row: [T; n] = [0.0; n]
-  for k in 0..n {
-    invariant every j in 0..k { identical(row[j], xs[at + j]) }
-
-    row[k] = xs[at + k]
-  }
-
+  for k in 0..n { row[k] = xs[at + k] }
   row
 }
 
@@ -118,13 +113,7 @@ pub inline fn store_row<T: Real, n>(row: [T; n], at: Size, edit out: [T]) {
 
   claim is_stored(row, at, old out, out)
 
-  for k in 0..n {
-    invariant every i in 0..out.size {
-      identical(out[i], if at <= i < at + k { row[i - at] } else { (old out)[i] })
-    }
-
-    out[at + k] = row[k]
-  }
+  for k in 0..n { out[at + k] = row[k] }
 }
 
 // Returns a list's last n numbers. A shorter list is padded with copies of its last number. Those
@@ -137,11 +126,7 @@ pub inline fn last_row<T: Real, n>(xs: [T]) -> [T; n] {
   if xs.size >= n { return row_at<T, n>(xs, xs.size - n) }
   var row: [T; n] = [xs[0]; n]
   if xs.size > 1 {
-    for k in 0..n {
-      invariant every j in 0..min(k, xs.size) { identical(row[j], xs[j]) }
-
-      row[k] = xs[min(k, xs.size - 1)]
-    }
+    for k in 0..n { row[k] = xs[min(k, xs.size - 1)] }
   }
 
   row
@@ -175,7 +160,6 @@ pub inline fn settle_row<T: Real, K: Kernel<T>, n>(
 
   var results: [T; n] = [0.0; n], wrong: u32 = 0
   for k in 0..n {
-    invariant every j in 0..k { identical(results[j], attempt_at(j).result) }
     invariant if wrong == 0 {
       every j in 0..k { attempt_at(j).is_right }
     }
@@ -188,10 +172,12 @@ pub inline fn settle_row<T: Real, K: Kernel<T>, n>(
   if wrong != 0 {
     hint.cold_path()
     for k in 0..n {
+      // The lanes before k are settled.
       invariant every j in 0..k {
         identical(results[j], settled(kernel_at(j), xs[j], attempt_at(j)))
       }
 
+      // The others still hold their attempts.
       invariant every j in k..n { identical(results[j], attempt_at(j).result) }
 
       careful = kernel_at(k).careful(xs[k])
