@@ -70,12 +70,18 @@ fn Table.time_round<T: Real>(edit self) {
     t * t * (3.0 - 2.0 * t)
   })
 
-  // Nearly every row of these has an input that takes the careful path.
+  // Masked scores and zeros should cost nothing extra.
   masked = signed.map(x => if rng.chance(0.3) { -T.infinity() } else { x })
   sparse = positive.map(x => if rng.chance(0.3) { T(0) } else { x })
   @time_row(:exp, masked, ", 30% -inf", x => x.exp())
   @time_row(:ln, sparse, ", 30% zeros", x => x.ln())
   @time_row<T>(:power(2.2), sparse, ", 30% zeros", x => x.pow(2.2))
+
+  // Nearly every row of these has an input that takes the careful path.
+  missing = positive.map(x => if rng.chance(0.3) { T.nan() } else { x })
+  @time_row(:exp, missing, ", 30% NaN", x => x.exp())
+  @time_row(:ln, missing, ", 30% NaN", x => x.ln())
+  @time_row<T>(:power(2.2), missing, ", 30% NaN", x => x.pow(2.2))
 }
 
 fn Table.print(self) {
