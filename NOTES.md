@@ -5,6 +5,10 @@
 - **What kind of error does a caller state?** Relative error, which has to hold for every input.
 - **Which "smooth step curves"?** Both families that go by that name: smoothstep and smootherstep,
   and the logistic curve and tanh.
+- **May a faster version change a result's last digits, within its error?** Taken as no: results
+  match reference/plain.stet bit for bit. Other formulas might save about a third of the time.
+- **May `map_into` and `map_in_place` use other cores?** Taken as no, as that may allocate, and they
+  promise not to. It would make them up to three times as fast on long lists, with four cores.
 
 ## Rules that must always hold
 1. No result is further from the true answer than the error that I said I could accept.

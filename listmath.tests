@@ -150,6 +150,19 @@ test "a new list is the same whether it's made whole, in pieces or in shares" {
   expect is_same(pairs.map(xs, exponents), expected)
 }
 
+test "several cores can share a version, each with its own part of a list" {
+  xs = List.filled_by(5003, i => F32(i % 700) / 700.0)
+  version = choose<F32>(:power(2.2), 1e-6)
+  var given = List.filled(xs.size, F32(7)), in_place = copy xs
+  given.parallel_chunks(500, (start, edit share) => {
+    version.map_into(xs[start..start + share.size], edit share)
+  })
+
+  in_place.parallel_chunks(500, (_, edit share) => version.map_in_place(edit share))
+  expect is_same(given, version.map(xs))
+  expect is_same(in_place, version.map(xs))
+}
+
 test "an empty list gives an empty list" {
   for version in all_versions<F64>() { expect version.map([]).is_empty() }
 }
