@@ -1,5 +1,4 @@
 // Runs a kernel over a list, a row of SIMD lanes at a time.
-import hint
 import cpu/simd512
 import ./real { Real }
 
@@ -170,7 +169,6 @@ pub inline fn settle_row<T: Real, K: Kernel<T>, n>(
   }
 
   if wrong != 0 {
-    hint.cold_path()
     for k in 0..n {
       // The lanes before k are settled.
       invariant every j in 0..k {
