@@ -4,7 +4,7 @@
 // could stop being proved without a word. Instead, each law takes an F64 version and an F32 one.
 must be proved
 
-import ./listmath { Function, Real, Version, choose, choose_pairs }
+import ./listmath { Function, PairVersion, Real, Version, choose, choose_pairs }
 
 // A number's result is the same at any position in any list, whatever else the list holds.
 pub proof fn position_is_ignored(f64: Version<F64>, f32: Version<F32>) {
@@ -16,6 +16,39 @@ spec fn ignores_position<T: Real>(version: Version<T>, xs: [T], ys: [T]) -> Bool
   every i in 0..xs.size {
     every j in 0..ys.size {
       if identical(xs[i], ys[j]) { identical(version.map(xs)[i], version.map(ys)[j]) }
+    }
+  }
+}
+
+// So is a pair's, whatever other bases and exponents the lists hold.
+pub proof fn pair_position_is_ignored(f64: PairVersion<F64>, f32: PairVersion<F32>) {
+  claim every lists: (Pairs<F64>, Pairs<F64>) { ignores_pair_position(f64, lists.0, lists.1) }
+  claim every lists: (Pairs<F32>, Pairs<F32>) { ignores_pair_position(f32, lists.0, lists.1) }
+}
+
+data Pairs<T: Real> { bases: List<T>, exponents: List<T> } where bases.size == exponents.size
+
+spec fn ignores_pair_position<T: Real>(version: PairVersion<T>, a: Pairs<T>, b: Pairs<T>) -> Bool {
+  every i in 0..a.bases.size {
+    every j in 0..b.bases.size {
+      if identical(a.bases[i], b.bases[j]) and identical(a.exponents[i], b.exponents[j]) {
+        identical(version.map(a.bases, a.exponents)[i], version.map(b.bases, b.exponents)[j])
+      }
+    }
+  }
+}
+
+// A pair gets the result that its base does from :power with that exponent, at the same level. So
+// what's proved or surveyed of one holds for the other.
+pub proof fn pairs_match_powers(f64: PairVersion<F64>, f32: PairVersion<F32>) {
+  claim every power: Version<F64> { matches_power(f64, power) }
+  claim every power: Version<F32> { matches_power(f32, power) }
+}
+
+spec fn matches_power<T: Real>(version: PairVersion<T>, power: Version<T>) -> Bool {
+  if power.function is :power(exponent) and power.level == version.level {
+    every base: T {
+      identical(version.result_for(base, exponent), power.result_for(base))
     }
   }
 }
