@@ -3,6 +3,20 @@
 // room above it. A step approximates nothing, so its one bound is the sum of its roundings.
 part of listmath
 
+// What a function promises at a level, if it has a version there.
+spec fn promised_error<T: Real>(function: Function<T>, level: Level) -> F64? {
+  bounds = error_bounds(function)
+  levels_above = T.best_level - Int(level)
+  if has_usable_edges(function) { bounds.get(bounds.size - 1 - levels_above) } else { none }
+}
+
+// Any function but a step has no edges to get wrong.
+spec fn has_usable_edges<T: Real>(function: Function<T>) -> Bool {
+  if function is :smoothstep(start, end) | :smootherstep(start, end) {
+    -T.infinity() < start < end < T.infinity() or -T.infinity() < end < start < T.infinity()
+  }
+}
+
 fn error_bounds<T: Real>(function: Function<T>) -> List<F64> {
   if T.float_bits() == 64 { f64_bounds(function) } else { f32_bounds(function) }
 }

@@ -68,6 +68,7 @@ pub type Version<T: Real> {
   pub readonly max_error: F64,
 }
   claim Int(@level) <= T.best_level
+  claim promised_error(@function, @level) == @max_error
 
 // :too_accurate has the smallest error that could have been asked for. :bad_edges is for a step
 // whose edges are equal, or aren't finite.
@@ -85,8 +86,12 @@ Refusal is Shown {
 // Returns a function's versions, from the cheapest to the most accurate. A step has just one, or
 // none if its edges are bad.
 pub fn versions<T: Real>(function: Function<T>) -> List<Version<T>> {
-  claim result.is_empty() == has_bad_edges(function)
+  claim result.is_empty() == not has_usable_edges(function)
   claim every version in result { identical(version.function, function) }
+  claim every level: Level {
+    if promised_error(function, level) is not none { result.any(version => version.level == level) }
+  }
+
   claim every i in 0..result.size {
     every j in 0..i {
       Int(result[j].level) < Int(result[i].level) and result[j].max_error > result[i].max_error

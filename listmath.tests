@@ -480,6 +480,7 @@ test "a survey of given inputs reports the worst of them, once each" (picks: Lis
 }
 
 test "a survey catches a version that promises too much" {
+  // Only a test can make this one, since it breaks Version's claim.
   boastful = Version<F64> { function: :exp, level: :fine, max_error: 1e-15 }
   expect 1e-12 < boastful.survey(500).max_error() < 3e-12
 }

@@ -5,13 +5,24 @@ part of listmath
 // the same result for each pair.
 pub type PairVersion<T: Real> { pub readonly level: Level, pub readonly max_error: F64 }
   claim Int(@level) <= T.best_level
+  claim every exponent: T { promised_error<T>(:power(exponent), @level) == @max_error }
 
 // Returns the versions, from the cheapest to the most accurate.
-pub fn pair_versions<T: Real>() -> List<PairVersion<T>> { versions(any_power<T>()).map(for_pairs) }
+pub fn pair_versions<T: Real>() -> List<PairVersion<T>> {
+  claim result.size == T.best_level + 1
+  claim every i, version in result { Int(version.level) == i }
+  claim every i in 1..result.size { result[i - 1].max_error > result[i].max_error }
+
+  versions(any_power<T>()).map(for_pairs)
+}
 
 // Returns the cheapest version whose relative error is never more than max_error.
 pub fn choose_pairs<T: Real>(max_error: F64) -> PairVersion<T> fails Refusal {
   claim fails == not versions(any_power<T>()).any(version => version.max_error <= max_error)
+  claim if succeeds {
+    any version in pair_versions<T>() { identical(version, result) }
+  }
+
   claim if succeeds { result.max_error <= max_error }
   claim if succeeds {
     every version in versions(any_power<T>()) {
@@ -26,6 +37,8 @@ pub fn choose_pairs<T: Real>(max_error: F64) -> PairVersion<T> fails Refusal {
 fn any_power<T: Real>() -> Function<T> { :power(1.0) }
 
 fn for_pairs<T: Real>(version: Version<T>) -> PairVersion<T> {
+  proved require version.function is :power(_)
+
   PairVersion { level: version.level, max_error: version.max_error }
 }
 

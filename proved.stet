@@ -4,7 +4,7 @@
 // could stop being proved without a word. Instead, each law takes an F64 version and an F32 one.
 must be proved
 
-import ./listmath { Function, PairVersion, Real, Version, choose, choose_pairs }
+import ./listmath { Function, PairVersion, Real, Version, choose, choose_pairs, pair_versions }
 
 // A number's result is the same at any position in any list, whatever else the list holds.
 pub proof fn position_is_ignored(f64: Version<F64>, f32: Version<F32>) {
@@ -78,6 +78,7 @@ spec fn stays_in_range<T: Real>(version: Version<T>, x: T) -> Bool {
 fn use_all<T: Real>(function: Function<T>, max_error: F64, edit xs: [T]) -> List<T> {
   version = choose(function, max_error)
   version.map_in_place(edit xs)
+  _ = pair_versions<T>()
   choose_pairs<T>(max_error).map(xs, version.map(xs))
 }
 
