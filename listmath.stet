@@ -132,6 +132,9 @@ pub fn choose<T: Real>(function: Function<T>, max_error: F64) -> Version<T> fail
     }
   }
 
+  claim (fails :bad_edges) == not has_usable_edges(function)
+  claim if fails :too_accurate(best) { is_best_error(function, best) }
+
   offered = versions(function)
   for version in offered {
     if version.max_error <= max_error { return version }
@@ -139,6 +142,12 @@ pub fn choose<T: Real>(function: Function<T>, max_error: F64) -> Version<T> fail
 
   best = offered.last() else fail :bad_edges
   fail :too_accurate(best.max_error)
+}
+
+// Whether a version promises this error, and none promises less.
+spec fn is_best_error<T: Real>(function: Function<T>, error: F64) -> Bool {
+  versions(function).any(version => version.max_error == error)
+    and versions(function).all(version => version.max_error >= error)
 }
 
 // Returns the function of each number. A long list is shared among the idle cores.

@@ -351,7 +351,9 @@ test "a pair's power is the same in any list as it is alone" (picks: [(u8, u8); 
 test "pairs get the cheapest version too, or are refused" {
   expect choose_pairs<F32>(1e-3).level == :rough and choose_pairs<F64>(1e-3).level == :fair
   expect choose_pairs<F64>(1e-15).map([2.0, -2.0, 16.0], [10.0, -1.0, 0.5]) == [1024.0, -0.5, 4.0]
-  expect choose_pairs<F32>(1e-15) fails :too_accurate(_)
+  expect choose_pairs<F32>(1e-15) fails :too_accurate(best) and best == 2e-7
+  expect choose_pairs<F64>(each(3.9e-16, 0.0, -1.0, nan)) fails :too_accurate(least)
+    and least == 4e-16
 }
 
 // Curves

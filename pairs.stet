@@ -30,6 +30,10 @@ pub fn choose_pairs<T: Real>(max_error: F64) -> PairVersion<T> fails Refusal {
     }
   }
 
+  claim if fails {
+    fails :too_accurate(best) and is_best_error(any_power<T>(), best)
+  }
+
   for_pairs(choose(any_power<T>(), max_error))
 }
 

@@ -6,8 +6,6 @@ test "every law names both types, so none depends on being cited" {
   for law in laws {
     (name, parameters) = law.cut('(')
     expect not name.has('<')
-    expect parameters is some(text)
-      and text.contains("Version<F64>")
-      and text.contains("Version<F32>")
+    expect parameters is some(text) and text.contains("<F64>") and text.contains("<F32>")
   }
 }
