@@ -5,6 +5,7 @@
 must be proved
 
 import ./listmath { Function, PairVersion, Real, Version, choose, choose_pairs, pair_versions }
+import ./proofs/extremes
 
 // A request that's too accurate is told of a larger error, and asking for that one succeeds.
 pub proof fn a_refusal_can_be_acted_on(f64: Function<F64>, f32: Function<F32>, max_error: F64) {
@@ -77,6 +78,64 @@ pub proof fn log_of_one_is_zero(f64: Version<F64>, f32: Version<F32>) {
 
 spec fn has_zero_log_of_one<T: Real>(version: Version<T>) -> Bool {
   if version.function is :ln | :log2 | :log10 { identical(version.result_for(1.0), T(0)) }
+}
+
+// The infinities, the zeros and NaN get their true answers, with the right sign.
+pub proof fn special_values_are_right(f64: Version<F64>, f32: Version<F32>) {
+  claim has_right_special_values(f64) and has_right_special_values(f32)
+}
+
+spec fn has_right_special_values<T: Real>(version: Version<T>) -> Bool {
+  (infinity, nan) = (T.infinity(), T.nan())
+  match version.function {
+    :exp | :exp2 => gives(version, [0.0, 1.0, 1.0, infinity])
+    :expm1 => gives(version, [-1.0, -0.0, 0.0, infinity])
+    :ln | :log2 | :log10 => gives(version, [nan, -infinity, -infinity, infinity])
+    :log1p => gives(version, [nan, -0.0, 0.0, infinity])
+    :logistic => gives(version, [0.0, 0.5, 0.5, 1.0])
+    :tanh => gives(version, [-1.0, -0.0, 0.0, 1.0])
+    // These depend on the exponent or the edges.
+    :power(_) | :smoothstep(_, _) | :smootherstep(_, _) => true
+  }
+}
+
+// Whether a version gives these answers for minus infinity, -0, 0 and infinity, and NaN for NaN.
+spec fn gives<T: Real>(version: Version<T>, answers: [T; 4]) -> Bool {
+  identical(version.result_for(-T.infinity()), answers[0])
+    and identical(version.result_for(-0.0), answers[1])
+    and identical(version.result_for(0.0), answers[2])
+    and identical(version.result_for(T.infinity()), answers[3])
+    and version.result_for(T.nan()).is_nan()
+}
+
+// An input far too large for the formulas gets the answer for the infinity on its side. The prover
+// can't follow mul_add on an F64 of any size, so this stops at 1e50.
+pub proof fn huge_inputs_reach_the_limit(f64: Version<F64>, f32: Version<F32>) {
+  claim every x: F64 { reaches_the_limit(f64, x) } by { extremes.huge_input_overshoots(x) }
+  claim every x: F32 { reaches_the_limit(f32, x) } by { extremes.huge_input_overshoots(x) }
+}
+
+spec fn reaches_the_limit<T: Real>(version: Version<T>, x: T) -> Bool {
+  found = version.result_for(x)
+  if version.function is :exp | :exp2 | :expm1 | :logistic | :tanh {
+    (if x >= 2100.0 and F64(x) <= 1e50 { found == version.result_for(T.infinity()) })
+      and (if x <= -2100.0 and F64(x) >= -1e50 { found == version.result_for(-T.infinity()) })
+  }
+}
+
+// A logarithm that doesn't exist is NaN, and never a plausible number.
+pub proof fn invalid_logarithms_are_nan(f64: Version<F64>, f32: Version<F32>) {
+  claim every x: F64 { refuses_invalid_log(f64, x) }
+  claim every x: F32 { refuses_invalid_log(f32, x) }
+}
+
+spec fn refuses_invalid_log<T: Real>(version: Version<T>, x: T) -> Bool {
+  match version.function {
+    :ln | :log2 | :log10 if x < 0.0 => version.result_for(x).is_nan()
+    :log1p if x < -1.0 => version.result_for(x).is_nan()
+    :log1p if x == -1.0 => version.result_for(-1.0) == -T.infinity()
+    else => true
+  }
 }
 
 // A step never overshoots: its result is from 0 to 1, unless it's NaN.
