@@ -4,8 +4,13 @@
 // could stop being proved without a word. Instead, each law names both types.
 must be proved
 
+part proofs/extremes
+
+import ./kernels/exponentials { Reduced, expand_carefully, reduce }
+import ./kernels/powers { Power }
+import ./kernels/real
+import ./kernels/rows { result_of }
 import ./listmath { Function, PairVersion, Real, Version, choose, choose_pairs, pair_versions }
-import ./proofs/extremes
 
 // A request that's too accurate is told of a larger error, and asking for that one succeeds.
 pub proof fn a_refusal_can_be_acted_on(f64: Function<F64>, f32: Function<F32>, max_error: F64) {
@@ -111,8 +116,8 @@ spec fn gives<T: Real>(version: Version<T>, answers: [T; 4]) -> Bool {
 // An input far too large for the formulas gets the answer for the infinity on its side. The prover
 // can't follow mul_add on an F64 of any size, so this stops at 1e50.
 pub proof fn huge_inputs_reach_the_limit(f64: Version<F64>, f32: Version<F32>) {
-  claim every x: F64 { reaches_the_limit(f64, x) } by { extremes.huge_input_overshoots(x) }
-  claim every x: F32 { reaches_the_limit(f32, x) } by { extremes.huge_input_overshoots(x) }
+  claim every x: F64 { reaches_the_limit(f64, x) } by { huge_input_overshoots(x) }
+  claim every x: F32 { reaches_the_limit(f32, x) } by { huge_input_overshoots(x) }
 }
 
 spec fn reaches_the_limit<T: Real>(version: Version<T>, x: T) -> Bool {
@@ -136,6 +141,37 @@ spec fn refuses_invalid_log<T: Real>(version: Version<T>, x: T) -> Bool {
     :log1p if x == -1.0 => version.result_for(-1.0) == -T.infinity()
     else => true
   }
+}
+
+// A base that's a zero, an infinity or NaN gets C's answer for every exponent, and so does every
+// base for an exponent of NaN.
+pub proof fn special_powers_are_right(f64: Version<F64>, f32: Version<F32>) {
+  claim every base: F64 { has_right_special_power(f64, base) } by {
+    if f64.function is :power(exponent) { special_power_at_every_level(base, exponent) }
+  }
+
+  claim every base: F32 { has_right_special_power(f32, base) } by {
+    if f32.function is :power(exponent) { special_power_at_every_level(base, exponent) }
+  }
+}
+
+spec fn has_right_special_power<T: Real>(version: Version<T>, base: T) -> Bool {
+  if version.function is :power(exponent) and special_power(base, exponent) is some(answer) {
+    identical(version.result_for(base), answer)
+  }
+}
+
+// C's x^y, if x is a zero, an infinity or NaN, or y is NaN.
+spec fn special_power<T: Real>(x: T, y: T) -> T? {
+  if x != 0.0 and x.is_finite() and not y.is_nan() { return none }
+  if y == 0.0 or x == 1.0 { return T(1) }
+  if x.is_nan() or y.is_nan() { return T.nan() }
+  size = if (x == 0.0) == (y > 0.0) { T(0) } else { T.infinity() }
+  if x < 0.0 or identical(x, -T(0)) { flipped_if_odd(y, size) } else { size }
+}
+
+spec fn flipped_if_odd<T: Real>(y: T, size: T) -> T {
+  if y.trunc() == y and (0.5 * y).trunc() != 0.5 * y { -size } else { size }
 }
 
 // A step never overshoots: its result is from 0 to 1, unless it's NaN.
