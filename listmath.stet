@@ -17,7 +17,7 @@ import ./kernels/logarithms { Ln, Log10, Log1p, Log2 }
 import ./kernels/power_rows { fill_pairs, fill_powers }
 import ./kernels/powers { Power }
 import ./kernels/real
-import ./kernels/rows { fill, result_of }
+import ./kernels/rows { Kernel, fill, result_of }
 import ./reference/exact { Exact }
 import ./reference/inputs
 import ./reference/series
@@ -69,6 +69,7 @@ pub type Version<T: Real> {
 }
   claim Int(@level) <= T.best_level
   claim promised_error(@function, @level) == @max_error
+  claim hits_its_edges(@function)
 
 // :too_accurate has the smallest error that could have been asked for. :bad_edges is for a step
 // whose edges are equal, or aren't finite.
@@ -99,6 +100,7 @@ pub fn versions<T: Real>(function: Function<T>) -> List<Version<T>> {
   }
 
   if has_bad_edges(function) { return [] }
+  if not hits_its_edges(function) { panic("a step isn't exactly 0 and 1 at its edges") }
   bounds = error_bounds(function)
   first_level = T.best_level + 1 - bounds.size
   List.filled_by(bounds.size, i => {
@@ -113,6 +115,22 @@ fn has_bad_edges<T: Real>(function: Function<T>) -> Bool {
     }
     else => false
   }
+}
+
+// Whether a step is exactly 0 at its first edge and 1 at its second. That rests on some roundings
+// being exact, which the prover can't follow, so it's checked once for each step that's asked for.
+fn hits_its_edges<T: Real>(function: Function<T>) -> Bool {
+  match function {
+    :smoothstep(start, end) =>
+      goes_from_zero_to_one(Smoothstep { ramp: Ramp(start, end) }, start, end)
+    :smootherstep(start, end) =>
+      goes_from_zero_to_one(Smootherstep { ramp: Ramp(start, end) }, start, end)
+    else => true
+  }
+}
+
+fn goes_from_zero_to_one<T: Real, K: Kernel<T>>(step: K, start: T, end: T) -> Bool {
+  T.has_same_bits(step.quick(start).result, 0.0) and step.quick(end).result == 1.0
 }
 
 // Returns the cheapest version whose relative error is never more than max_error.

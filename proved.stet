@@ -174,6 +174,18 @@ spec fn flipped_if_odd<T: Real>(y: T, size: T) -> T {
   if y.trunc() == y and (0.5 * y).trunc() != 0.5 * y { -size } else { size }
 }
 
+// A step is exactly 0 at its first edge and exactly 1 at its second.
+// - This holds because `versions` checks it, and would panic. That it never does is only tested.
+pub proof fn steps_are_exact_at_their_edges(f64: Version<F64>, f32: Version<F32>) {
+  claim is_exact_at_edges(f64) and is_exact_at_edges(f32)
+}
+
+spec fn is_exact_at_edges<T: Real>(version: Version<T>) -> Bool {
+  if version.function is :smoothstep(start, end) | :smootherstep(start, end) {
+    identical(version.result_for(start), T(0)) and version.result_for(end) == 1.0
+  }
+}
+
 // A step never overshoots: its result is from 0 to 1, unless it's NaN.
 pub proof fn steps_stay_in_range(f64: Version<F64>, f32: Version<F32>) {
   claim every x: F64 { stays_in_range(f64, x) }
