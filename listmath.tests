@@ -481,6 +481,23 @@ test "a survey of given inputs reports the worst of them, once each" (picks: Lis
   }
 }
 
+test "a survey reports an input once, even if the exponent is NaN" {
+  survey = choose<F64>(:power(nan), 1e-3).survey_of([2.0, 2.0, nan, nan])
+  expect is_same(survey.worst.map(finding => finding.input), [2.0, nan])
+}
+
+test "a survey tells the exponents 0 and -0 apart" {
+  var survey = Survey<F64> { keep: 5 }
+  survey.judge_pairs(choose_pairs<F64>(1e-3), [(2.0, 0.0), (2.0, -0.0), (2.0, 0.0)])
+  expect survey.tried == 3 and survey.worst.size == 2
+}
+
+test "a survey doesn't drop a worse result for an input that it has seen" {
+  var survey = Survey<F64> { keep: 5 }
+  for result in [1.0, 1.5] { survey.record(judge<F64>(:exp, 0.0, result)) }
+  expect survey.max_error() == 0.5
+}
+
 test "a survey catches a version that promises too much" {
   // Only a test can make this one, since it breaks Version's claim.
   boastful = Version<F64> { function: :exp, level: :fine, max_error: 1e-15 }

@@ -97,13 +97,18 @@ fn judge<T: Real>(function: Function<T>, input: T, result: T) -> Finding<T> {
 fn Survey.record(edit self, finding: Finding<T>) {
   @tried += 1
   at = @worst.find_where(kept => kept.error < finding.error) else @worst.size
-  if at >= @keep or @worst.any(kept => kept.has_same_input(finding)) { return }
+  if at >= @keep or @worst[..at].any(kept => kept.has_same_input(finding)) { return }
   @worst.insert(at, finding)
   @worst.truncate(@keep)
 }
 
 fn Finding.has_same_input(self, other: Finding<T>) -> Bool {
-  @function == other.function and F64(@input).bits() == F64(other.input).bits()
+  is_same_function = match (@function, other.function) {
+    (:power(a), :power(b)) => T.has_same_bits(a, b)  // == would tell NaN from itself.
+    else => @function == other.function
+  }
+
+  is_same_function and T.has_same_bits(@input, other.input)
 }
 
 // Draws any number, or half the time one from the range where this function's parameters matter.

@@ -31,8 +31,10 @@ pub fn Exact.rounded(self) -> F64 {
 // Floats lose digits below the smallest normal one, so there the error is relative to that number.
 // An infinity stands for any answer from the largest float up. A wrong sign, a wrong NaN or a
 // missed special value is an infinite error.
-pub fn Exact.error_of<T: Float + Ordered>(self, result: T) -> F64 {
-  found = F64(result)
+pub fn Exact.error_of<T: Float + Ordered>(self, output: T) -> F64 {
+  claim result >= 0.0
+
+  found = F64(output)
   match self {
     :special(value) => if found.bits() == value.bits() { 0.0 } else { F64.infinity() }
     :scaled(value, exponent) => {
@@ -45,7 +47,8 @@ pub fn Exact.error_of<T: Float + Ordered>(self, result: T) -> F64 {
       size = min(found.abs(), F64(T.max_value())).ldexp(-unit)
       excess = (size - truth.high) - truth.low
       if excess <= 0.0 and not found.is_finite() { return 0.0 }
-      excess.abs() / max(truth.high, smallest.ldexp(-unit))
+      error = excess.abs() / max(truth.high, smallest.ldexp(-unit))
+      if error >= 0.0 { error } else { F64.infinity() }  // A NaN would lose every comparison.
     }
   }
 }

@@ -28,6 +28,11 @@ test "a wrong sign, a wrong NaN and a missed special value are infinite errors" 
   expect Exact.special(F64.nan()).error_of(F32.nan()) == 0.0
 }
 
+test "an answer that the series have lost is an infinite error" {
+  expect Exact.of(Wide { high: 1.0, low: F64.nan() }).error_of(1.0) == infinity
+  expect Exact.of(Wide(infinity)).error_of(1.0) == infinity
+}
+
 test "no error is NaN or negative, so none can hide from a comparison" (
   result: F64,
   exponent: i16,
