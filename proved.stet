@@ -202,7 +202,8 @@ spec fn stays_in_range<T: Real>(version: Version<T>, x: T) -> Bool {
 fn use_all<T: Real>(function: Function<T>, max_error: F64, edit xs: [T]) -> List<T> {
   version = choose(function, max_error)
   version.map_in_place(edit xs)
-  _ = pair_versions<T>()
+  for pairs in pair_versions<T>() { _ = pairs.survey() }
+  _ = version.survey().max_error()
   choose_pairs<T>(max_error).map(xs, version.map(xs))
 }
 

@@ -12,13 +12,42 @@ pub type Survey<T: Real> {
   pub readonly tried: Int = 0,
   pub readonly worst: List<Finding<T>> = [],
   keep: KeepCount,
+  // The finding for each input that was tried.
+  pub readonly judged: ProofOnly<List<Finding<T>>> = proof_only([]),
+}
+  claim @tried == @judged.size and @worst.size <= @keep
+  claim is_ranked(@worst)
+  // No finding is made up.
+  claim every kept in @worst {
+    any finding in @judged { identical(finding, kept) }
+  }
+
+  // None is left out in favor of a better one.
+  claim every finding in @judged { is_covered(finding, @worst, @keep) }
+
+spec fn is_ranked<T: Real>(worst: [Finding<T>]) -> Bool {
+  every i in 0..worst.size {
+    worst[i].error >= 0.0 and every j in 0..i { worst[j].error >= worst[i].error }
+  }
+}
+
+// Whether a finding's input is reported with no smaller an error, or the report is full of others
+// that are at least as bad.
+spec fn is_covered<T: Real>(finding: Finding<T>, worst: [Finding<T>], keep: KeepCount) -> Bool {
+  (worst.size == keep and worst[keep - 1].error >= finding.error)
+    or any kept in worst { kept.has_same_input(finding) and kept.error >= finding.error }
 }
 
 // How many findings a survey reports.
 pub type KeepCount = Int where it >= 1
 
 // The largest error that was found.
-pub fn Survey.max_error(self) -> F64 { @worst.first()?.error else 0.0 }
+pub fn Survey.max_error(self) -> F64 {
+  claim every finding in @judged { finding.error <= result }
+  claim if @tried == 0 { result == 0.0 } else { @judged.any(finding => finding.error == result) }
+
+  @worst.first()?.error else 0.0
+}
 
 // Tries the edge cases, and then as many inputs as `samples` says. Three quarters of those come
 // from all over the range, and the rest from near the worst ones so far. A seed repeats a survey
@@ -29,8 +58,15 @@ pub fn Version.survey(
   seed: Int = 0,
   keep: KeepCount = 5,
 ) -> Survey<T> {
+  claim result.tried == inputs.landmarks<T>().size + samples and result.keep == keep
+  claim every finding in result.judged { @is_own(finding) }
+
   var survey = @survey_of(inputs.landmarks<T>(), keep), rng = random.new(seed)
   for done in 0..samples by batch_size {
+    invariant survey.tried == inputs.landmarks<T>().size + min(done, samples)
+      and survey.keep == keep
+    invariant every finding in survey.judged { @is_own(finding) }
+
     xs = List.filled_by(min(batch_size, samples - done), i => {
       if i % 4 < 3 { return draw_input(edit rng, @function) }
       inputs.near(edit rng, survey.worst[rng.below(survey.worst.size)].input)
@@ -44,6 +80,11 @@ pub fn Version.survey(
 
 // Measures the errors on your own inputs.
 pub fn Version.survey_of(self, xs: [T], keep: KeepCount = 5) -> Survey<T> {
+  claim result.tried == xs.size and result.keep == keep
+  claim every finding in result.judged { @is_own(finding) }
+  claim every i, x in xs { identical(result.judged[i], @finding_for(x)) }
+  claim every x in xs { @finding_for(x).error <= result.max_error() }
+
   var survey = Survey<T> { keep }
   survey.judge_list(self, xs)
   survey
@@ -56,13 +97,24 @@ pub fn PairVersion.survey(
   seed: Int = 0,
   keep: KeepCount = 5,
 ) -> Survey<T> {
+  spec landmark_count = inputs.landmarks<T>().size
+  claim result.tried == landmark_count * landmark_count + samples and result.keep == keep
+  claim every finding in result.judged { @is_own(finding) }
+
   var survey = Survey<T> { keep }, rng = random.new(seed)
   landmarks = inputs.landmarks<T>()
-  for exponent in landmarks {
+  for done, exponent in landmarks {
+    invariant survey.tried == done * landmark_count and survey.keep == keep
+    invariant every finding in survey.judged { @is_own(finding) }
+
     survey.judge_pairs(self, landmarks.map(base => (base, exponent)))
   }
 
   for done in 0..samples by batch_size {
+    invariant survey.tried == landmark_count * landmark_count + min(done, samples)
+    invariant survey.keep == keep
+    invariant every finding in survey.judged { @is_own(finding) }
+
     pairs = List.filled_by(min(batch_size, samples - done), i => {
       bad = survey.worst[rng.below(survey.worst.size)]
       if i % 4 == 3 and bad.function is :power(exponent) {
@@ -79,32 +131,109 @@ pub fn PairVersion.survey(
   survey
 }
 
+// What a survey should find for an input: the version's own result, judged against the series.
+spec fn Version.finding_for(self, x: T) -> Finding<T> { judge(@function, x, @result_for(x)) }
+
+spec fn PairVersion.finding_for(self, base: T, exponent: T) -> Finding<T> {
+  judge<T>(:power(exponent), base, @result_for(base, exponent))
+}
+
+// Whether a finding is the one that this version should get for its input.
+spec fn Version.is_own(self, finding: Finding<T>) -> Bool {
+  opaque
+  identical(finding, @finding_for(finding.input))
+}
+
+spec fn PairVersion.is_own(self, finding: Finding<T>) -> Bool {
+  opaque
+  finding.function is :power(exponent) and identical(finding, @finding_for(finding.input, exponent))
+}
+
 fn Survey.judge_pairs(edit self, version: PairVersion<T>, pairs: [(T, T)]) {
+  claim @keep == old @keep and @tried == old @tried + pairs.size
+  claim every i in 0..@tried {
+    if i < old @tried {
+      identical(@judged[i], (old @judged)[i])
+    } else {
+      version.is_own(@judged[i])
+    }
+  }
+
   results = version.map(pairs.map(pair => pair.0), pairs.map(pair => pair.1))
-  for i, (base, exponent) in pairs { @record(judge(:power(exponent), base, results[i])) }
+  for i, (base, exponent) in pairs {
+    invariant @keep == old @keep and @tried == old @tried + i
+    invariant every j in 0..old @tried { identical(@judged[j], (old @judged)[j]) }
+    invariant every j in old @tried..@tried { version.is_own(@judged[j]) }
+
+    finding = judge(:power(exponent), base, results[i])
+    prove version.is_own(finding)
+    @record(finding)
+  }
 }
 
 fn Survey.judge_list(edit self, version: Version<T>, xs: [T]) {
-  for i, result in version.map(xs) { @record(judge(version.function, xs[i], result)) }
+  claim @keep == old @keep and @tried == old @tried + xs.size
+  claim every i in 0..@tried {
+    if i < old @tried {
+      identical(@judged[i], (old @judged)[i])
+    } else {
+      version.is_own(@judged[i])
+    }
+  }
+
+  claim every i, x in xs { identical(@judged[old @tried + i], version.finding_for(x)) }
+
+  for i, result in version.map(xs) {
+    invariant @keep == old @keep and @tried == old @tried + i
+    invariant every j in 0..old @tried { identical(@judged[j], (old @judged)[j]) }
+    invariant every j in old @tried..@tried { version.is_own(@judged[j]) }
+    invariant every j in 0..i {
+      identical(@judged[old @tried + j], version.finding_for(xs[j]))
+    }
+
+    finding = judge(version.function, xs[i], result)
+    prove version.is_own(finding)
+    @record(finding)
+  }
 }
 
-fn judge<T: Real>(function: Function<T>, input: T, result: T) -> Finding<T> {
+fn judge<T: Real>(function: Function<T>, input: T, output: T) -> Finding<T> {
+  claim identical(result.function, function) and identical(result.input, input)
+  claim identical(result.result, output) and result.error >= 0.0
+
   answer = true_answer(function, F64(input))
-  Finding { function, input, result, expected: answer.rounded(), error: answer.error_of(result) }
+  Finding {
+    function,
+    input,
+    result: output,
+    expected: answer.rounded(),
+    error: answer.error_of(output),
+  }
 }
 
 // Counts a finding, and keeps it if it's among the worst. Of equal errors, the earlier comes first.
 fn Survey.record(edit self, finding: Finding<T>) {
+  proved require finding.error >= 0.0
+
+  claim identical(@judged, old @judged + [finding]) and @keep == old @keep
+
   @tried += 1
+  @judged = proof_only(@judged + [finding])
   at = @worst.find_where(kept => kept.error < finding.error) else @worst.size
   if at >= @keep or @worst[..at].any(kept => kept.has_same_input(finding)) { return }
   @worst.insert(at, finding)
   @worst.truncate(@keep)
 }
 
+// Floats are compared by their bits, since == tells NaN from itself and not 0 from -0.
 fn Finding.has_same_input(self, other: Finding<T>) -> Bool {
+  claim result == (identical(@function, other.function) and identical(@input, other.input))
+
   is_same_function = match (@function, other.function) {
-    (:power(a), :power(b)) => T.has_same_bits(a, b)  // == would tell NaN from itself.
+    (:power(a), :power(b)) => T.has_same_bits(a, b)
+    (:smoothstep(a, b), :smoothstep(c, d)) | (:smootherstep(a, b), :smootherstep(c, d)) => {
+      T.has_same_bits(a, c) and T.has_same_bits(b, d)
+    }
     else => @function == other.function
   }
 
