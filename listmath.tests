@@ -481,6 +481,86 @@ test "a survey of given inputs reports the worst of them, once each" (picks: Lis
   }
 }
 
+// A function's answer by std, which shares nothing with the series.
+fn answer_by_std<T: Real>(function: Function<T>, x: F64) -> F64 {
+  match function {
+    :exp => x.exp()
+    :exp2 => x.exp2()
+    :expm1 => x.expm1()
+    :ln => x.ln()
+    :log2 => x.log2()
+    :log10 => x.log10()
+    :log1p => x.log1p()
+    :power(exponent) => x.pow(F64(exponent))
+    :logistic => 1.0 / (1.0 + (-x).exp())
+    :tanh => x.tanh()
+    :smoothstep(start, end) => {
+      t = ((x - F64(start)) / (F64(end) - F64(start))).clamp(0.0, 1.0)
+      t * t * (3.0 - 2.0 * t)
+    }
+    :smootherstep(start, end) => {
+      t = ((x - F64(start)) / (F64(end) - F64(start))).clamp(0.0, 1.0)
+      t * t * t * (1.0 + 3.0 * (1.0 - t) + 6.0 * (1.0 - t) * (1.0 - t))
+    }
+  }
+}
+
+// This is only right for an answer that's special, or well within the type's range.
+fn error_by_std<T: Real>(function: Function<T>, x: T, found: T) -> F64 {
+  answer = answer_by_std(function, F64(x))
+  if F64(found) == answer or (found.is_nan() and answer.is_nan()) { return 0.0 }
+  ((F64(found) - answer) / answer).abs()
+}
+
+// Expects a survey to have the three largest of these errors, each with the input that it's for.
+fn expect_top_three<T: Real>(survey: Survey<T>, errors: [F64]) {
+  std_error = 1e-15
+  expected = errors.sorted_by(error => -error)
+  expect survey.worst.size == min(errors.size, 3)
+  for i, finding in survey.worst {
+    expect (finding.error - expected[i]).abs() < std_error
+    own_error = error_by_std(finding.function, finding.input, finding.result)
+    expect (finding.error - own_error).abs() < std_error
+    expect error_by_std(finding.function, finding.input, T(finding.expected))
+      <= 4.0 * F64(T.epsilon())
+  }
+}
+
+fn expect_every_version_ranked<T: Real>(picks: [i8]) {
+  xs = picks.map(pick => T(pick) / 16.0 + T(pick % 3) / 49.0)
+  different = Set.of(picks).keys().map(pick => T(pick) / 16.0 + T(pick % 3) / 49.0)
+  for version in all_versions<T>() {
+    errors = different.map(x => error_by_std(version.function, x, version.map([x])[0]))
+    expect_top_three(version.survey_of(xs, keep: 3), errors)
+  }
+}
+
+test "every version's survey ranks its inputs as std's answers do" (picks: [i8; 12], size: u8) {
+  expect_every_version_ranked<F64>(picks[..Int(size) % 13])
+  expect_every_version_ranked<F32>(picks[..Int(size) % 13])
+}
+
+fn pair_for<T: Real>(pick: (i8, i8)) -> (T, T) { (T(pick.0) / 23.0, T(pick.1) / 8.0) }
+
+fn expect_pairs_ranked<T: Real>(picks: [(i8, i8)]) {
+  for version in pair_versions<T>() {
+    errors = Set.of(picks).keys().map(pick => {
+      (base, exponent) = pair_for<T>(pick)
+      error_by_std<T>(:power(exponent), base, version.map([base], [exponent])[0])
+    })
+
+    var survey = Survey<T> { keep: 3 }
+    survey.judge_pairs(version, picks.map(pick => pair_for<T>(pick)))
+    expect survey.tried == picks.size
+    expect_top_three(survey, errors)
+  }
+}
+
+test "a survey of pairs ranks them as std's answers do" (picks: List<(i8, i8)>) {
+  expect_pairs_ranked<F64>(picks)
+  expect_pairs_ranked<F32>(picks)
+}
+
 test "a survey reports an input once, even if the exponent is NaN" {
   survey = choose<F64>(:power(nan), 1e-3).survey_of([2.0, 2.0, nan, nan])
   expect is_same(survey.worst.map(finding => finding.input), [2.0, nan])
@@ -525,4 +605,11 @@ test "a survey prints its findings" {
     """
   expect [1.2301e-16, 0.5, 9.9901e-3, infinity].map(three_digits)
     == ["1.24e-16", "5.00e-1", "1.00e-2", "Infinity"]
+}
+
+test "a printed error is never too small, nor more than 1% too large" (bits: u64, digits: u16) {
+  for error in [F64.from_bits(bits % F64(1e300).bits()), F64(digits) * 1e-18] {
+    printed = try three_digits(error).to_float()
+    expect error <= printed <= 1.01 * error
+  }
 }
