@@ -1,3 +1,5 @@
+import sim
+import tasks
 import ./reference/plain
 
 const infinity = F64.infinity()
@@ -163,6 +165,29 @@ test "several cores can share a version, each with its own part of a list" {
   expect is_same(in_place, version.map(xs))
 }
 
+fn does_panic(work: fn()) -> Bool {
+  tasks.isolated(() => work()) catch _ { return true }
+  false
+}
+
+test "lists of different lengths panic" {
+  sim.allow_panics(3)
+  (exp, pairs) = (choose<F64>(:exp, 1e-3), choose_pairs<F64>(1e-3))
+  size = each(2, 3, 4)
+  xs = [1.0, 2.0, 3.0].list()
+  other = List.filled(size, 1.0)
+  expect does_panic(() => { _ = pairs.map(xs, other) }) == (size != 3)
+  expect does_panic(() => {
+    var out = List.filled(size, 0.0)
+    exp.map_into(xs, edit out)
+  }) == (size != 3)
+
+  expect does_panic(() => {
+    var out = List.filled(size, 0.0)
+    pairs.map_into(xs, xs, edit out)
+  }) == (size != 3)
+}
+
 test "an empty list gives an empty list" {
   for version in all_versions<F64>() { expect version.map([]).is_empty() }
 }
@@ -190,13 +215,13 @@ test "exp of special values" {
   )
 }
 
-test "at every level, exp overflows exactly where the true answer does" {
-  for version in versions<F64>(:exp) {
+test "at every level, exp and expm1 overflow exactly where the true answer does" {
+  for version in versions<F64>(:exp) + versions<F64>(:expm1) {
     expect version.map([709.782712893384, 709.7827128933841]).map(y => y.is_finite())
       == [true, false]
   }
 
-  for version in versions<F32>(:exp) {
+  for version in versions<F32>(:exp) + versions<F32>(:expm1) {
     expect version.map([88.72283, 88.72284]).map(y => y.is_finite()) == [true, false]
   }
 }
@@ -324,6 +349,53 @@ test "powers have C's special values, for every pair of odd numbers" {
     expect_powers_like_std(y)
     expect_powers_like_std(F32(y))
   }
+}
+
+fn expect_exact_powers<T: Real>(x: T) {
+  for version in pair_versions<T>() {
+    expect version.map([x, x, 1.0], [0.0, -0.0, x]) == [1.0, 1.0, 1.0]
+  }
+}
+
+test "any number to the power 0 is 1, and so is 1 to any power" (bits: u64, x: F64) {
+  expect_exact_powers(x)
+  expect_exact_powers(F64.from_bits(bits))
+  expect_exact_powers(F32.from_bits(u32.wrap(bits)))
+}
+
+fn expect_negative_base_mirrored<T: Real>(size: T, whole: Int) {
+  if not (0.0 < size < T.infinity()) { return }
+  for version in pair_versions<T>() {
+    found = version.map([size, -size, -size], [T(whole), T(whole), T(whole) + 0.25])
+    expected = if whole % 2 == 0 { found[0] } else { -found[0] }
+    expect is_same(found[1..], [expected, T.nan()])
+  }
+}
+
+test "a negative base only has whole powers, whose sign alternates" (
+  bits: u64,
+  size: F64,
+  whole: i16,
+) {
+  expect_negative_base_mirrored(size.abs(), whole)
+  expect_negative_base_mirrored(F64.from_bits(bits).abs(), whole)
+  expect_negative_base_mirrored(F32.from_bits(u32.wrap(bits)).abs(), whole)
+}
+
+fn expect_overflow_within_margin<T: Real>(exponent: T) {
+  edge = F64(T.max_value()).pow(1.0 / F64(exponent))
+  for version in versions<T>(:power(exponent)) {
+    // These powers are off the largest float by twice the error, and by what rounds the base.
+    step = (2.0 * version.max_error + 2000.0 * F64(T.epsilon())) / F64(exponent)
+    found = version.map([T(edge * (1.0 - step)), T(edge * (1.0 + step))])
+    expect found[0].is_finite() and found[1] == T.infinity()
+  }
+}
+
+test "a power overflows where the true answer does, give or take its error" {
+  exponent = each(1.5, 2.0, 2.2, 255.0, -1.0, -3.0, -255.0)
+  expect_overflow_within_margin(exponent)
+  expect_overflow_within_margin(F32(exponent))
 }
 
 test "a base near 1 keeps its accuracy under a huge exponent" {
