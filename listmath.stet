@@ -151,7 +151,7 @@ pub fn choose<T: Real>(function: Function<T>, max_error: F64) -> Version<T> fail
   }
 
   claim (fails :bad_edges) == not has_usable_edges(function)
-  claim if fails :too_accurate(best) { is_best_error(function, best) }
+  claim if fails :too_accurate(best) { is_best_error(function, best) and not (best <= max_error) }
 
   offered = versions(function)
   for version in offered {

@@ -76,6 +76,19 @@ test "a request that no version meets is refused" {
     == "no version is that accurate: the best has an error of up to 2e-7"
 }
 
+fn expect_refusals_can_be_acted_on<T: Real>() {
+  for version in all_versions<T>() {
+    expect refusal(version.function, 0.0) is some(:too_accurate(best))
+      and choose(version.function, best).max_error == best
+      and refusal(version.function, best.nextafter(0.0)) == :too_accurate(best)
+  }
+}
+
+test "a refusal names the smallest error that can be asked for" {
+  expect_refusals_can_be_acted_on<F64>()
+  expect_refusals_can_be_acted_on<F32>()
+}
+
 // Lists
 
 // A pick below 200 is an everyday number, so that lists have rows with no extreme one too.

@@ -31,7 +31,7 @@ pub fn choose_pairs<T: Real>(max_error: F64) -> PairVersion<T> fails Refusal {
   }
 
   claim if fails {
-    fails :too_accurate(best) and is_best_error(any_power<T>(), best)
+    fails :too_accurate(best) and is_best_error(any_power<T>(), best) and not (best <= max_error)
   }
 
   for_pairs(choose(any_power<T>(), max_error))

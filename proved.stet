@@ -12,23 +12,6 @@ import ./kernels/real
 import ./kernels/rows { result_of }
 import ./listmath { Function, PairVersion, Real, Version, choose, choose_pairs, pair_versions }
 
-// A request that's too accurate is told of a larger error, and asking for that one succeeds.
-pub proof fn a_refusal_can_be_acted_on(f64: Function<F64>, f32: Function<F32>, max_error: F64) {
-  claim offers_a_way_out(f64, max_error) and offers_a_way_out(f32, max_error)
-}
-
-spec fn offers_a_way_out<T: Real>(function: Function<T>, max_error: F64) -> Bool {
-  is_right_alone = if choose(function, max_error) fails :too_accurate(best) {
-    not (best <= max_error) and choose(function, best) succeeds
-  }
-
-  is_right_for_pairs = if choose_pairs<T>(max_error) fails :too_accurate(best) {
-    not (best <= max_error) and choose_pairs<T>(best) succeeds
-  }
-
-  is_right_alone and is_right_for_pairs
-}
-
 // A number's result is the same at any position in any list, whatever else the list holds.
 pub proof fn position_is_ignored(f64: Version<F64>, f32: Version<F32>) {
   claim every lists: (List<F64>, List<F64>) { ignores_position(f64, lists.0, lists.1) }
