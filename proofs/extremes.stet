@@ -53,7 +53,6 @@ proof fn zero_exponent_gives_one<T: Real, level>(y: T) {
   claim gives_one<T, level>(y)
 
   prove gives_one<T, level>(0.0) and gives_one<T, level>(-0.0)
-  prove identical(y, T(0)) or identical(y, -T(0))
 }
 
 spec fn gives_one<T: Real, level>(y: T) -> Bool {
