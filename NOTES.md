@@ -22,7 +22,7 @@
 
 ## Other rules
 - Rule 6 has one margin. A power whose true answer is within its version's error of the largest
-  float may land on either side of overflow. exp and exp2 overflow exactly where they should.
+  float may land on either side of overflow. exp, exp2 and expm1 overflow exactly where they should.
 - A request for an error of zero, a negative error or NaN is refused, as no version meets it.
 - A power's promise covers every exponent, so a small exponent doesn't get a cheaper version.
 - An F32 function's exponent and edges are F32s, and its error is measured for those rounded values.
@@ -31,4 +31,6 @@
 - At every level, exp of 0, exp2 of an integer and log2 of a power of two are exact, and tanh is
   exactly odd. Other round answers, such as log10 of 1000 or 3 squared, are only within the error.
 - Results aren't promised to be monotonic: two close inputs may swap order, within the error.
+- A survey lists an input once. It tells inputs and exponents apart by their bits, so 0 and -0 are
+  two, and NaN is one.
 - Lists of different lengths in one call are the caller's bug, and panic.
