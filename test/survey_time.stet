@@ -1,5 +1,6 @@
 // Reporting many findings mustn't make a survey much slower, since the series are its real work.
-import listmath
+// This times every way to survey, with few findings and many, and with errors in every order.
+import listmath { KeepCount, Real, Survey }
 
 const input_count = 50_000
 
@@ -18,11 +19,45 @@ fn time_of(work: fn()) -> F64 {
   shortest
 }
 
-fn main() -> u8 {
-  ln = listmath.choose<F64>(:ln, 1e-6)
-  xs = List.filled_by(input_count, i => 1.0 + F64(i) / 1000.0)
+// Returns how many values of keep make a survey take far longer than the usual time.
+fn count_slow_keeps<T: Real>(name: Str, usual: F64, survey: fn(KeepCount) -> Survey<T>) -> Int {
+  var slow = 0
+  for keep in [5, 500, input_count / 4, input_count, Int.max_value()] {
+    ratio = time_of(() => { _ = survey(keep) }) / usual
+    if ratio <= allowed_ratio { continue }
+    Console.print("F{T.float_bits()} {name}, keep {keep}: {ratio.to_fixed(0)} times as long")
+    slow += 1
+  }
+
+  slow
+}
+
+fn count_slow<T: Real>() -> Int {
+  ln = listmath.choose<T>(:ln, 1e-3)
+  pairs = listmath.choose_pairs<T>(1e-3)
+  xs = List.filled_by(input_count, i => T(1.0 + F64(i) / 1000.0))
+  worst_first = ln.survey_of(xs, keep: xs.size).worst.map(finding => finding.input)
+  lists: List<(Text, List<T>)> = [
+    ("mixed errors", xs),
+    ("falling errors", worst_first),
+    ("rising errors", worst_first.reversed()),
+    ("equal errors", xs.map(x => -x)),
+    ("repeated inputs", xs[..input_count / 2] + xs[..input_count / 2]),
+  ]
+
   usual = time_of(() => { _ = ln.survey_of(xs) })
-  ratio = time_of(() => { _ = ln.survey_of(xs, keep: xs.size) }) / usual
-  Console.print("keeping every finding takes {ratio.to_fixed(1)} times as long as keeping 5")
-  u8(ratio > allowed_ratio)
+  usual_for_pairs = time_of(() => { _ = pairs.survey(input_count) })
+  var slow = count_slow_keeps("samples", usual, keep => ln.survey(input_count, keep: keep))
+  slow += count_slow_keeps("pairs", usual_for_pairs, keep => pairs.survey(input_count, keep: keep))
+  for (name, list) in lists {
+    slow += count_slow_keeps(name, usual, keep => ln.survey_of(list, keep))
+  }
+
+  slow
+}
+
+fn main() -> u8 {
+  slow = count_slow<F64>() + count_slow<F32>()
+  Console.print("{slow} surveys are too slow")
+  u8(slow > 0)
 }
