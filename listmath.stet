@@ -8,7 +8,7 @@
 
 pub module
 
-part bounds, new_lists, pairs, results, survey
+part bounds, new_lists, pairs, results, survey, proofs/ranking
 
 import random { Rng }
 import ./kernels/curves { Logistic, Ramp, Smootherstep, Smoothstep, Tanh }

@@ -566,6 +566,17 @@ test "a survey of given inputs reports the worst of them, once each" (picks: Lis
   }
 }
 
+// tanh is odd, so x and -x tie, and the list has each of its inputs two or three times.
+test "a survey of several batches has the worst inputs once each, with ties in their order" {
+  version = choose<F32>(:tanh, 1e-3)
+  xs = List.filled_by(3 * min_batch_size + 7, i => F32(i * 37 % 301 - 150) / 64.0)
+  expected = xs[..301].map(x => version.survey_of([x]).worst[0]).sorted_by(found => -found.error)
+  for keep in [1, 5, min_batch_size, min_batch_size + 1, 301, Int.max_value()] {
+    survey = version.survey_of(xs, keep)
+    expect survey.tried == xs.size and survey.worst[..] == expected.first_items(keep)
+  }
+}
+
 // A function's answer by std, which shares nothing with the series.
 fn answer_by_std<T: Real>(function: Function<T>, x: F64) -> F64 {
   match function {
@@ -659,7 +670,7 @@ test "a survey tells the exponents 0 and -0 apart" {
 
 test "a survey doesn't drop a worse result for an input that it has seen" {
   var survey = Survey<F64> { keep: 5 }
-  for result in [1.0, 1.5] { survey.record(judge<F64>(:exp, 0.0, result)) }
+  for result in [1.0, 1.5] { survey.record([judge<F64>(:exp, 0.0, result)]) }
   expect survey.max_error() == 0.5
 }
 

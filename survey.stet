@@ -1,8 +1,8 @@
 // Measures a version's errors against the slow series in reference/.
 part of listmath
 
-// How many inputs are drawn before the survey looks at its findings again.
-const batch_size = 256
+// How many inputs are tried, at least, before the survey ranks its findings again.
+const min_batch_size = 256
 
 // One input, with its result, its true answer rounded to an F64, and the relative error.
 pub data Finding<T: Real> { function: Function<T>, input: T, result: T, expected: F64, error: F64 }
@@ -16,7 +16,7 @@ pub type Survey<T: Real> {
   pub readonly judged: ProofOnly<List<Finding<T>>> = proof_only([]),
 }
   claim @tried == @judged.size and @worst.size <= @keep
-  claim is_ranked(@worst)
+  claim is_ranked(@worst) and has_no_repeats(@worst)
   // No finding is made up.
   claim every kept in @worst {
     any finding in @judged { identical(finding, kept) }
@@ -31,11 +31,22 @@ spec fn is_ranked<T: Real>(worst: [Finding<T>]) -> Bool {
   }
 }
 
+spec fn has_no_repeats<T: Real>(worst: [Finding<T>]) -> Bool {
+  every i in 0..worst.size {
+    every j in 0..i { not worst[j].has_same_input(worst[i]) }
+  }
+}
+
 // Whether a finding's input is reported with no smaller an error, or the report is full of others
 // that are at least as bad.
 spec fn is_covered<T: Real>(finding: Finding<T>, worst: [Finding<T>], keep: KeepCount) -> Bool {
   (worst.size == keep and worst[keep - 1].error >= finding.error)
     or any kept in worst { kept.has_same_input(finding) and kept.error >= finding.error }
+}
+
+// Floats are compared by their bits, so 0 and -0 are two inputs, and NaN is one.
+spec fn Finding.has_same_input(self, other: Finding<T>) -> Bool {
+  identical(@input, other.input) and identical(@exponent(), other.exponent())
 }
 
 // How many findings a survey reports.
@@ -62,12 +73,13 @@ pub fn Version.survey(
   claim every finding in result.judged { @is_own(finding) }
 
   var survey = @survey_of(inputs.landmarks<T>(), keep), rng = random.new(seed)
-  for done in 0..samples by batch_size {
-    invariant survey.tried == inputs.landmarks<T>().size + min(done, samples)
-      and survey.keep == keep
+  total = survey.tried + samples
+  while survey.tried < total {
+    decreases total - survey.tried
+    invariant survey.tried <= total and survey.keep == keep
     invariant every finding in survey.judged { @is_own(finding) }
 
-    xs = List.filled_by(min(batch_size, samples - done), i => {
+    xs = List.filled_by(survey.batch_size(total), i => {
       if i % 4 < 3 { return draw_input(edit rng, @function) }
       inputs.near(edit rng, survey.worst[rng.below(survey.worst.size)].input)
     })
@@ -86,7 +98,16 @@ pub fn Version.survey_of(self, xs: [T], keep: KeepCount = 5) -> Survey<T> {
   claim every x in xs { @finding_for(x).error <= result.max_error() }
 
   var survey = Survey<T> { keep }
-  survey.judge_list(self, xs)
+  while survey.tried < xs.size {
+    decreases xs.size - survey.tried
+    invariant survey.tried <= xs.size and survey.keep == keep
+    invariant every finding in survey.judged { @is_own(finding) }
+    invariant every i in 0..survey.tried { identical(survey.judged[i], @finding_for(xs[i])) }
+
+    start = survey.tried
+    survey.judge_list(self, xs[start..start + survey.batch_size(xs.size)])
+  }
+
   survey
 }
 
@@ -110,12 +131,13 @@ pub fn PairVersion.survey(
     survey.judge_pairs(self, landmarks.map(base => (base, exponent)))
   }
 
-  for done in 0..samples by batch_size {
-    invariant survey.tried == landmark_count * landmark_count + min(done, samples)
-    invariant survey.keep == keep
+  total = survey.tried + samples
+  while survey.tried < total {
+    decreases total - survey.tried
+    invariant survey.tried <= total and survey.keep == keep
     invariant every finding in survey.judged { @is_own(finding) }
 
-    pairs = List.filled_by(min(batch_size, samples - done), i => {
+    pairs = List.filled_by(survey.batch_size(total), i => {
       bad = survey.worst[rng.below(survey.worst.size)]
       if i % 4 == 3 and bad.function is :power(exponent) {
         return (inputs.near(edit rng, bad.input), inputs.near(edit rng, exponent))
@@ -129,6 +151,12 @@ pub fn PairVersion.survey(
   }
 
   survey
+}
+
+// How many inputs to try next, on the way to a total. Each batch is sorted along with the findings
+// that are kept, so it's at least as long as those, or a long report would take quadratic time.
+fn Survey.batch_size(self, total: Int) -> Int {
+  min(max(min_batch_size, @worst.size), total - @tried)
 }
 
 // What a survey should find for an input: the version's own result, judged against the series.
@@ -160,15 +188,9 @@ fn Survey.judge_pairs(edit self, version: PairVersion<T>, pairs: [(T, T)]) {
   }
 
   results = version.map(pairs.map(pair => pair.0), pairs.map(pair => pair.1))
-  for i, (base, exponent) in pairs {
-    invariant @keep == old @keep and @tried == old @tried + i
-    invariant every j in 0..old @tried { identical(@judged[j], (old @judged)[j]) }
-    invariant every j in old @tried..@tried { version.is_own(@judged[j]) }
-
-    finding = judge(:power(exponent), base, results[i])
-    prove version.is_own(finding)
-    @record(finding)
-  }
+  findings = List.filled_by(pairs.size, i => judge(:power(pairs[i].1), pairs[i].0, results[i]))
+  prove every finding in findings { version.is_own(finding) }
+  @record(findings)
 }
 
 fn Survey.judge_list(edit self, version: Version<T>, xs: [T]) {
@@ -183,18 +205,10 @@ fn Survey.judge_list(edit self, version: Version<T>, xs: [T]) {
 
   claim every i, x in xs { identical(@judged[old @tried + i], version.finding_for(x)) }
 
-  for i, result in version.map(xs) {
-    invariant @keep == old @keep and @tried == old @tried + i
-    invariant every j in 0..old @tried { identical(@judged[j], (old @judged)[j]) }
-    invariant every j in old @tried..@tried { version.is_own(@judged[j]) }
-    invariant every j in 0..i {
-      identical(@judged[old @tried + j], version.finding_for(xs[j]))
-    }
-
-    finding = judge(version.function, xs[i], result)
-    prove version.is_own(finding)
-    @record(finding)
-  }
+  results = version.map(xs)
+  findings = List.filled_by(xs.size, i => judge(version.function, xs[i], results[i]))
+  prove every finding in findings { version.is_own(finding) }
+  @record(findings)
 }
 
 fn judge<T: Real>(function: Function<T>, input: T, output: T) -> Finding<T> {
@@ -211,33 +225,66 @@ fn judge<T: Real>(function: Function<T>, input: T, output: T) -> Finding<T> {
   }
 }
 
-// Counts a finding, and keeps it if it's among the worst. Of equal errors, the earlier comes first.
-fn Survey.record(edit self, finding: Finding<T>) {
-  proved require finding.error >= 0.0
+// Counts findings, and keeps those that are among the worst. Of equal errors, the earlier comes
+// first.
+fn Survey.record(edit self, findings: [Finding<T>]) {
+  proved require every finding in findings { finding.error >= 0.0 }
 
-  claim identical(@judged, old @judged + [finding]) and @keep == old @keep
+  claim identical(@judged, old @judged + findings) and @keep == old @keep
 
-  @tried += 1
-  @judged = proof_only(@judged + [finding])
-  at = @worst.find_where(kept => kept.error < finding.error) else @worst.size
-  if at >= @keep or @worst[..at].any(kept => kept.has_same_input(finding)) { return }
-  @worst.insert(at, finding)
-  @worst.truncate(@keep)
-}
-
-// Floats are compared by their bits, since == tells NaN from itself and not 0 from -0.
-fn Finding.has_same_input(self, other: Finding<T>) -> Bool {
-  claim result == (identical(@function, other.function) and identical(@input, other.input))
-
-  is_same_function = match (@function, other.function) {
-    (:power(a), :power(b)) => T.has_same_bits(a, b)
-    (:smoothstep(a, b), :smoothstep(c, d)) | (:smootherstep(a, b), :smootherstep(c, d)) => {
-      T.has_same_bits(a, c) and T.has_same_bits(b, d)
-    }
-    else => @function == other.function
+  var ranked = @worst + findings
+  ranked.sort_with((a, b) => a.error > b.error)
+  worst = first_of_each_input(ranked, @keep)
+  prove every finding in @worst { is_covered(finding, worst, @keep) }
+  prove every finding in findings { is_covered(finding, worst, @keep) }
+  if @worst.size == @keep {
+    proof full_report_stays_full(@worst, worst, @keep)
   }
 
-  is_same_function and T.has_same_bits(@input, other.input)
+  @worst = worst
+  @tried += findings.size
+  @judged = proof_only(@judged + findings)
+}
+
+// Returns the first finding for each input, until it has as many as it should keep.
+fn first_of_each_input<T: Real>(ranked: [Finding<T>], keep: KeepCount) -> List<Finding<T>> {
+  proved require is_ranked(ranked)
+
+  claim result.size <= keep and is_ranked(result) and has_no_repeats(result)
+  claim every kept in result {
+    any finding in ranked { identical(finding, kept) }
+  }
+
+  claim every finding in ranked { is_covered(finding, result, keep) }
+
+  var worst = List<Finding<T>>(), seen = Set<(u64, u64)>()
+  for at, finding in ranked {
+    invariant worst.size <= keep and is_ranked(worst) and has_no_repeats(worst)
+    invariant every kept in worst { seen.has(kept.input_bits()) }
+    invariant every bits in seen { worst.any(kept => kept.input_bits() == bits) }
+    invariant every kept in worst {
+      any i in 0..at { identical(ranked[i], kept) }
+    }
+
+    invariant every i in 0..at {
+      any kept in worst {
+        kept.has_same_input(ranked[i]) and kept.error >= ranked[i].error
+      }
+    }
+
+    if worst.size == keep { break }
+    if seen.add(finding.input_bits()) { worst.push(finding) }
+  }
+
+  worst
+}
+
+fn Finding.input_bits(self) -> (u64, u64) { (T.bits_of(@input), T.bits_of(@exponent())) }
+
+// In a survey of pairs, the exponent is part of the input. Nothing else about a survey's function
+// varies.
+fn Finding.exponent(self) -> T {
+  if @function is :power(exponent) { exponent } else { 0.0 }
 }
 
 // Draws any number, or half the time one from the range where this function's parameters matter.

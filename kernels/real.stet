@@ -51,6 +51,9 @@ pub trait Real: Float + Ordered {
 
   // Like ==, but it tells 0 from -0.
   has_same_bits(a: Self, b: Self) -> Bool uses nothing
+
+  // Returns x's bits, which are the same for every NaN.
+  bits_of(x: Self) -> u64 uses nothing
 }
 
 pub F64 is Real {
@@ -78,6 +81,7 @@ pub F64 is Real {
 
   inline fn has_minus_sign(x: F64) -> Bool { Int.wrap(x.bits()) < 0 }
   inline fn has_same_bits(a: F64, b: F64) -> Bool { a.bits() == b.bits() }
+  inline fn bits_of(x: F64) -> u64 { x.bits() }
 }
 
 pub F32 is Real {
@@ -105,6 +109,7 @@ pub F32 is Real {
 
   inline fn has_minus_sign(x: F32) -> Bool { i32.wrap(x.bits()) < 0 }
   inline fn has_same_bits(a: F32, b: F32) -> Bool { a.bits() == b.bits() }
+  inline fn bits_of(x: F32) -> u64 { u64(x.bits()) }
 }
 
 // Turns NaN, and any number below -1, into -1. The bits of a float that may be NaN cost two
