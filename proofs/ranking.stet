@@ -15,6 +15,8 @@ proof fn full_report_stays_full<T: Real>(
 
   if after.size == keep and after[keep - 1].error >= before[keep - 1].error { return }
   spec places = after[..min(after.size, keep - 1)].map(kept => kept.input_bits())
+
+  // None of the old findings was left out for a worse one, so each still has a place.
   prove every finding in before { places.has(finding.input_bits()) }
   pigeonhole(before, finding => finding.input_bits(), places)
 }
