@@ -9,6 +9,12 @@
   match reference/plain.stet bit for bit. Other formulas might save about a third of the time.
 - **May `map_into` and `map_in_place` use other cores?** Taken as no, as that may allocate, and they
   promise not to. It would make them up to three times as fast on long lists, with four cores.
+- **May a power overflow just before its true answer does?** Taken as yes, within its error. Below
+  the best level, the largest float to the power 1 is infinity, which a survey scores as the largest
+  float. Using the best level near overflow would narrow that margin, and change those results.
+- **May close inputs swap order?** Taken as yes, within the error. The rough exp of 0.3465735 is
+  1.41402, and of 0.3465737 is 1.41395, which could upset a caller who searches or subtracts sorted
+  results. Ruling it out needs other polynomials, and so other results.
 
 ## Rules that must always hold
 1. No result is further from the true answer than the error that I said I could accept.
@@ -33,4 +39,5 @@
 - Results aren't promised to be monotonic: two close inputs may swap order, within the error.
 - A survey lists an input once. It tells inputs and exponents apart by their bits, so 0 and -0 are
   two, and NaN is one.
+- `survey` draws some inputs near the findings that it has kept, so `keep` affects which it tries.
 - Lists of different lengths in one call are the caller's bug, and panic.
