@@ -1,32 +1,25 @@
 # Notes
 
 ## Open questions about the spec
-- **Which floats?** The spec names both statistics and graphics, so every function takes F64 or F32.
-- **What kind of error does a caller state?** Relative error, which has to hold for every input.
-- **Which "smooth step curves"?** Both families that go by that name: smoothstep and smootherstep,
-  and the logistic curve and tanh.
-- **May a faster version change a result's last digits, within its error?** Taken as no: results
-  match reference/plain.stet bit for bit. Other formulas might save about a third of the time.
-- **May `map_into` and `map_in_place` use other cores?** Taken as no, as that may allocate, and they
-  promise not to. It would make them up to three times as fast on long lists, with four cores.
-- **May a power overflow just before its true answer does?** Taken as yes, within its error. Below
-  the best level, the largest float to the power 1 is infinity, which a survey scores as the largest
-  float. Using the best level near overflow would narrow that margin, and change those results.
-- **May close inputs swap order?** Taken as yes, within the error. The rough exp of 0.3465735 is
-  1.41402, and of 0.3465737 is 1.41395, which could upset a caller who searches or subtracts sorted
-  results. Ruling it out needs other polynomials, and so other results.
+- **Which zero is a log-probability that's too small for a float?** Taken as 0 and never -0, as the
+  row 1e308, -1e308 has in its ticket. A survey accepts that 0, though the true answer is negative.
 
 ## Rules that must always hold
-1. No result is further from the true answer than the error that I said I could accept.
+1. No result is further from the true answer than the error that I said I could accept, however
+   long its row of scores.
 2. I get the cheapest version that's accurate enough. If there's none, I'm refused.
-3. A number's result is the same at any position in any length of list.
-4. An invalid input never disturbs its neighbors.
+3. A number's result is the same at any position in any length of list. For a row of scores,
+   shuffling it or padding it with minus infinity never changes a bit of a score's result, or of the
+   log-sum-exp. Nor does the way of calling, or the number of cores.
+4. An invalid input never disturbs its neighbors. For a row of scores, those are the other rows.
 5. The logarithm of one is exactly zero.
 6. An extreme input gets its true answer, be it an infinity, a zero or a NaN, and never a
    plausible wrong number.
 7. The survey never makes a version look better than it is.
 
 ## Other rules
+- A faster version mustn't change a result's last digits: results match reference/plain.stet bit for
+  bit.
 - Rule 6 has one margin. A power whose true answer is within its version's error of the largest
   float may land on either side of overflow. exp, exp2 and expm1 overflow exactly where they should.
 - A request for an error of zero, a negative error or NaN is refused, as no version meets it.
@@ -41,3 +34,22 @@
   two, and NaN is one.
 - `survey` draws some inputs near the findings that it has kept, so `keep` affects which it tries.
 - Lists of different lengths in one call are the caller's bug, and panic.
+
+### Rows of scores
+- A width below 1, or one that doesn't divide the length, panics. So does log-sum-exp in place.
+- With no width, an empty list is one empty row. With a width, it has no rows.
+- A log-sum-exp's error is absolute where its true answer is between -1 and 1. Every other error is
+  relative, even for a log-probability that's nearly 0.
+- A request for 1e-14 in F64 or 1e-6 in F32 is met, and one for 1e-3 gets a cheaper version.
+- Minus infinity is ruled out: its probability is exactly 0, and its log-probability minus infinity.
+- If just one score isn't ruled out, its probability is exactly 1, its log-probability is exactly 0,
+  and the log-sum-exp is that score, even if it's -0.
+- If all are ruled out, or the row is empty, the log-sum-exp is minus infinity and the rest NaN.
+- One plus infinity rules out the other scores. With more, the log-sum-exp is plus infinity and the
+  rest NaN.
+- A NaN makes every result of its row NaN.
+- Finite scores never give NaN, and give an infinity only if the true answer is beyond the largest
+  float.
+- No probability is outside 0 to 1, no log-probability is above 0, and no score gets a higher result
+  than the highest score does.
+- A survey of rows lists each row and position once, even if another has the same scores.
