@@ -52,3 +52,13 @@ pub fn Exact.error_of<T: Float + Ordered>(self, output: T) -> F64 {
     }
   }
 }
+
+// Returns the absolute error if the answer is between -1 and 1, and otherwise the relative one.
+pub fn Exact.mixed_error_of<T: Float + Ordered>(self, output: T) -> F64 {
+  claim result >= 0.0
+
+  if not (@rounded().abs() < 1.0) { return @error_of(output) }
+  truth = if self is :scaled(value, exponent) { value.scaled(exponent) } else { Wide(0.0) }
+  error = ((F64(output) - truth.high) - truth.low).abs()
+  if error >= 0.0 { error } else { F64.infinity() }
+}

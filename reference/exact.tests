@@ -39,3 +39,12 @@ test "no error is NaN or negative, so none can hide from a comparison" (
 ) {
   expect Exact.scaled(Wide(1.5), exponent).error_of(result) >= 0.0
 }
+
+test "a mixed error is absolute between -1 and 1, and relative elsewhere" {
+  expect Exact.of(Wide(0.25)).mixed_error_of(-0.25) == 0.5
+  expect Exact.scaled(Wide { high: 1.0, low: 1e-20 }, -1).mixed_error_of(F32(0.5)) == 5e-21
+  expect Exact.special(0.0).mixed_error_of(-0.125) == 0.125
+  expect Exact.of(Wide(-8.0)).mixed_error_of(-9.0) == 0.125
+  expect Exact.of(Wide(0.25)).mixed_error_of(F64.nan()) == infinity
+  expect Exact.special(F64.nan()).mixed_error_of(0.0) == infinity
+}

@@ -1,6 +1,8 @@
 // The true answers, from Taylor series with about 28 good digits.
 //
 // The survey judges the fast code by these, so they share no code and no constant with it.
+part row_series
+
 import ./exact { Exact }
 import ./wide { Wide, exact_sum }
 

@@ -112,3 +112,58 @@ test "steps are right to 27 digits" {
     1.0318373825011696e-17,
   )
 }
+
+test "the answers for a row are right to 27 digits" {
+  expect is_close(softmax([1000.0, 1001.0, 999.0])[0], 0.24472847105479764, 1.0846793435836087e-17)
+  expect is_close(
+    log_softmax([1000.0, 1001.0, 999.0])[0],
+    -1.4076059644443804,
+    4.864592958780506e-17,
+  )
+  expect is_close(log_sum_exp([1000.0, 1001.0, 999.0]), 1001.4076059644444, -4.82323251983196e-14)
+  expect is_close(softmax([0.0, -40.0, -800.0])[0], 1.0, -4.248354255291589e-18)
+  expect is_close(
+    log_softmax([0.0, -40.0, -800.0])[0],
+    -4.248354255291589e-18,
+    -1.1535045108723066e-34,
+  )
+  expect is_close(log_sum_exp([0.0, -40.0, -800.0]), 4.248354255291589e-18, 1.1535045108723066e-34)
+  expect is_close(softmax([0.1, -700.3])[1], 0.7251711127020171, -1.2841220644981126e-17, -1010)
+  expect is_close(log_softmax([0.1, -700.3])[1], -700.4, 2.273181642920008e-14)
+  expect is_close(log_sum_exp([0.1, -700.3]), 0.1, 6.609138834709863e-305)
+  expect is_close(softmax([-730.0, 0.0, -731.0])[1], 1.0, -1.2620487e-317)
+  expect is_close(
+    log_softmax([-730.0, 0.0, -731.0])[1],
+    -0.609019882866998,
+    -2.8324519994956963e-17,
+    -1052,
+  )
+  expect is_close(softmax([2.5, 2.5, 2.5, -1.0])[1], 0.3300115053464258, 7.286587505652281e-18)
+  expect is_close(log_softmax([2.5, 2.5, 2.5, -1.0])[1], -1.1086277604432313, -1.73837191936919e-17)
+  expect is_close(log_sum_exp([2.5, 2.5, 2.5, -1.0]), 3.6086277604432313, 1.73837191936919e-17)
+  expect is_close(log_softmax([1e308, -1e308])[1], -0.5562684646268004, 0.0, 1025)
+}
+
+test "the answers for a row agree with std" (picks: List<i8>) {
+  scores = picks.map(pick => F64(pick) / 8.0) + [0.0, 0.0]
+  total = scores.map(score => score.exp()).sum()
+  expect log_sum_exp(scores).error_of(total.ln()) < 1e-13
+  for i, answer in softmax(scores) { expect answer.error_of(scores[i].exp() / total) < 1e-13 }
+}
+
+fn rounded_answers(scores: [F64]) -> Text {
+  probabilities = softmax(scores).map(answer => answer.rounded())
+  logs = log_softmax(scores).map(answer => answer.rounded())
+  "{probabilities} {logs} {log_sum_exp(scores).rounded()}"
+}
+
+test "rows with infinities and NaN get their special answers" {
+  endless = F64.infinity()
+  expect rounded_answers([]) == "[] [] -Infinity"
+  expect rounded_answers([-endless, 7.5]) == "[0, 1] [-Infinity, 0] 7.5"
+  expect rounded_answers([-endless, -endless]) == "[NaN, NaN] [NaN, NaN] -Infinity"
+  expect rounded_answers([endless, 5.0]) == "[1, 0] [0, -Infinity] Infinity"
+  expect rounded_answers([endless, endless]) == "[NaN, NaN] [NaN, NaN] Infinity"
+  expect rounded_answers([endless, F64.nan()]) == "[NaN, NaN] [NaN, NaN] NaN"
+  expect rounded_answers([1e308, -1e308]) == "[1, 0] [0, -Infinity] 1e+308"
+}
