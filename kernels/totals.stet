@@ -1,0 +1,55 @@
+// Adds up weights so that their order makes no difference, and nor do any zeros among them.
+//
+// Each weight is rounded to a whole number of tiny units, and those are added exactly, as integers.
+// The rounding is at most 2^-102 of a full weight. So if one weight is full, even the longest list,
+// of 2^48, loses less than an F64's last digit. The units can't depend on the list's length, or
+// padding would change the total.
+import ./real { Real }
+
+// Weights run from 0 to 2^60, and not to 1, so that those of subnormal probabilities are normal.
+pub const weight_exponent = 60
+pub const full_weight = F64(1 << weight_exponent)
+
+const coarse_unit = full_weight / F64(1 << 50)
+const fine_unit = coarse_unit / F64(1 << 51)
+
+// The units of this many weights fit in an Int.
+const block_size = 2048
+
+// A weight, or a sum of some. fine is what's left over from coarse, and may be negative.
+data Units { coarse: Int, fine: Int }
+
+// Adding a rounder rounds a number to whole units, and leaves their count in the sum's lowest bits.
+inline fn units_of<T: Real>(weight: T) -> Units {
+  coarse_rounder = F64(3 << 51) * coarse_unit
+  fine_rounder = F64(3 << 51) * fine_unit
+  rounded = F64(weight) + coarse_rounder
+  rest = F64(weight) - (rounded - coarse_rounder)
+  Units { coarse: count_in(rounded), fine: count_in(rest + fine_rounder) }
+}
+
+inline fn count_in(rounded: F64) -> Int { Int(rounded.bits() & ((1 << 52) - 1)) - (1 << 51) }
+
+pub inline fn total_weight<T: Real>(xs: [T], weigh: pure fn(T) -> T) -> F64 {
+  var coarse: i128 = 0, fine: i128 = 0
+  for start in 0..xs.size by block_size {
+    units = block_units(xs[start..min(start + block_size, xs.size)], weigh)
+    coarse += units.coarse
+    fine += units.fine
+  }
+
+  F64(coarse).mul_add(coarse_unit, F64(fine) * fine_unit)
+}
+
+inline fn block_units<T: Real>(xs: [T], weigh: pure fn(T) -> T) -> Units {
+  require xs.size <= block_size
+
+  var coarse = 0, fine = 0
+  for x in xs {
+    units = units_of(weigh(x))
+    coarse += units.coarse
+    fine += units.fine
+  }
+
+  Units { coarse, fine }
+}
