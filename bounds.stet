@@ -44,3 +44,22 @@ table f32_bounds<T: Real>(function: Function<T>) -> List<F64> {
   :smoothstep(_, _)   => [7e-7]
   :smootherstep(_, _) => [1.1e-6]
 }
+
+// A row's errors can line up in more ways than a survey will draw, so these are added up from the
+// worst of their parts, with their roundings. A softmax has two exponentials, a log-softmax two and
+// a logarithm, and a log-sum-exp one and the absolute error of a logarithm.
+fn row_error_bounds<T: Real>(function: RowFunction) -> List<F64> {
+  if T.float_bits() == 64 { f64_row_bounds(function) } else { f32_row_bounds(function) }
+}
+
+table f64_row_bounds(function: RowFunction) -> List<F64> {
+  :softmax     => [4e-4, 2e-5, 2e-8, 6e-12, 1e-15]
+  :log_softmax => [9e-4, 3e-5, 5e-8, 1e-11, 1.5e-15]
+  :log_sum_exp => [4e-4, 2e-5, 2e-8, 5e-12, 1e-15]
+}
+
+table f32_row_bounds(function: RowFunction) -> List<F64> {
+  :softmax     => [4e-4, 3e-5, 4e-7]
+  :log_softmax => [9e-4, 3e-5, 4e-7]
+  :log_sum_exp => [4e-4, 2e-5, 3e-7]
+}

@@ -4,11 +4,11 @@
 //     ys = exp.map(xs)
 //
 // Errors are relative. An invalid input gives NaN, and a number's result never depends on the rest
-// of its list.
+// of its list. Softmax, log-softmax and log-sum-exp work on whole rows: see `choose_rows`.
 
 pub module
 
-part bounds, new_lists, pairs, results, survey, proofs/ranking
+part bounds, new_lists, pairs, results, scores, survey, proofs/ranking
 
 import random { Rng }
 import ./kernels/curves { Logistic, Ramp, Smootherstep, Smoothstep, Tanh }
@@ -18,6 +18,8 @@ import ./kernels/power_rows { fill_pairs, fill_powers }
 import ./kernels/powers { Power }
 import ./kernels/real
 import ./kernels/rows { Kernel, fill, result_of }
+import ./kernels/score_rows { Shape, fill_rows }
+import ./kernels/softmax
 import ./reference/exact { Exact }
 import ./reference/inputs
 import ./reference/series

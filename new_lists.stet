@@ -10,6 +10,7 @@ const share_size = 16 * 1024
 // Waking other cores takes tens of microseconds, so it only pays for lists that are this long.
 const long_list_size = 256 * 1024
 const long_power_list_size = 32 * 1024
+const long_score_list_size = 128 * 1024
 
 // Returns a list whose parts are written by fill_part, which is told where each one starts.
 inline fn new_list<T: Real>(

@@ -80,6 +80,14 @@ inline fn ln_of<T: Real, level>(split: Split<T>) -> T {
   ln_of_divided<T, level>(divide<T, level>(split))
 }
 
+// Returns start + ln(x), for a positive normal x. The logarithm's large part is added before it's
+// rounded, so the sum keeps its digits if the two nearly cancel.
+pub inline fn plus_ln<T: Real, level>(start: T, x: T) -> T {
+  split = T.split(x)
+  small = ln_near_one<T, level>(divide<T, level>(split))
+  split.exponent.mul_add(ln2, start) + split.exponent.mul_add(T.ln2_low, small)
+}
+
 inline fn log2_of<T: Real, level>(split: Split<T>) -> T {
   ln_near_one<T, level>(divide<T, level>(split)).mul_add(log2_e, split.exponent)
 }

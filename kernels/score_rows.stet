@@ -1,0 +1,103 @@
+// Runs softmax, log-softmax and log-sum-exp over rows of scores.
+import cpu/simd512
+import ./real { Real }
+import ./softmax {
+  RowFunction, below, excess_of, log_of_total, log_probability, scale_for, weight_of,
+}
+import ./totals { total_weight }
+
+// How a list is cut into rows. With no rows, the width may be more than any list holds.
+pub data Shape { rows: Size, width: Int where it >= 0 }
+
+pub fn Shape.results_per_row(self, function: RowFunction) -> Int {
+  if function is :log_sum_exp { 1 } else { @width }
+}
+
+// Writes each row's results to out. With no scores, out holds them, and they're replaced.
+pub simd fn fill_rows<T: Real, level>(
+  function: RowFunction,
+  shape: Shape,
+  scores: [T]?,
+  edit out: [T],
+) {
+  require (scores?.size else out.size) == shape.rows * shape.width
+  require out.size == shape.rows * shape.results_per_row(function)
+
+  simd512.enable()
+  for row in 0..shape.rows {
+    start = row * shape.width
+    end = start + shape.width
+    row_scores = if scores is some(all) { some(all[start..end]) } else { none }
+    match function {
+      :softmax => fill_softmax<T, level>(row_scores, edit out[start..end])
+      :log_softmax => fill_log_softmax<T, level>(row_scores, edit out[start..end])
+      :log_sum_exp => out[row] = log_sum_exp<T, level>(row_scores else out[start..end])
+    }
+  }
+}
+
+inline fn fill_softmax<T: Real, level>(scores: [T]?, edit out: [T]) {
+  require (scores?.size else out.size) == out.size
+
+  top = highest(scores else out[..], score => score)
+  if not top.is_finite() {
+    return fill_edge(scores, top, winner: 1.0, loser: 0.0, out: edit out)
+  }
+
+  fill_each(scores, edit out, score => weight_of<T, level>(score, top))
+  scale = scale_for<T>(total_weight(out, weight => weight))
+  for edit weight in out { weight *= scale }
+}
+
+inline fn fill_log_softmax<T: Real, level>(scores: [T]?, edit out: [T]) {
+  require (scores?.size else out.size) == out.size
+
+  top = highest(scores else out[..], score => score)
+  if not top.is_finite() {
+    return fill_edge(scores, top, winner: 0.0, loser: -T.infinity(), out: edit out)
+  }
+
+  excess = excess_over<T, level>(scores else out[..], top)
+  fill_each(scores, edit out, score => log_probability(score, top, excess))
+}
+
+inline fn excess_over<T: Real, level>(scores: [T], top: T) -> T {
+  ties = scores.count(score => score == top) - 1
+  runner_up = highest(scores, score => below(score, top))
+  lower_total = total_weight(scores, score => weight_of<T, level>(below(score, top), runner_up))
+  excess_of<T, level>(top, ties, runner_up, lower_total)
+}
+
+inline fn log_sum_exp<T: Real, level>(scores: [T]) -> T {
+  top = highest(scores, score => score)
+  if not top.is_finite() { return top }
+  log_of_total<T, level>(top, total_weight(scores, score => weight_of<T, level>(score, top)))
+}
+
+// Fills a row whose top isn't finite. Its results are NaN, unless a lone plus infinity wins.
+inline fn fill_edge<T: Real>(scores: [T]?, top: T, winner: T, loser: T, edit out: [T]) {
+  require (scores?.size else out.size) == out.size
+
+  if top == T.infinity() and (scores else out[..]).count(score => score == top) == 1 {
+    fill_each(scores, edit out, score => if score == top { winner } else { loser })
+  } else {
+    out.fill(T.nan())
+  }
+}
+
+inline fn fill_each<T: Real>(scores: [T]?, edit out: [T], result_for: pure fn(T) -> T) {
+  require (scores?.size else out.size) == out.size
+
+  if scores is some(given) {
+    for i, score in given { out[i] = result_for(score) }
+  } else {
+    for edit score in out { score = result_for(score) }
+  }
+}
+
+// `max` prefers NaN to any number, and 0 to -0, so the order makes no difference.
+inline fn highest<T: Real>(scores: [T], value_of: pure fn(T) -> T) -> T {
+  var top = -T.infinity()
+  for score in scores { top = max(top, value_of(score)) }
+  top
+}

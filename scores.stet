@@ -1,0 +1,101 @@
+// Softmax, log-softmax and log-sum-exp, on rows of scores.
+//
+// A list is one row, or with a width it's rows that lie end to end. A width below 1, or one that
+// doesn't divide the length, panics.
+part of listmath
+
+pub type RowFunction = softmax.RowFunction
+
+// One function of a row at one level. Its error is at most max_error, in a row of any length. The
+// error is relative, except that it's absolute for a log-sum-exp between -1 and 1.
+pub type RowVersion<T: Real> {
+  pub readonly function: RowFunction,
+  pub readonly level: Level,
+  pub readonly max_error: F64,
+}
+
+// Returns a function's versions, from the cheapest to the most accurate.
+pub fn row_versions<T: Real>(function: RowFunction) -> List<RowVersion<T>> {
+  bounds = row_error_bounds<T>(function)
+  List.filled_by(bounds.size, i => RowVersion<T> {
+    function,
+    level: Level.all[i],
+    max_error: bounds[i],
+  })
+}
+
+// Returns the cheapest version whose error is never more than max_error.
+pub fn choose_rows<T: Real>(function: RowFunction, max_error: F64) -> RowVersion<T> fails Refusal {
+  offered = row_versions<T>(function)
+  for version in offered {
+    if version.max_error <= max_error { return version }
+  }
+
+  fail :too_accurate(offered[T.best_level].max_error)
+}
+
+// Returns a result for each score, or a log-sum-exp for each row. A long list's rows are shared
+// among the idle cores.
+pub fn RowVersion.map(self, scores: [T], width: Int? = none) -> List<T> {
+  require makes_whole_rows(scores.size, width)
+
+  shape = shape_of(scores.size, width)
+  per_row = shape.results_per_row(@function)
+  var out = List.filled(shape.rows * per_row, T(0.0))
+  if scores.size < long_score_list_size or shape.rows == 1 {
+    @fill(shape, scores, edit out)
+    return out
+  }
+
+  out.parallel_chunks(share_size.ceil_div(shape.width) * per_row, (start, edit share) => {
+    (first, rows) = (start / per_row, share.size / per_row)
+    @fill(
+      Shape { ..shape, rows },
+      scores[first * shape.width..(first + rows) * shape.width],
+      edit share,
+    )
+  })
+
+  out
+}
+
+// Writes the results to out, which has to be just long enough, and allocates nothing.
+pub fn RowVersion.map_into(self, scores: [T], edit out: [T], width: Int? = none) {
+  require makes_whole_rows(scores.size, width)
+
+  @fill(shape_of(scores.size, width), scores, edit out)
+}
+
+// Replaces each score with its result, and allocates nothing. It panics for :log_sum_exp.
+pub fn RowVersion.map_in_place(self, edit scores: [T], width: Int? = none) {
+  require makes_whole_rows(scores.size, width), @function is not :log_sum_exp
+
+  @fill(shape_of(scores.size, width), none, edit scores)
+}
+
+fn makes_whole_rows(size: Size, width: Int?) -> Bool {
+  if width is some(row_size) { row_size >= 1 and size % row_size == 0 } else { true }
+}
+
+fn shape_of(size: Size, width: Int?) -> Shape {
+  require makes_whole_rows(size, width)
+
+  row_size = width else return Shape { rows: 1, width: size }
+  Shape { rows: size / row_size, width: row_size }
+}
+
+// With no scores, this maps out in place.
+fn RowVersion.fill(self, shape: Shape, scores: [T]?, edit out: [T]) {
+  match @level {
+    :rough => fill_rows_at<T, real.rough>(@function, shape, scores, edit out)
+    :fair => fill_rows_at<T, real.fair>(@function, shape, scores, edit out)
+    :single => fill_rows_at<T, real.single>(@function, shape, scores, edit out)
+    :fine => fill_rows_at<T, real.fine>(@function, shape, scores, edit out)
+    :double => fill_rows_at<T, real.double>(@function, shape, scores, edit out)
+  }
+}
+
+fn fill_rows_at<T: Real, level>(function: RowFunction, shape: Shape, scores: [T]?, edit out: [T]) {
+  if level > T.best_level { panic("the type has no such level") }
+  fill_rows<T, level>(function, shape, scores, edit out)
+}
