@@ -52,6 +52,44 @@ pub fn between<T: Float + Ordered>(edit rng: Rng, start: T, end: T) -> T {
   T(from + (share * to - share * from))
 }
 
+// The rows where a function of a row changes behavior: none, one or two of these scores.
+pub fn landmark_rows<T: Float + Ordered>() -> List<List<T>> {
+  sizes = [0.0, T(2).ln(), T.smallest_normal().ln(), T.max_value(), T.infinity()]
+  scores = [T.nan()].list() + sizes.flat_map(size => [size, -size].list())
+  var rows = [List<T>()].list()
+  for first in scores {
+    rows.push([first])
+    for second in scores { rows.push([first, second]) }
+  }
+
+  rows
+}
+
+// Returns a row of up to about 1,000 scores, and most often of a few. The scores come in runs that
+// are equal or close, whose errors add up where others' would cancel.
+pub fn any_row<T: Float + Ordered>(edit rng: Rng) -> List<T> {
+  deepest = 20.0 - F64(T.smallest_normal()).ln()
+  var gaps = [0.0].list()
+  for _ in 0..=rng.below(3) {
+    gap = rng.float() * [1.0, 4.0, 40.0, deepest][rng.below(4)]
+    spread = if rng.chance(0.6) { 0.0 } else { F64(1).ldexp(rng.between(-20, 6)) }
+    for _ in 0..=rng.below(1 << rng.below(10)) { gaps.push(gap + spread * rng.float()) }
+  }
+
+  top = match rng.below(4) {
+    0 => F64(any_number<T>(edit rng))
+    // The log-sum-exp cancels.
+    1 => either_sign(edit rng) - gaps.map(gap => (-gap).exp()).sum().ln()
+    else => either_sign(edit rng)
+  }
+
+  var row = gaps.map(gap => T(top - gap))
+  if rng.chance(0.2) { row.push(-T.infinity()) }
+  if rng.chance(0.1) { row.push(any_number<T>(edit rng)) }
+  rng.shuffle(edit row)
+  row
+}
+
 // Returns a number that shares anything from none to all of its leading digits with x.
 pub fn near<T: Float + Ordered>(edit rng: Rng, x: T) -> T {
   digits = 1 - F64(T.epsilon()).frexp().1

@@ -1,8 +1,10 @@
 // What each version gives for one number, written with branches and std's frexp and ldexp. Tests
 // hold the kernels to these results, bit for bit, so share no code with them. Only the polynomials'
 // coefficients are common, and the survey checks those.
+part plain_rows
+
 import /kernels/coefficients as fits
-import /listmath { Function, Level, Real }
+import /listmath { Function, Level, Real, RowFunction }
 
 const ln2 = 0.6931471805599453
 const log2_e = 1.4426950408889634
