@@ -8,7 +8,7 @@
 
 pub module
 
-part bounds, new_lists, pairs, results, scores, survey, proofs/ranking
+part bounds, new_lists, pairs, results, row_survey, scores, survey, proofs/ranking
 
 import random { Rng }
 import ./kernels/curves { Logistic, Ramp, Smootherstep, Smoothstep, Tanh }

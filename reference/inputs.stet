@@ -78,7 +78,7 @@ pub fn any_row<T: Float + Ordered>(edit rng: Rng) -> List<T> {
 
   top = match rng.below(4) {
     0 => F64(any_number<T>(edit rng))
-    // The log-sum-exp cancels.
+    // This makes the log-sum-exp cancel.
     1 => either_sign(edit rng) - gaps.map(gap => (-gap).exp()).sum().ln()
     else => either_sign(edit rng)
   }
@@ -88,6 +88,13 @@ pub fn any_row<T: Float + Ordered>(edit rng: Rng) -> List<T> {
   if rng.chance(0.1) { row.push(any_number<T>(edit rng)) }
   rng.shuffle(edit row)
   row
+}
+
+// Returns a row of about 50,000 scores, where all but the highest come many times over.
+pub fn long_row<T: Float + Ordered>(edit rng: Rng) -> List<T> {
+  var row = any_row<T>(edit rng)
+  top = row.swap_remove(row.find_max_by(score => score) else panic("a drawn row is empty"))
+  row.repeat(50_000 / row.size) + [top]
 }
 
 // Returns a number that shares anything from none to all of its leading digits with x.

@@ -1,5 +1,5 @@
 // Surveys every version in a built program, where the kernels run on real vector instructions.
-import listmath { Function, Level, Real, Survey }
+import listmath { Function, Level, Real, RowFunction, RowVersion, Survey }
 
 // A promise that's far too loose would send callers to a slower version than they need, so one
 // that should be tight also has to be within four times the error that was found.
@@ -7,6 +7,17 @@ fn is_sound<T: Real>(level: Level, promised: F64, survey: Survey<T>, is_tight: B
   is_good = survey.max_error() <= promised and (not is_tight or survey.max_error() > promised / 4.0)
   verdict = if is_good { "ok" } else { "BAD" }
   Console.print("{verdict} F{T.float_bits()} {level} promises {promised}: {survey.worst[0]}")
+  is_good
+}
+
+// A promise for rows is a sum of worst cases that seldom meet, so it gets twice the room.
+fn is_sound_for_rows<T: Real>(version: RowVersion<T>) -> Bool {
+  (survey, promised) = (version.survey(), version.max_error)
+  is_good = promised / 8.0 < survey.max_error() <= promised
+  verdict = if is_good { "ok" } else { "BAD" }
+  Console.print(
+    "{verdict} F{T.float_bits()} {version.level} promises {promised}: {survey.worst[0]}"
+  )
   is_good
 }
 
@@ -34,9 +45,11 @@ fn count_unsound<T: Real>() -> Int {
     not is_sound(version.level, version.max_error, version.survey(200_000), is_tight: true)
   })
 
+  row_versions = RowFunction.all.flat_map(function => listmath.row_versions<T>(function))
   count_unsound_in(plain, is_tight: true)
     + count_unsound_in(with_parameters, is_tight: false)
     + unsound_pairs
+    + row_versions.count(version => not is_sound_for_rows(version))
 }
 
 fn main() -> u8 { u8(count_unsound<F64>() + count_unsound<F32>() > 0) }

@@ -1,6 +1,6 @@
 // Reporting many findings mustn't make a survey much slower, since the series are its real work.
 // This times every way to survey, with few findings and many, and with errors in every order.
-import listmath { KeepCount, Real, Survey }
+import listmath { KeepCount, Real }
 
 const input_count = 50_000
 
@@ -20,10 +20,10 @@ fn time_of(work: fn()) -> F64 {
 }
 
 // Returns how many values of keep make a survey take far longer than the usual time.
-fn count_slow_keeps<T: Real>(name: Str, usual: F64, survey: fn(KeepCount) -> Survey<T>) -> Int {
+fn count_slow_keeps<T: Real>(name: Str, usual: F64, survey: fn(KeepCount)) -> Int {
   var slow = 0
   for keep in [5, 500, input_count / 4, input_count, Int.max_value()] {
-    ratio = time_of(() => { _ = survey(keep) }) / usual
+    ratio = time_of(() => survey(keep)) / usual
     if ratio <= allowed_ratio { continue }
     Console.print("F{T.float_bits()} {name}, keep {keep}: {ratio.to_fixed(0)} times as long")
     slow += 1
@@ -47,10 +47,22 @@ fn count_slow<T: Real>() -> Int {
 
   usual = time_of(() => { _ = ln.survey_of(xs) })
   usual_for_pairs = time_of(() => { _ = pairs.survey(input_count) })
-  var slow = count_slow_keeps("samples", usual, keep => ln.survey(input_count, keep: keep))
-  slow += count_slow_keeps("pairs", usual_for_pairs, keep => pairs.survey(input_count, keep: keep))
+  var slow =
+    count_slow_keeps<T>("samples", usual, keep => { _ = ln.survey(input_count, keep: keep) })
+  slow += count_slow_keeps<T>("pairs", usual_for_pairs, keep => {
+    _ = pairs.survey(input_count, keep: keep)
+  })
+
   for (name, list) in lists {
-    slow += count_slow_keeps(name, usual, keep => ln.survey_of(list, keep))
+    slow += count_slow_keeps<T>(name, usual, keep => { _ = ln.survey_of(list, keep) })
+  }
+
+  softmax = listmath.choose_rows<T>(:softmax, 1e-3)
+  usual_for_rows = time_of(() => { _ = softmax.survey_of(xs) })
+  for width in [2, input_count] {
+    slow += count_slow_keeps<T>("rows of {width}", usual_for_rows, keep => {
+      _ = softmax.survey_of(xs, width, keep)
+    })
   }
 
   slow

@@ -1,0 +1,128 @@
+// Measures the errors of a version for rows against the slow series in reference/.
+part of listmath
+
+// A survey draws one long row in this many.
+const rows_per_long_row = 500
+
+// One result, with its true answer rounded to an F64, and its error as RowVersion defines it.
+pub data RowFinding<T: Real> {
+  function: RowFunction,
+  row: Int,                 // Which of the rows that were tried, from 0.
+  scores: Frozen<List<T>>,  // That row, which its findings share.
+  position: Int?,           // A log-sum-exp has none, since it's for the whole row.
+  result: T,
+  expected: F64,
+  error: F64,
+}
+
+// How many rows were tried, and the worst findings in them, starting with the very worst.
+pub type RowSurvey<T: Real> { pub readonly tried: Int, pub readonly worst: List<RowFinding<T>> }
+
+// The largest error that was found.
+pub fn RowSurvey.max_error(self) -> F64 { @worst.first()?.error else 0.0 }
+
+// Tries the edge cases, and then draws as many rows as `samples` says. A seed repeats a survey
+// exactly.
+pub fn RowVersion.survey(
+  self,
+  samples: Size = 2000,
+  seed: Int = 0,
+  keep: KeepCount = 5,
+) -> RowSurvey<T> {
+  var rng = random.new(seed)
+  landmarks = inputs.landmark_rows<T>()
+  @survey_rows(landmarks.size + samples, keep, row => {
+    if row < landmarks.size { return landmarks[row] }
+    if row % rows_per_long_row == 0 {
+      inputs.long_row<T>(edit rng)
+    } else {
+      inputs.any_row<T>(edit rng)
+    }
+  })
+}
+
+// Measures the errors on your own rows.
+pub fn RowVersion.survey_of(
+  self,
+  scores: [T],
+  width: Int? = none,
+  keep: KeepCount = 5,
+) -> RowSurvey<T> {
+  require makes_whole_rows(scores.size, width)
+
+  shape = shape_of(scores.size, width)
+  @survey_rows(shape.rows, keep, row => copy scores[row * shape.width..(row + 1) * shape.width])
+}
+
+fn RowVersion.survey_rows(
+  self,
+  count: Int,
+  keep: KeepCount,
+  scores_of: fn(Int) -> List<T>,
+) -> RowSurvey<T> {
+  var worst = List<RowFinding<T>>()
+  for row in 0..count {
+    worst.append(@judge_row(row, Frozen.of(scores_of(row))))
+
+    // Ranking after every row would make a long report take quadratic time.
+    if worst.size / 2 > keep { keep_worst(edit worst, keep) }
+  }
+
+  keep_worst(edit worst, keep)
+  RowSurvey { tried: count, worst }
+}
+
+// Of equal errors, the earlier comes first.
+fn keep_worst<T: Real>(edit findings: List<RowFinding<T>>, keep: KeepCount) {
+  findings.sort_with((a, b) => a.error > b.error)
+  findings.truncate(min(keep, findings.size))
+}
+
+fn RowVersion.judge_row(self, row: Int, scores: Frozen<List<T>>) -> List<RowFinding<T>> {
+  results = @map(scores.value)
+  answers = true_row_answers(@function, scores.value.map(score => F64(score)))
+  List.filled_by(results.size, i => RowFinding {
+    function: @function,
+    row,
+    scores,
+    position: if @function is :log_sum_exp { none } else { some(i) },
+    result: results[i],
+    expected: answers[i].rounded(),
+    error: row_error(@function, answers[i], results[i]),
+  })
+}
+
+fn true_row_answers(function: RowFunction, scores: [F64]) -> List<Exact> {
+  match function {
+    :softmax => series.softmax(scores)
+    :log_softmax => series.log_softmax(scores)
+    :log_sum_exp => [series.log_sum_exp(scores)]
+  }
+}
+
+fn row_error<T: Real>(function: RowFunction, answer: Exact, output: T) -> F64 {
+  match function {
+    :log_sum_exp => answer.mixed_error_of(output)
+    // A log-probability that's too small for a float is 0, which isn't counted as a wrong sign.
+    :log_softmax if output == 0.0 and answer is :scaled(_, _) => answer.error_of(-T(0))
+    :softmax | :log_softmax => answer.error_of(output)
+  }
+}
+
+pub RowSurvey<T> is Shown {
+  fn text(self) -> Text {
+    var text = "the worst of {@tried.with_noun("row", "rows")}:"
+    for finding in @worst { text.add("\n  {finding}") }
+    text
+  }
+}
+
+pub RowFinding<T> is Shown {
+  fn text(self) -> Text {
+    size = @scores.value.size
+    row = if size <= 4 { "{@scores.value}" } else { "({size.with_commas()} scores)" }
+    place = if @position is some(at) { " at position {at}" } else { "" }
+    "{@function} of row {@row} {row}{place} gave {@result} for {@expected}, "
+      + "an error of {three_digits(@error)}"
+  }
+}

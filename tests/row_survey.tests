@@ -1,0 +1,94 @@
+// The survey of rows, and the accuracy that it finds.
+import listmath { Real, RowFunction, choose_rows, row_versions }
+import ./helpers { all_row_versions, five_rows, is_same }
+
+test "the best softmax is within its promise on rows with every edge" {
+  survey = choose_rows<F64>(:softmax, 1e-14).survey_of(five_rows, width: 3)
+  expect survey.tried == 5 and survey.max_error() <= 1e-14
+}
+
+test "the cheapest softmax has a larger error, which is within its promise" {
+  cheapest = row_versions<F64>(:softmax)[0]
+  expect 1e-5 < cheapest.survey(50).max_error() <= cheapest.max_error
+}
+
+test "a short survey finds every version within its error" (seed: Int, pick: u8) {
+  (f64, f32) = (all_row_versions<F64>(), all_row_versions<F32>())
+  (double, single) = (f64[Int(pick) % f64.size], f32[Int(pick) % f32.size])
+  expect double.survey(5, seed).max_error() <= double.max_error
+  expect single.survey(5, seed).max_error() <= single.max_error
+}
+
+fn expect_hard_rows_are_accurate<T: Real>() {
+  vanishing = (T.smallest_normal() * T.epsilon()).ln()
+  rows: List<List<T>> = [
+    // Each exponential underflows, but their sum doesn't.
+    [T(0.1)].list() + List.filled(1000, vanishing - 1.0),
+    // The probabilities run through the subnormal floats.
+    [T(0.1)].list() + List.filled_by(400, i => vanishing + T(i - 20) / 10.0),
+    // The log-sum-exp cancels.
+    List.filled(4000, -T(4000).ln()),
+  ]
+  for version in all_row_versions<T>() {
+    for row in rows {
+      expect version.survey_of(row).max_error() <= version.max_error
+    }
+  }
+}
+
+test "rows that underflow or cancel are within every promise" {
+  expect_hard_rows_are_accurate<F64>()
+  expect_hard_rows_are_accurate<F32>()
+}
+
+// A result's error, worked out with std's F64 functions.
+fn error_from_std(function: RowFunction, row: [F32], position: Int?, result: F32) -> F64 {
+  log = row.map(score => F64(score).exp()).sum().ln()
+  at = position else return (F64(result) - log).abs() / max(log.abs(), 1.0)
+  answer = if function is :softmax { (F64(row[at]) - log).exp() } else { F64(row[at]) - log }
+  (F64(result) / answer - 1.0).abs()
+}
+
+test "a survey reports the worst results, with their rows and positions" (
+  function: RowFunction,
+  rows: List<[i8; 3]>,
+  keep: u8,
+) {
+  scores = rows.flat_map(row => row.map(pick => F32(pick) / 50.0))
+  version = choose_rows<F32>(function, 1e-3)
+  all = version.survey_of(scores, width: 3, keep: Int.max_value()).worst
+  expect all.size == version.map(scores, width: 3).size
+  expect Set.of(all.map(found => (found.row, found.position))).size == all.size
+  expect all.map(found => -found.error).is_sorted()
+  for found in all {
+    row = scores[3 * found.row..][..3]
+    expect is_same(found.scores.value, row)
+    expect (found.position is none) == (function is :log_sum_exp)
+    expect found.result == version.map(row)[found.position else 0]
+    expect (found.error - error_from_std(function, row, found.position, found.result)).abs() < 1e-12
+  }
+
+  count = 1 + Int(keep) % 8
+  kept = version.survey_of(scores, width: 3, keep: count).worst
+  expect kept.map(found => "{found}") == all.first_items(count).map(found => "{found}")
+}
+
+test "a seed repeats a survey of rows, whose findings can be tried again" {
+  version = choose_rows<F64>(:log_softmax, 1e-3)
+  survey = version.survey(30, seed: 1)
+  expect "{survey}" == "{version.survey(30, seed: 1)}"
+  expect "{survey}" != "{version.survey(30, seed: 2)}"
+  expect survey.tried == version.survey(0).tried + 30
+  expect version.survey_of(survey.worst[0].scores.value).max_error() == survey.max_error()
+}
+
+test "a survey of rows prints its findings" {
+  softmax = choose_rows<F32>(:softmax, 1e-3).survey_of([0.0, 0.0, 0.0, 1.0], width: 2, keep: 1)
+  expect "{softmax}"
+    == "the worst of 2 rows:\n  softmax of row 1 [0, 1] at position 0 "
+      + "gave 0.2689385 for 0.2689414213699951, an error of 1.09e-5"
+
+  sum = "{choose_rows<F32>(:log_sum_exp, 1e-3).survey_of([0.0; 5]).worst[0]}"
+  expect sum.starts_with("log_sum_exp of row 0 (5 scores) gave 1.609")
+  expect sum.contains(" for 1.6094379124341003, an error of ")
+}
