@@ -1,15 +1,6 @@
 // A tour of the package: some statistics, a picture, a survey and a refusal.
 import listmath
 
-// Turns scores into probabilities. A score of minus infinity is a choice that's ruled out.
-fn softmax(scores: [F64]) -> List<F64> {
-  top = scores.max() else return []
-  var weights = scores.map(score => score - top)
-  listmath.choose<F64>(:exp, 1e-9).map_in_place(edit weights)
-  total = weights.sum()
-  weights.map(weight => weight / total)
-}
-
 // Draws a disc with a soft edge. Ten shades can't show an error of 0.1%, so that's all it asks for.
 fn print_disc() {
   edge = listmath.choose<F32>(:smoothstep(1.0, 0.4), 1e-3)
@@ -24,7 +15,9 @@ fn print_disc() {
 }
 
 fn main() {
-  chances = softmax([1000.0, 1001.0, -F64.infinity(), 999.0])
+  // A score of minus infinity is a choice that's ruled out.
+  softmax = listmath.choose_rows<F64>(:softmax, 1e-9)
+  chances = softmax.map([1000.0, 1001.0, -F64.infinity(), 999.0])
   Console.print("softmax: {chances.map(chance => chance.to_fixed(4)).join(" ")}")
 
   ln = listmath.choose<F64>(:ln, 1e-6)
