@@ -1,10 +1,14 @@
 // Runs softmax, log-softmax and log-sum-exp over rows of scores.
+part short_rows
+
+import arrays
 import cpu/simd512
 import ./real { Real }
+import ./rows { store_row }
 import ./softmax {
   RowFunction, below, excess_of, log_of_total, log_probability, scale_for, weight_of,
 }
-import ./totals { total_weight }
+import ./totals { lane_totals, total_weight }
 
 // How a list is cut into rows. With no rows, the width may be more than any list holds.
 pub data Shape { rows: Size, width: Int where it >= 0 }
@@ -13,18 +17,36 @@ pub fn Shape.results_per_row(self, function: RowFunction) -> Int {
   if function is :log_sum_exp { 1 } else { @width }
 }
 
+// Whether the lists are just long enough for the rows and their results.
+pub fn Shape.fits<T: Real>(self, function: RowFunction, scores: [T]?, out: [T]) -> Bool {
+  (scores?.size else out.size) == @rows * @width and out.size == @rows * @results_per_row(function)
+}
+
 // Writes each row's results to out. With no scores, out holds them, and they're replaced.
-pub simd fn fill_rows<T: Real, level>(
+pub fn fill_rows<T: Real, level>(function: RowFunction, shape: Shape, scores: [T]?, edit out: [T]) {
+  require shape.fits(function, scores, out)
+
+  if shape.rows < T.row_size or shape.width > max_short_width {
+    fill_one_by_one<T, level>(function, shape, 0, shape.rows, scores, edit out)
+  } else if T.row_size == 8 {
+    fill_short_rows<T, level, 8>(function, shape, scores, edit out)
+  } else {
+    fill_short_rows<T, level, 16>(function, shape, scores, edit out)
+  }
+}
+
+simd fn fill_one_by_one<T: Real, level>(
   function: RowFunction,
   shape: Shape,
+  first_row: Size,
+  end_row: Size,
   scores: [T]?,
   edit out: [T],
 ) {
-  require (scores?.size else out.size) == shape.rows * shape.width
-  require out.size == shape.rows * shape.results_per_row(function)
+  require shape.fits(function, scores, out), first_row <= end_row <= shape.rows
 
   simd512.enable()
-  for row in 0..shape.rows {
+  for row in first_row..end_row {
     start = row * shape.width
     end = start + shape.width
     row_scores = if scores is some(all) { some(all[start..end]) } else { none }

@@ -4,6 +4,7 @@
 // The rounding is at most 2^-102 of a full weight. So if one weight is full, even the longest list,
 // of 2^48, loses less than an F64's last digit. The units can't depend on the list's length, or
 // padding would change the total.
+import arrays
 import ./real { Real }
 
 // Weights run from 0 to 2^60, and not to 1, so that those of subnormal probabilities are normal.
@@ -52,4 +53,32 @@ inline fn block_units<T: Real>(xs: [T], weigh: pure fn(T) -> T) -> Units {
   }
 
   Units { coarse, fine }
+}
+
+// Returns the total of each lane. weigh is told which lane a number is in.
+pub inline fn lane_totals<T: Real, n>(columns: [[T; n]], weigh: pure fn(T, Int) -> T) -> [F64; n] {
+  require columns.size <= block_size
+
+  var coarse = [0; n], fine = [0; n]
+  for done, column in columns {
+    // These remove the sums' guards, which would keep the loop out of the SIMD lanes.
+    invariant every k in 0..n { is_within(coarse[k], fine[k], done) }
+
+    for k in 0..n {
+      invariant every j in 0..k { is_within(coarse[j], fine[j], done + 1) }
+      invariant every j in k..n { is_within(coarse[j], fine[j], done) }
+
+      units = units_of(weigh(column[k], k))
+      coarse[k] += units.coarse
+      fine[k] += units.fine
+    }
+  }
+
+  arrays.filled_by(k => F64(coarse[k]).mul_add(coarse_unit, F64(fine[k]) * fine_unit))
+}
+
+// Whether this many weights could have these units.
+spec fn is_within(coarse: Int, fine: Int, weights: Int) -> Bool {
+  limit = weights * (1 << 51)
+  -limit <= coarse <= limit and -limit <= fine <= limit
 }

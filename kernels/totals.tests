@@ -34,3 +34,12 @@ test "a total is right to its last digit, in any order and among zeros" (seed: I
   rng.shuffle(edit mixed)
   expect total_of(mixed) == total_of(shares)
 }
+
+test "a lane's total is the one that its weights get in a list" (seed: Int, size: u8) {
+  var rng = random.new(seed)
+  columns = List.filled_by(Int(size), _ => [rng.float(), rng.float().ldexp(-rng.below(110))])
+  totals = lane_totals(columns, (share, _) => share * full_weight)
+  for k in 0..2 {
+    expect totals[k] / full_weight == total_of(columns.map(column => column[k]))
+  }
+}
