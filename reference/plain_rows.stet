@@ -5,7 +5,8 @@ pub fn row_results<T: Real>(function: RowFunction, level: Level, scores: [T]) ->
   top = scores.max() else -T.infinity()
   if function is :log_sum_exp { return [log_sum_exp(level, scores, top)] }
   if top == T.infinity() and scores.count(score => score == top) == 1 {
-    return row_results(function, level, scores.map(score => if score == top { T(0) } else { -top }))
+    chances = scores.map(score => if score == top { T(1) } else { T(0) })
+    return if function is :softmax { chances } else { chances.map(chance => chance.ln()) }
   }
 
   if not top.is_finite() { return scores.map(_ => T.nan()) }
