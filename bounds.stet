@@ -45,6 +45,11 @@ table f32_bounds<T: Real>(function: Function<T>) -> List<F64> {
   :smootherstep(_, _) => [1.1e-6]
 }
 
+// What a function of a row promises at a level, if the type has that level.
+spec fn promised_row_error<T: Real>(function: RowFunction, level: Level) -> F64? {
+  row_error_bounds<T>(function).get(Int(level))
+}
+
 // A row's errors can line up in more ways than a survey will draw, so these are added up from the
 // worst of their parts, with their roundings. A softmax has two exponentials, a log-softmax two and
 // a logarithm, and a log-sum-exp one and the absolute error of a logarithm.

@@ -10,7 +10,9 @@ import ./kernels/exponentials { Reduced, expand_carefully, reduce }
 import ./kernels/powers { Power }
 import ./kernels/real
 import ./kernels/rows { result_of }
-import ./listmath { Function, PairVersion, Real, Version, choose, choose_pairs, pair_versions }
+import ./listmath {
+  Function, PairVersion, Real, Version, choose, choose_pairs, choose_rows, pair_versions,
+}
 
 // A number's result is the same at any position in any list, whatever else the list holds.
 pub proof fn position_is_ignored(f64: Version<F64>, f32: Version<F32>) {
@@ -187,6 +189,9 @@ fn use_all<T: Real>(function: Function<T>, max_error: F64, edit xs: [T]) -> List
   version.map_in_place(edit xs)
   for pairs in pair_versions<T>() { _ = pairs.survey() }
   _ = version.survey().max_error()
+  row_version = choose_rows<T>(:softmax, max_error)
+  row_version.map_in_place(edit xs)
+  _ = row_version.survey().max_error()
   choose_pairs<T>(max_error).map(xs, version.map(xs))
 }
 

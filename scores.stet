@@ -13,9 +13,15 @@ pub type RowVersion<T: Real> {
   pub readonly level: Level,
   pub readonly max_error: F64,
 }
+  claim Int(@level) <= T.best_level
+  claim promised_row_error<T>(@function, @level) == @max_error
 
 // Returns a function's versions, from the cheapest to the most accurate.
 pub fn row_versions<T: Real>(function: RowFunction) -> List<RowVersion<T>> {
+  claim result.size == T.best_level + 1
+  claim every i, version in result { version.function == function and Int(version.level) == i }
+  claim every i in 1..result.size { result[i - 1].max_error > result[i].max_error }
+
   bounds = row_error_bounds<T>(function)
   List.filled_by(bounds.size, i => RowVersion<T> {
     function,
@@ -26,6 +32,23 @@ pub fn row_versions<T: Real>(function: RowFunction) -> List<RowVersion<T>> {
 
 // Returns the cheapest version whose error is never more than max_error.
 pub fn choose_rows<T: Real>(function: RowFunction, max_error: F64) -> RowVersion<T> fails Refusal {
+  claim fails == not row_versions<T>(function).any(version => version.max_error <= max_error)
+  claim if succeeds {
+    result.function == function and result.max_error <= max_error
+  }
+
+  claim if succeeds {
+    every version in row_versions<T>(function) {
+      if version.max_error <= max_error { Int(result.level) <= Int(version.level) }
+    }
+  }
+
+  claim if fails {
+    fails :too_accurate(best)
+      and row_versions<T>(function).any(version => version.max_error == best)
+      and row_versions<T>(function).all(version => version.max_error >= best)
+  }
+
   offered = row_versions<T>(function)
   for version in offered {
     if version.max_error <= max_error { return version }
