@@ -1,5 +1,5 @@
 // Runs softmax, log-softmax and log-sum-exp over rows of scores.
-part short_rows
+part row_results, short_rows
 
 import arrays
 import cpu/simd512
@@ -8,7 +8,7 @@ import ./rows { store_row }
 import ./softmax {
   RowFunction, below, excess_of, log_of_total, log_probability, scale_for, weight_of,
 }
-import ./totals { lane_totals, total_weight }
+import ./totals { as_float, exact_total, lane_totals, total_weight }
 
 // How a list is cut into rows. With no rows, the width may be more than any list holds.
 pub data Shape { rows: Size, width: Int where it >= 0 }
@@ -61,6 +61,9 @@ simd fn fill_one_by_one<T: Real, level>(
 inline fn fill_softmax<T: Real, level>(scores: [T]?, edit out: [T]) {
   require (scores?.size else out.size) == out.size
 
+  spec row = scores else old out
+  claim every i in 0..out.size { identical(out[i], probability_in<T, level>(row, row[i])) }
+
   top = highest(scores else out[..], score => score)
   if not top.is_finite() {
     return fill_edge(scores, top, winner: 1.0, loser: 0.0, out: edit out)
@@ -74,6 +77,9 @@ inline fn fill_softmax<T: Real, level>(scores: [T]?, edit out: [T]) {
 inline fn fill_log_softmax<T: Real, level>(scores: [T]?, edit out: [T]) {
   require (scores?.size else out.size) == out.size
 
+  spec row = scores else old out
+  claim every i in 0..out.size { identical(out[i], log_probability_in<T, level>(row, row[i])) }
+
   top = highest(scores else out[..], score => score)
   if not top.is_finite() {
     return fill_edge(scores, top, winner: 0.0, loser: -T.infinity(), out: edit out)
@@ -84,13 +90,17 @@ inline fn fill_log_softmax<T: Real, level>(scores: [T]?, edit out: [T]) {
 }
 
 inline fn excess_over<T: Real, level>(scores: [T], top: T) -> T {
+  claim identical(result, excess_in<T, level>(scores, top))
+
   ties = scores.count(score => score == top) - 1
   runner_up = highest(scores, score => below(score, top))
   lower_total = total_weight(scores, score => weight_of<T, level>(below(score, top), runner_up))
-  excess_of<T, level>(top, ties, runner_up, lower_total)
+  excess_of<T, level>(top, F64(ties), runner_up, lower_total)
 }
 
 inline fn log_sum_exp<T: Real, level>(scores: [T]) -> T {
+  claim identical(result, log_sum_exp_of<T, level>(scores))
+
   top = highest(scores, score => score)
   if not top.is_finite() { return top }
   log_of_total<T, level>(top, total_weight(scores, score => weight_of<T, level>(score, top)))
@@ -99,6 +109,11 @@ inline fn log_sum_exp<T: Real, level>(scores: [T]) -> T {
 // Fills a row whose top isn't finite. Its results are NaN, unless a lone plus infinity wins.
 inline fn fill_edge<T: Real>(scores: [T]?, top: T, winner: T, loser: T, edit out: [T]) {
   require (scores?.size else out.size) == out.size
+
+  spec row = scores else old out
+  claim every i in 0..out.size {
+    identical(out[i], edge_result(row, top, row[i], winner, loser))
+  }
 
   if top == T.infinity() and (scores else out[..]).count(score => score == top) == 1 {
     fill_each(scores, edit out, score => if score == top { winner } else { loser })
@@ -110,6 +125,8 @@ inline fn fill_edge<T: Real>(scores: [T]?, top: T, winner: T, loser: T, edit out
 inline fn fill_each<T: Real>(scores: [T]?, edit out: [T], result_for: pure fn(T) -> T) {
   require (scores?.size else out.size) == out.size
 
+  claim every i in 0..out.size { identical(out[i], result_for((scores else old out)[i])) }
+
   if scores is some(given) {
     for i, score in given { out[i] = result_for(score) }
   } else {
@@ -119,7 +136,14 @@ inline fn fill_each<T: Real>(scores: [T]?, edit out: [T], result_for: pure fn(T)
 
 // `max` prefers NaN to any number, and 0 to -0, so the order makes no difference.
 inline fn highest<T: Real>(scores: [T], value_of: pure fn(T) -> T) -> T {
+  claim identical(result, top_of(scores.map(score => value_of(score))))
+
   var top = -T.infinity()
-  for score in scores { top = max(top, value_of(score)) }
+  for at, score in scores {
+    invariant identical(top, top_of(scores[..at].map(other => value_of(other))))
+
+    top = max(top, value_of(score))
+  }
+
   top
 }

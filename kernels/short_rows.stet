@@ -78,7 +78,7 @@ inline fn log_softmax_in_lanes<T: Real, level, n>(edit columns: [[T; n]], tops: 
   totals =
     lane_totals(columns, (score, k) => weight_of<T, level>(below(score, tops[k]), runners_up[k]))
   excesses: [T; n] =
-    arrays.filled_by(k => excess_of<T, level>(tops[k], ties[k], runners_up[k], totals[k]))
+    arrays.filled_by(k => excess_of<T, level>(tops[k], F64(ties[k]), runners_up[k], totals[k]))
   change_lanes(edit columns, (score, k) => log_probability(score, tops[k], excesses[k]))
 }
 

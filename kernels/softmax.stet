@@ -45,9 +45,9 @@ pub inline fn scale_for<T: Real>(total: F64) -> T { T(1.0 / total) }
 // Returns how far the log-sum-exp is above the top score, which `ties` other scores equal. It has
 // to keep its digits even if it's tiny. So lower_total weighs the lower scores against the highest
 // of them, the runner-up, and not against the top.
-pub inline fn excess_of<T: Real, level>(top: T, ties: Int, runner_up: T, lower_total: F64) -> T {
+pub inline fn excess_of<T: Real, level>(top: T, ties: F64, runner_up: T, lower_total: F64) -> T {
   weight = expand_carefully<F64, level>(reduce_gap<F64, level>(F64(runner_up), F64(top)))
-  others = (lower_total * weight).mul_add(1.0 / (full_weight * full_weight), F64(ties))
+  others = (lower_total * weight).mul_add(1.0 / (full_weight * full_weight), ties)
   T(Log1p<F64, level> {}.quick(others).result)
 }
 

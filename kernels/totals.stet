@@ -31,9 +31,28 @@ inline fn units_of<T: Real>(weight: T) -> Units {
 
 inline fn count_in(rounded: F64) -> Int { Int(rounded.bits() & ((1 << 52) - 1)) - (1 << 51) }
 
+// The total of some weights. It's made from two sums of integers, so it has no order.
+pub spec fn exact_total<T: Real>(weights: [T]) -> F64 {
+  opaque
+  as_float(coarse_sum(weights)).mul_add(coarse_unit, as_float(fine_sum(weights)) * fine_unit)
+}
+
+// A proof's lists have no limit, so its sums may be too large to convert. A real list's never are.
+pub spec fn as_float(sum: Int) -> F64 {
+  if i128.min_value() <= sum <= i128.max_value() { F64(i128(sum)) } else { F64.nan() }
+}
+
+spec fn coarse_sum<T: Real>(weights: [T]) -> Int { weights.sum(weight => units_of(weight).coarse) }
+spec fn fine_sum<T: Real>(weights: [T]) -> Int { weights.sum(weight => units_of(weight).fine) }
+
 pub inline fn total_weight<T: Real>(xs: [T], weigh: pure fn(T) -> T) -> F64 {
+  claim identical(result, exact_total(xs.map(x => weigh(x))))
+
   var coarse: i128 = 0, fine: i128 = 0
   for start in 0..xs.size by block_size {
+    invariant coarse == coarse_sum(xs[..min(start, xs.size)].map(x => weigh(x)))
+    invariant fine == fine_sum(xs[..min(start, xs.size)].map(x => weigh(x)))
+
     units = block_units(xs[start..min(start + block_size, xs.size)], weigh)
     coarse += units.coarse
     fine += units.fine
@@ -44,6 +63,9 @@ pub inline fn total_weight<T: Real>(xs: [T], weigh: pure fn(T) -> T) -> F64 {
 
 inline fn block_units<T: Real>(xs: [T], weigh: pure fn(T) -> T) -> Units {
   require xs.size <= block_size
+
+  claim result.coarse == coarse_sum(xs.map(x => weigh(x)))
+  claim result.fine == fine_sum(xs.map(x => weigh(x)))
 
   var coarse = 0, fine = 0
   for x in xs {
