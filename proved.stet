@@ -4,14 +4,18 @@
 // could stop being proved without a word. Instead, each law names both types.
 must be proved
 
-part proofs/extremes
+part proofs/extremes, proofs/shuffling
 
 import ./kernels/exponentials { Reduced, expand_carefully, reduce }
 import ./kernels/powers { Power }
 import ./kernels/real
 import ./kernels/rows { result_of }
+import ./kernels/score_rows { excess_in, result_in, top_of, total_against }
+import ./kernels/softmax { below, weight_of }
+import ./kernels/totals { exact_total, units_of }
 import ./listmath {
-  Function, PairVersion, Real, Version, choose, choose_pairs, choose_rows, pair_versions,
+  Function, PairVersion, Real, RowFunction, RowVersion, Version, choose, choose_pairs, choose_rows,
+  pair_versions,
 }
 
 // A number's result is the same at any position in any list, whatever else the list holds.
@@ -60,6 +64,31 @@ spec fn matches_power<T: Real>(version: PairVersion<T>, power: Version<T>) -> Bo
     }
   }
 }
+
+// Shuffling a row, or padding it with minus infinity, changes no bit of any score's result or of
+// the log-sum-exp.
+pub proof fn order_and_padding_are_ignored(f64: RowVersion<F64>, f32: RowVersion<F32>) {
+  claim every case: TwoRows<F64> { ignores_order(f64, case) } by {
+    if has_same_choices(case.a, case.b) { same_result(f64, case.a, case.b, case.score) }
+  }
+
+  claim every case: TwoRows<F32> { ignores_order(f32, case) } by {
+    if has_same_choices(case.a, case.b) { same_result(f32, case.a, case.b, case.score) }
+  }
+}
+
+data TwoRows<T: Real> { a: List<T>, b: List<T>, score: T }
+
+spec fn ignores_order<T: Real>(version: RowVersion<T>, rows: TwoRows<T>) -> Bool {
+  if has_same_choices(rows.a, rows.b) {
+    identical(version.result_in(rows.a, rows.score), version.result_in(rows.b, rows.score))
+  }
+}
+
+// Whether two rows differ only in their order and their padding.
+spec fn has_same_choices<T: Real>(a: [T], b: [T]) -> Bool { is_permutation(choices(a), choices(b)) }
+
+spec fn choices<T: Real>(row: [T]) -> [T] { row.filter(score => score != -T.infinity()) }
 
 // The logarithm of one is exactly zero, and not -0.
 pub proof fn log_of_one_is_zero(f64: Version<F64>, f32: Version<F32>) {

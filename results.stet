@@ -34,3 +34,14 @@ spec fn result_at<T: Real, level>(function: Function<T>, x: T) -> T {
     :smootherstep(start, end) => result_of(Smootherstep { ramp: Ramp(start, end) }, x)
   }
 }
+
+// What a score gets in a row, or the row's log-sum-exp. This can't see any other row.
+pub spec fn RowVersion.result_in(self, row: [T], score: T) -> T {
+  match @level {
+    :rough => result_in<T, real.rough>(@function, row, score)
+    :fair => result_in<T, real.fair>(@function, row, score)
+    :single => result_in<T, real.single>(@function, row, score)
+    :fine => result_in<T, real.fine>(@function, row, score)
+    :double => result_in<T, real.double>(@function, row, score)
+  }
+}

@@ -18,10 +18,10 @@ const fine_unit = coarse_unit / F64(1 << 51)
 const block_size = 2048
 
 // A weight, or a sum of some. fine is what's left over from coarse, and may be negative.
-data Units { coarse: Int, fine: Int }
+pub data Units { coarse: Int, fine: Int }
 
 // Adding a rounder rounds a number to whole units, and leaves their count in the sum's lowest bits.
-inline fn units_of<T: Real>(weight: T) -> Units {
+pub inline fn units_of<T: Real>(weight: T) -> Units {
   coarse_rounder = F64(3 << 51) * coarse_unit
   fine_rounder = F64(3 << 51) * fine_unit
   rounded = F64(weight) + coarse_rounder

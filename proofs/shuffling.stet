@@ -1,0 +1,108 @@
+// Lemmas for the law that a row can be shuffled and padded.
+part of proved
+
+// A row's top is one of its scores, unless it has none, and no score would raise it.
+proof fn top_is_highest<T: Real>(row: [T]) {
+  claim top_of(row) == -T.infinity() or any score in row { identical(score, top_of(row)) }
+  claim every score in row { identical(max(top_of(row), score), top_of(row)) }
+
+  if row.size > 0 { top_is_highest(row[..row.size - 1]) }
+}
+
+proof fn same_top<T: Real>(a: [T], b: [T], value_of: fn(T) -> T) {
+  require has_same_choices(a, b), value_of(-T.infinity()) == -T.infinity()
+
+  claim identical(top_of(a.map(value_of)), top_of(b.map(value_of)))
+
+  top_is_highest(a.map(value_of))
+  top_is_highest(b.map(value_of))
+  permutation_has_same_items(choices(a), choices(b))
+}
+
+proof fn same_sum<T: Real>(a: [T], b: [T], term: fn(T) -> Int) {
+  require has_same_choices(a, b), term(-T.infinity()) == 0
+
+  claim a.sum(term) == b.sum(term)
+
+  prove a.sum(term) == choices(a).sum(term)
+  prove b.sum(term) == choices(b).sum(term)
+
+  permutation_sum(choices(a), choices(b), term)
+}
+
+proof fn same_total<T: Real>(a: [T], b: [T], weigh: fn(T) -> T) {
+  require has_same_choices(a, b), identical(weigh(-T.infinity()), T(0))
+
+  claim identical(exact_total(a.map(weigh)), exact_total(b.map(weigh)))
+
+  prove units_of(T(0)).coarse == 0 and units_of(T(0)).fine == 0
+
+  same_sum(a, b, score => units_of(weigh(score)).coarse)
+  same_sum(a, b, score => units_of(weigh(score)).fine)
+}
+
+proof fn same_ties<T: Real>(a: [T], b: [T], top: T) {
+  require has_same_choices(a, b), top != -T.infinity()
+
+  claim a.count(score => score == top) == b.count(score => score == top)
+
+  same_sum(a, b, score => Int(score == top))
+}
+
+proof fn padding_weighs_nothing<T: Real, level>(top: T) {
+  claim identical(weight_of<T, level>(-T.infinity(), top), T(0))
+
+  prove (-T.infinity() - top).is_nan() or -T.infinity() - top == -T.infinity()
+}
+
+proof fn same_excess<T: Real, level>(a: [T], b: [T], top: T) {
+  require has_same_choices(a, b), top.is_finite()
+
+  claim identical(excess_in<T, level>(a, top), excess_in<T, level>(b, top))
+
+  spec lower_a = a.map(score => below(score, top))
+  spec lower_b = b.map(score => below(score, top))
+  spec runner_up = top_of(lower_a)
+  same_ties(a, b, top)
+  same_top(a, b, score => below(score, top))
+  padding_weighs_nothing<T, level>(runner_up)
+  same_total(a, b, score => weight_of<T, level>(below(score, top), runner_up))
+  prove identical(
+    lower_a.map(score => weight_of<T, level>(score, runner_up)),
+    a.map(score => weight_of<T, level>(below(score, top), runner_up)),
+  )
+  prove identical(
+    lower_b.map(score => weight_of<T, level>(score, runner_up)),
+    b.map(score => weight_of<T, level>(below(score, top), runner_up)),
+  )
+}
+
+proof fn same_result_at<T: Real, level>(function: RowFunction, a: [T], b: [T], score: T) {
+  require has_same_choices(a, b)
+
+  claim identical(result_in<T, level>(function, a, score), result_in<T, level>(function, b, score))
+
+  spec top = top_of(a)
+  same_top(a, b, other => other)
+  prove identical(a.map(other => other), a) and identical(b.map(other => other), b)
+  prove identical(top_of(b), top)
+  padding_weighs_nothing<T, level>(top)
+  same_total(a, b, other => weight_of<T, level>(other, top))
+  prove identical(total_against<T, level>(a, top), total_against<T, level>(b, top))
+  if top != -T.infinity() { same_ties(a, b, top) }
+  if top.is_finite() { same_excess<T, level>(a, b, top) }
+}
+
+proof fn same_result<T: Real>(version: RowVersion<T>, a: [T], b: [T], score: T) {
+  require has_same_choices(a, b)
+
+  claim identical(version.result_in(a, score), version.result_in(b, score))
+
+  match version.level {
+    :rough => same_result_at<T, real.rough>(version.function, a, b, score)
+    :fair => same_result_at<T, real.fair>(version.function, a, b, score)
+    :single => same_result_at<T, real.single>(version.function, a, b, score)
+    :fine => same_result_at<T, real.fine>(version.function, a, b, score)
+    :double => same_result_at<T, real.double>(version.function, a, b, score)
+  }
+}
