@@ -1,6 +1,68 @@
 // What a row of scores gets, for the claims to use. Nothing here can see another row.
 part of score_rows
 
+// What's written at a position in the output for a list of rows.
+pub spec fn output_at<T: Real, level>(
+  function: RowFunction,
+  width: Int,
+  scores: [T],
+  at: Int,
+) -> T {
+  opaque
+  result_in<T, level>(function, row_behind(function, width, scores, at), scores.get(at) else 0.0)
+}
+
+// The row that a position in the output is for.
+pub spec fn row_behind<T: Real>(function: RowFunction, width: Int, scores: [T], at: Int) -> [T] {
+  row_in(scores, width, if function is :log_sum_exp or width <= 0 { at } else { at / width })
+}
+
+// Whether out has the right outputs as far as end.
+pub spec fn is_filled_to<T: Real, level>(
+  function: RowFunction,
+  width: Int,
+  scores: [T],
+  out: [T],
+  end: Int,
+) -> Bool {
+  end <= out.size and every at in 0..end {
+    identical(out[at], output_at<T, level>(function, width, scores, at))
+  }
+}
+
+// Some of a list's rows get the same outputs alone as they do in the list.
+pub proof fn part_has_same_outputs<T: Real, level>(
+  function: RowFunction,
+  shape: Shape,
+  scores: [T],
+  first: Int,
+  end: Int,
+) {
+  require scores.size == shape.rows * shape.width, 0 <= first <= end <= shape.rows
+
+  spec (width, per_row) = (shape.width, shape.results_per_row(function))
+  spec part = scores[first * width..end * width]
+  claim every at in first * per_row..end * per_row {
+    identical(
+      output_at<T, level>(function, width, scores, at),
+      output_at<T, level>(function, width, part, at - first * per_row),
+    )
+  }
+
+  prove every at in first * per_row..end * per_row {
+    identical(
+      row_behind(function, width, scores, at),
+      row_behind(function, width, part, at - first * per_row),
+    )
+  }
+}
+
+// One of a list's rows.
+pub spec fn row_in<T: Real>(scores: [T], width: Int, row: Int) -> [T] {
+  (start, end) = (row * width, row * width + width)
+  if 0 <= start <= end <= scores.size { scores[start..end] } else { [] }
+}
+
 // What a score gets in a row. A log-sum-exp is for the whole row, so it ignores the score.
 pub spec fn result_in<T: Real, level>(function: RowFunction, row: [T], score: T) -> T {
   match function {

@@ -26,8 +26,10 @@ pub fn Shape.fits<T: Real>(self, function: RowFunction, scores: [T]?, out: [T]) 
 pub fn fill_rows<T: Real, level>(function: RowFunction, shape: Shape, scores: [T]?, edit out: [T]) {
   require shape.fits(function, scores, out)
 
+  claim is_filled_to<T, level>(function, shape.width, scores else old out, out, out.size)
+
   if shape.rows < T.row_size or shape.width > max_short_width {
-    fill_one_by_one<T, level>(function, shape, 0, shape.rows, scores, edit out)
+    fill_one_by_one<T, level>(function, shape, scores, edit out)
   } else if T.row_size == 8 {
     fill_short_rows<T, level, 8>(function, shape, scores, edit out)
   } else {
@@ -38,24 +40,42 @@ pub fn fill_rows<T: Real, level>(function: RowFunction, shape: Shape, scores: [T
 simd fn fill_one_by_one<T: Real, level>(
   function: RowFunction,
   shape: Shape,
-  first_row: Size,
-  end_row: Size,
   scores: [T]?,
   edit out: [T],
 ) {
-  require shape.fits(function, scores, out), first_row <= end_row <= shape.rows
+  require shape.fits(function, scores, out)
+
+  spec given = scores else old out
+  claim is_filled_to<T, level>(function, shape.width, given, out, out.size)
 
   simd512.enable()
-  for row in first_row..end_row {
+  for row in 0..shape.rows {
+    invariant is_filled_to<T, level>(
+      function,
+      shape.width,
+      given,
+      out,
+      row * shape.results_per_row(function),
+    )
+    invariant every at in row * shape.results_per_row(function)..out.size {
+      identical(out[at], (old out)[at])
+    }
+
     start = row * shape.width
     end = start + shape.width
-    row_scores = if scores is some(all) { some(all[start..end]) } else { none }
+    row_scores = part_of(scores, start, end)
     match function {
       :softmax => fill_softmax<T, level>(row_scores, edit out[start..end])
       :log_softmax => fill_log_softmax<T, level>(row_scores, edit out[start..end])
       :log_sum_exp => out[row] = log_sum_exp<T, level>(row_scores else out[start..end])
     }
   }
+}
+
+inline fn part_of<T: Real>(scores: [T]?, start: Size, end: Size) -> [T]? {
+  require start <= end <= (scores?.size else end)
+
+  if scores is some(all) { some(all[start..end]) } else { none }
 }
 
 inline fn fill_softmax<T: Real, level>(scores: [T]?, edit out: [T]) {

@@ -5,8 +5,7 @@ part of score_rows
 // Wider rows are faster one at a time.
 const max_short_width = 64
 
-// Fills the rows n at a time. A group whose tops aren't all finite goes one by one, as do the rows
-// that are left over.
+// Fills the rows n at a time.
 simd fn fill_short_rows<T: Real, level, n>(
   function: RowFunction,
   shape: Shape,
@@ -15,46 +14,104 @@ simd fn fill_short_rows<T: Real, level, n>(
 ) {
   require shape.fits(function, scores, out), shape.width <= max_short_width
 
+  spec given = scores else old out
+  claim is_filled_to<T, level>(function, shape.width, given, out, out.size)
+
   simd512.enable()
-  width = shape.width
+  (width, per_row) = (shape.width, shape.results_per_row(function))
 
   // A column has the scores at one position in n rows.
   var columns: [[T; n]; max_short_width] = [[0.0; n]; max_short_width]
-  grouped = shape.rows - shape.rows % n
-  for first in 0..grouped by n {
-    (start, end) = (first * width, (first + n) * width)
-    load_columns((scores else out[..])[start..end], edit columns[..width])
-    tops = highest_in_lanes(columns[..width], (score, _) => score)
-    if not tops.all(top => top.is_finite()) {
-      fill_one_by_one<T, level>(function, shape, first, first + n, scores, edit out)
-      continue
-    }
+  for first in 0..shape.rows by n {
+    invariant is_filled_to<T, level>(function, width, given, out, min(first, shape.rows) * per_row)
+    invariant every at in first * per_row..out.size { identical(out[at], (old out)[at]) }
 
-    match function {
-      :softmax => softmax_in_lanes<T, level, n>(edit columns[..width], tops)
-      :log_softmax => log_softmax_in_lanes<T, level, n>(edit columns[..width], tops)
-      :log_sum_exp => {
-        store_row(log_sum_exp_in_lanes<T, level, n>(columns[..width], tops), first, edit out)
-        continue
-      }
-    }
+    end = min(first + n, shape.rows)
+    group = Shape { width, rows: end - first }
+    proof part_has_same_outputs<T, level>(function, shape, given, first, end)
+    prove identical(
+      (scores else out[..])[first * width..end * width],
+      given[first * width..end * width],
+    )
+    fill_group<T, level, n>(
+      function,
+      group,
+      part_of(scores, first * width, end * width),
+      edit columns[..width],
+      edit out[first * per_row..end * per_row],
+    )
+  }
+}
 
-    store_columns(columns[..width], edit out[start..end])
+// A group goes one by one if it doesn't fill the lanes, or if a row's top isn't finite.
+inline fn fill_group<T: Real, level, n>(
+  function: RowFunction,
+  shape: Shape,
+  scores: [T]?,
+  edit columns: [[T; n]],
+  edit out: [T],
+) {
+  require shape.fits(function, scores, out), columns.size == shape.width <= max_short_width
+
+  spec given = scores else old out
+  claim is_filled_to<T, level>(function, shape.width, given, out, out.size)
+
+  if shape.rows != n {
+    return fill_one_by_one<T, level>(function, shape, scores, edit out)
   }
 
-  fill_one_by_one<T, level>(function, shape, grouped, shape.rows, scores, edit out)
+  load_columns(scores else out[..], edit columns)
+  tops = highest_in_lanes(columns, (score, _) => score)
+  if not tops.all(top => top.is_finite()) {
+    return fill_one_by_one<T, level>(function, shape, scores, edit out)
+  }
+
+  match function {
+    :softmax => {
+      softmax_in_lanes<T, level, n>(edit columns, tops)
+      store_columns(columns, edit out)
+    }
+    :log_softmax => {
+      log_softmax_in_lanes<T, level, n>(edit columns, tops)
+      store_columns(columns, edit out)
+    }
+    :log_sum_exp => store_row(log_sum_exp_in_lanes<T, level, n>(columns, tops), 0, edit out)
+  }
+}
+
+// The row that's in a lane.
+spec fn lane<T: Real, n>(columns: [[T; n]], k: Int) -> [T] {
+  require 0 <= k < n
+
+  columns.map(column => column[k])
+}
+
+spec fn has_finite_tops<T: Real, n>(columns: [[T; n]], tops: [T; n]) -> Bool {
+  every k in 0..n {
+    identical(tops[k], top_of(lane(columns, k))) and tops[k].is_finite()
+  }
 }
 
 inline fn load_columns<T: Real, n>(scores: [T], edit columns: [[T; n]]) {
   require scores.size == n * columns.size
 
+  claim every k in 0..n { identical(lane(columns, k), row_in(scores, columns.size, k)) }
+
   for i in 0..columns.size {
     for k in 0..n { columns[i][k] = scores[k * columns.size + i] }
+  }
+
+  prove every i in 0..columns.size {
+    every k in 0..n { identical(columns[i][k], scores[k * columns.size + i]) }
   }
 }
 
 inline fn store_columns<T: Real, n>(columns: [[T; n]], edit out: [T]) {
   require out.size == n * columns.size
+
+  claim every at in 0..out.size {
+    identical(out[at], columns[at % columns.size][at / columns.size])
+  }
 
   for i, column in columns {
     for k in 0..n { out[k * columns.size + i] = column[k] }
@@ -62,6 +119,14 @@ inline fn store_columns<T: Real, n>(columns: [[T; n]], edit out: [T]) {
 }
 
 inline fn softmax_in_lanes<T: Real, level, n>(edit columns: [[T; n]], tops: [T; n]) {
+  proved require has_finite_tops(columns, tops)
+
+  claim every k in 0..n {
+    every i in 0..columns.size {
+      identical(columns[i][k], probability_in<T, level>(lane(old columns, k), (old columns)[i][k]))
+    }
+  }
+
   change_lanes(edit columns, (score, k) => weight_of<T, level>(score, tops[k]))
   totals = lane_totals(columns, (weight, _) => weight)
   scales: [T; n] = arrays.filled_by(k => scale_for<T>(totals[k]))
@@ -69,20 +134,34 @@ inline fn softmax_in_lanes<T: Real, level, n>(edit columns: [[T; n]], tops: [T; 
 }
 
 inline fn log_softmax_in_lanes<T: Real, level, n>(edit columns: [[T; n]], tops: [T; n]) {
-  var ties = [-1; n]
-  for column in columns {
-    for k in 0..n { ties[k] += Int(column[k] == tops[k]) }
+  proved require has_finite_tops(columns, tops)
+
+  claim every k in 0..n {
+    every i in 0..columns.size {
+      identical(
+        columns[i][k],
+        log_probability_in<T, level>(lane(old columns, k), (old columns)[i][k]),
+      )
+    }
   }
 
+  counts = count_in_lanes(columns, tops)
   runners_up = highest_in_lanes(columns, (score, k) => below(score, tops[k]))
   totals =
     lane_totals(columns, (score, k) => weight_of<T, level>(below(score, tops[k]), runners_up[k]))
-  excesses: [T; n] =
-    arrays.filled_by(k => excess_of<T, level>(tops[k], F64(ties[k]), runners_up[k], totals[k]))
+  excesses: [T; n] = arrays.filled_by(
+    k => excess_of<T, level>(tops[k], F64(counts[k] - 1), runners_up[k], totals[k])
+  )
   change_lanes(edit columns, (score, k) => log_probability(score, tops[k], excesses[k]))
 }
 
 inline fn log_sum_exp_in_lanes<T: Real, level, n>(columns: [[T; n]], tops: [T; n]) -> [T; n] {
+  proved require has_finite_tops(columns, tops)
+
+  claim every k in 0..n {
+    identical(result[k], log_sum_exp_of<T, level>(lane(columns, k)))
+  }
+
   totals = lane_totals(columns, (score, k) => weight_of<T, level>(score, tops[k]))
   arrays.filled_by(k => log_of_total<T, level>(tops[k], totals[k]))
 }
@@ -91,15 +170,44 @@ inline fn highest_in_lanes<T: Real, n>(
   columns: [[T; n]],
   value_of: pure fn(T, Int) -> T,
 ) -> [T; n] {
+  claim every k in 0..n {
+    identical(result[k], top_of(lane(columns, k).map(x => value_of(x, k))))
+  }
+
   var tops = [-T.infinity(); n]
-  for column in columns {
+  for done, column in columns {
+    invariant every k in 0..n {
+      identical(tops[k], top_of(lane(columns[..done], k).map(x => value_of(x, k))))
+    }
+
     for k in 0..n { tops[k] = max(tops[k], value_of(column[k], k)) }
   }
 
   tops
 }
 
+inline fn count_in_lanes<T: Real, n>(columns: [[T; n]], tops: [T; n]) -> [Int; n] {
+  claim every k in 0..n {
+    result[k] == lane(columns, k).count(score => score == tops[k])
+  }
+
+  var counts = [0; n]
+  for done, column in columns {
+    invariant every k in 0..n {
+      counts[k] == lane(columns[..done], k).count(score => score == tops[k])
+    }
+
+    for k in 0..n { counts[k] += Int(column[k] == tops[k]) }
+  }
+
+  counts
+}
+
 inline fn change_lanes<T: Real, n>(edit columns: [[T; n]], result_for: pure fn(T, Int) -> T) {
+  claim every i in 0..columns.size {
+    every k in 0..n { identical(columns[i][k], result_for((old columns)[i][k], k)) }
+  }
+
   for edit column in columns {
     for k in 0..n { column[k] = result_for(column[k], k) }
   }

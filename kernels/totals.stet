@@ -81,14 +81,28 @@ inline fn block_units<T: Real>(xs: [T], weigh: pure fn(T) -> T) -> Units {
 pub inline fn lane_totals<T: Real, n>(columns: [[T; n]], weigh: pure fn(T, Int) -> T) -> [F64; n] {
   require columns.size <= block_size
 
+  claim every k in 0..n {
+    identical(result[k], exact_total(lane_weights(columns, k, weigh)))
+  }
+
   var coarse = [0; n], fine = [0; n]
   for done, column in columns {
     // These remove the sums' guards, which would keep the loop out of the SIMD lanes.
     invariant every k in 0..n { is_within(coarse[k], fine[k], done) }
+    invariant every k in 0..n {
+      has_units(lane_weights(columns[..done], k, weigh), coarse[k], fine[k])
+    }
 
     for k in 0..n {
       invariant every j in 0..k { is_within(coarse[j], fine[j], done + 1) }
       invariant every j in k..n { is_within(coarse[j], fine[j], done) }
+      invariant every j in 0..k {
+        has_units(lane_weights(columns[..done + 1], j, weigh), coarse[j], fine[j])
+      }
+
+      invariant every j in k..n {
+        has_units(lane_weights(columns[..done], j, weigh), coarse[j], fine[j])
+      }
 
       units = units_of(weigh(column[k], k))
       coarse[k] += units.coarse
@@ -97,6 +111,16 @@ pub inline fn lane_totals<T: Real, n>(columns: [[T; n]], weigh: pure fn(T, Int) 
   }
 
   arrays.filled_by(k => F64(coarse[k]).mul_add(coarse_unit, F64(fine[k]) * fine_unit))
+}
+
+spec fn lane_weights<T: Real, n>(columns: [[T; n]], k: Int, weigh: fn(T, Int) -> T) -> [T] {
+  require 0 <= k < n
+
+  columns.map(column => weigh(column[k], k))
+}
+
+spec fn has_units<T: Real>(weights: [T], coarse: Int, fine: Int) -> Bool {
+  coarse == coarse_sum(weights) and fine == fine_sum(weights)
 }
 
 // Whether this many weights could have these units.
