@@ -18,7 +18,9 @@ import ./kernels/power_rows { fill_pairs, fill_powers }
 import ./kernels/powers { Power }
 import ./kernels/real
 import ./kernels/rows { Kernel, fill, result_of }
-import ./kernels/score_rows { Shape, fill_rows, result_in }
+import ./kernels/score_rows {
+  Shape, fill_rows, is_filled_to, result_in, row_behind, part_has_same_rows,
+}
 import ./kernels/softmax
 import ./reference/exact { Exact }
 import ./reference/inputs

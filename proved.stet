@@ -10,7 +10,7 @@ import ./kernels/exponentials { Reduced, expand_carefully, reduce }
 import ./kernels/powers { Power }
 import ./kernels/real
 import ./kernels/rows { result_of }
-import ./kernels/score_rows { excess_in, result_in, top_of, total_against }
+import ./kernels/score_rows { excess_in, result_in, row_behind, top_of, total_against }
 import ./kernels/softmax { below, weight_of }
 import ./kernels/totals { exact_total, units_of }
 import ./listmath {
@@ -65,23 +65,32 @@ spec fn matches_power<T: Real>(version: PairVersion<T>, power: Version<T>) -> Bo
   }
 }
 
-// Shuffling a row, or padding it with minus infinity, changes no bit of any score's result or of
-// the log-sum-exp.
+// Shuffling a row, or padding it with minus infinity, changes no bit of a score's result or of the
+// log-sum-exp. Nor do the list's other rows, or where the row is among them.
 pub proof fn order_and_padding_are_ignored(f64: RowVersion<F64>, f32: RowVersion<F32>) {
-  claim every case: TwoRows<F64> { ignores_order(f64, case) } by {
-    if has_same_choices(case.a, case.b) { same_result(f64, case.a, case.b, case.score) }
+  claim every two: (Output<F64>, Output<F64>) { ignores_order(f64, two.0, two.1) } by {
+    same_output(f64, two.0, two.1)
   }
 
-  claim every case: TwoRows<F32> { ignores_order(f32, case) } by {
-    if has_same_choices(case.a, case.b) { same_result(f32, case.a, case.b, case.score) }
+  claim every two: (Output<F32>, Output<F32>) { ignores_order(f32, two.0, two.1) } by {
+    same_output(f32, two.0, two.1)
   }
 }
 
-data TwoRows<T: Real> { a: List<T>, b: List<T>, score: T }
+// One position in the output for a list of rows.
+data Output<T: Real> { scores: List<T>, width: Int?, at: Size }
+  where if width is some(row_size) { row_size >= 1 and scores.size % row_size == 0 } else { true }
 
-spec fn ignores_order<T: Real>(version: RowVersion<T>, rows: TwoRows<T>) -> Bool {
-  if has_same_choices(rows.a, rows.b) {
-    identical(version.result_in(rows.a, rows.score), version.result_in(rows.b, rows.score))
+spec fn Output.row(self, function: RowFunction) -> [T] {
+  row_behind(function, @width else @scores.size, @scores, @at)
+}
+
+spec fn ignores_order<T: Real>(version: RowVersion<T>, a: Output<T>, b: Output<T>) -> Bool {
+  function = version.function
+  is_same_score = function is :log_sum_exp or identical(a.scores.get(a.at), b.scores.get(b.at))
+  if is_same_score and has_same_choices(a.row(function), b.row(function)) {
+    (first, second) = (version.map(a.scores, a.width), version.map(b.scores, b.width))
+    if a.at < first.size and b.at < second.size { identical(first[a.at], second[b.at]) }
   }
 }
 
@@ -220,6 +229,7 @@ fn use_all<T: Real>(function: Function<T>, max_error: F64, edit xs: [T]) -> List
   _ = version.survey().max_error()
   row_version = choose_rows<T>(:softmax, max_error)
   row_version.map_in_place(edit xs)
+  row_version.map_into(row_version.map(xs), edit xs)
   _ = row_version.survey().max_error()
   choose_pairs<T>(max_error).map(xs, version.map(xs))
 }

@@ -45,3 +45,19 @@ pub spec fn RowVersion.result_in(self, row: [T], score: T) -> T {
     :double => result_in<T, real.double>(@function, row, score)
   }
 }
+
+// Whether out has what each row of a list gets by itself, and nothing else.
+pub spec fn RowVersion.has_results(self, scores: [T], width: Int?, out: [T]) -> Bool {
+  out.size == @result_count(scores.size, width) and every at in 0..out.size {
+    identical(out[at], @output_at(width else scores.size, scores, at))
+  }
+}
+
+spec fn RowVersion.result_count(self, size: Int, width: Int?) -> Int {
+  if @function is not :log_sum_exp { return size }
+  if width is some(row_size) and row_size > 0 { size / row_size } else { 1 }
+}
+
+spec fn RowVersion.output_at(self, width: Int, scores: [T], at: Int) -> T {
+  @result_in(row_behind(@function, width, scores, at), scores.get(at) else 0.0)
+}

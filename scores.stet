@@ -62,6 +62,9 @@ pub fn choose_rows<T: Real>(function: RowFunction, max_error: F64) -> RowVersion
 pub fn RowVersion.map(self, scores: [T], width: Int? = none) -> List<T> {
   require makes_whole_rows(scores.size, width)
 
+  claim @has_results(scores, width, result)
+  claim never panics
+
   shape = shape_of(scores.size, width)
   per_row = shape.results_per_row(@function)
   var out = List.filled(shape.rows * per_row, T(0.0))
@@ -71,7 +74,13 @@ pub fn RowVersion.map(self, scores: [T], width: Int? = none) -> List<T> {
   }
 
   out.parallel_chunks(share_size.ceil_div(shape.width) * per_row, (start, edit share) => {
+    invariant every at in 0..min(start, out.size) {
+      identical(out[at], @output_at(shape.width, scores, at))
+    }
+
     (first, rows) = (start / per_row, share.size / per_row)
+    prove start == first * per_row and share.size == rows * per_row
+    proof part_has_same_rows(@function, shape, scores, first, first + rows)
     @fill(
       Shape { ..shape, rows },
       scores[first * shape.width..(first + rows) * shape.width],
@@ -85,6 +94,11 @@ pub fn RowVersion.map(self, scores: [T], width: Int? = none) -> List<T> {
 // Writes the results to out, which has to be just long enough, and allocates nothing.
 pub fn RowVersion.map_into(self, scores: [T], edit out: [T], width: Int? = none) {
   require makes_whole_rows(scores.size, width)
+  require shape_of(scores.size, width).fits(@function, scores, out)
+
+  claim @has_results(scores, width, out)
+  claim never panics
+  claim never allocates
 
   @fill(shape_of(scores.size, width), scores, edit out)
 }
@@ -92,6 +106,10 @@ pub fn RowVersion.map_into(self, scores: [T], edit out: [T], width: Int? = none)
 // Replaces each score with its result, and allocates nothing. It panics for :log_sum_exp.
 pub fn RowVersion.map_in_place(self, edit scores: [T], width: Int? = none) {
   require makes_whole_rows(scores.size, width), @function is not :log_sum_exp
+
+  claim @has_results(old scores, width, scores)
+  claim never panics
+  claim never allocates
 
   @fill(shape_of(scores.size, width), none, edit scores)
 }
@@ -109,6 +127,12 @@ fn shape_of(size: Size, width: Int?) -> Shape {
 
 // With no scores, this maps out in place.
 fn RowVersion.fill(self, shape: Shape, scores: [T]?, edit out: [T]) {
+  require shape.fits(@function, scores, out)
+
+  claim every at in 0..out.size {
+    identical(out[at], @output_at(shape.width, scores else old out, at))
+  }
+
   match @level {
     :rough => fill_rows_at<T, real.rough>(@function, shape, scores, edit out)
     :fair => fill_rows_at<T, real.fair>(@function, shape, scores, edit out)
@@ -119,6 +143,10 @@ fn RowVersion.fill(self, shape: Shape, scores: [T]?, edit out: [T]) {
 }
 
 fn fill_rows_at<T: Real, level>(function: RowFunction, shape: Shape, scores: [T]?, edit out: [T]) {
+  require shape.fits(function, scores, out)
+
+  claim is_filled_to<T, level>(function, shape.width, scores else old out, out, out.size)
+
   if level > T.best_level { panic("the type has no such level") }
   fill_rows<T, level>(function, shape, scores, edit out)
 }

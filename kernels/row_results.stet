@@ -30,8 +30,27 @@ pub spec fn is_filled_to<T: Real, level>(
   }
 }
 
-// Some of a list's rows get the same outputs alone as they do in the list.
-pub proof fn part_has_same_outputs<T: Real, level>(
+// Cutting some whole rows out of a list leaves each output with the same row behind it.
+pub proof fn part_has_same_rows<T: Real>(
+  function: RowFunction,
+  shape: Shape,
+  scores: [T],
+  first: Int,
+  end: Int,
+) {
+  require scores.size == shape.rows * shape.width, 0 <= first <= end <= shape.rows
+
+  spec (width, per_row) = (shape.width, shape.results_per_row(function))
+  spec part = scores[first * width..end * width]
+  claim every at in first * per_row..end * per_row {
+    identical(
+      row_behind(function, width, scores, at),
+      row_behind(function, width, part, at - first * per_row),
+    )
+  }
+}
+
+proof fn part_has_same_outputs<T: Real, level>(
   function: RowFunction,
   shape: Shape,
   scores: [T],
@@ -49,12 +68,7 @@ pub proof fn part_has_same_outputs<T: Real, level>(
     )
   }
 
-  prove every at in first * per_row..end * per_row {
-    identical(
-      row_behind(function, width, scores, at),
-      row_behind(function, width, part, at - first * per_row),
-    )
-  }
+  part_has_same_rows(function, shape, scores, first, end)
 }
 
 // One of a list's rows.

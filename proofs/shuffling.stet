@@ -106,3 +106,12 @@ proof fn same_result<T: Real>(version: RowVersion<T>, a: [T], b: [T], score: T) 
     :double => same_result_at<T, real.double>(version.function, a, b, score)
   }
 }
+
+proof fn same_output<T: Real>(version: RowVersion<T>, a: Output<T>, b: Output<T>) {
+  claim ignores_order(version, a, b)
+
+  spec (row_a, row_b) = (a.row(version.function), b.row(version.function))
+  if has_same_choices(row_a, row_b) {
+    same_result(version, row_a, row_b, a.scores.get(a.at) else 0.0)
+  }
+}
