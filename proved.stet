@@ -99,6 +99,38 @@ spec fn has_same_choices<T: Real>(a: [T], b: [T]) -> Bool { is_permutation(choic
 
 spec fn choices<T: Real>(row: [T]) -> [T] { row.filter(score => score != -T.infinity()) }
 
+// A row with a NaN or a plus infinity gets the answers that it should, as does one that's all ruled
+// out.
+pub proof fn edge_rows_are_right(f64: RowVersion<F64>, f32: RowVersion<F32>) {
+  claim every row: List<F64> { has_right_edges(f64, row) } by { top_is_highest(row) }
+  claim every row: List<F32> { has_right_edges(f32, row) } by { top_is_highest(row) }
+}
+
+spec fn has_right_edges<T: Real>(version: RowVersion<T>, row: [T]) -> Bool {
+  every score: T {
+    if edge_answer(version.function, row, score) is some(answer) {
+      identical(version.result_in(row, score), answer)
+    }
+  }
+}
+
+spec fn edge_answer<T: Real>(function: RowFunction, row: [T], score: T) -> T? {
+  infinity = T.infinity()
+  if row.any(other => other.is_nan()) { return T.nan() }
+  if row.all(other => other == -infinity) {
+    return if function is :log_sum_exp { -infinity } else { T.nan() }
+  }
+
+  winners = row.count(other => other == infinity)
+  if winners == 0 { return none }
+  match function {
+    :log_sum_exp => infinity
+    _ if winners > 1 => T.nan()
+    :softmax => if score == infinity { T(1) } else { T(0) }
+    :log_softmax => if score == infinity { T(0) } else { -infinity }
+  }
+}
+
 // The logarithm of one is exactly zero, and not -0.
 pub proof fn log_of_one_is_zero(f64: Version<F64>, f32: Version<F32>) {
   claim has_zero_log_of_one(f64) and has_zero_log_of_one(f32)

@@ -16,10 +16,41 @@ pub data RowFinding<T: Real> {
 }
 
 // How many rows were tried, and the worst findings in them, starting with the very worst.
-pub type RowSurvey<T: Real> { pub readonly tried: Int, pub readonly worst: List<RowFinding<T>> }
+pub type RowSurvey<T: Real> {
+  pub readonly tried: Int,
+  pub readonly worst: List<RowFinding<T>>,
+  // The finding for each result that was tried.
+  pub readonly judged: ProofOnly<List<RowFinding<T>>>,
+}
+  claim is_worst_first(@worst) and stands_for(@worst, @judged)
+
+spec fn is_worst_first<T: Real>(findings: [RowFinding<T>]) -> Bool {
+  every i in 0..findings.size {
+    every j in 0..i { findings[j].error >= findings[i].error }
+  }
+}
+
+// Whether no kept finding is made up, and none that was judged is worse than all of them.
+spec fn stands_for<T: Real>(kept: [RowFinding<T>], judged: [RowFinding<T>]) -> Bool {
+  (every one in kept {
+    one.error >= 0.0 and any finding in judged { identical(finding, one) }
+  })
+    and every finding in judged {
+      any one in kept { one.error >= finding.error }
+    }
+}
 
 // The largest error that was found.
-pub fn RowSurvey.max_error(self) -> F64 { @worst.first()?.error else 0.0 }
+pub fn RowSurvey.max_error(self) -> F64 {
+  claim every finding in @judged { finding.error <= result }
+  claim if @judged.size == 0 {
+    result == 0.0
+  } else {
+    @judged.any(finding => finding.error == result)
+  }
+
+  @worst.first()?.error else 0.0
+}
 
 // Tries the edge cases, and then draws as many rows as `samples` says. A seed repeats a survey
 // exactly.
@@ -61,24 +92,36 @@ fn RowVersion.survey_rows(
   scores_of: fn(Int) -> List<T>,
 ) -> RowSurvey<T> {
   var worst = List<RowFinding<T>>()
+  spec var judged = List<RowFinding<T>>()
   for row in 0..count {
-    worst.append(@judge_row(row, Frozen.of(scores_of(row))))
+    invariant stands_for(worst, judged)
+
+    findings = @judge_row(row, Frozen.of(scores_of(row)))
+    spec judged = judged + findings
+    worst.append(findings)
 
     // Ranking after every row would make a long report take quadratic time.
     if worst.size / 2 > keep { keep_worst(edit worst, keep) }
   }
 
   keep_worst(edit worst, keep)
-  RowSurvey { tried: count, worst }
+  RowSurvey { tried: count, worst, judged: proof_only(judged) }
 }
 
 // Of equal errors, the earlier comes first.
 fn keep_worst<T: Real>(edit findings: List<RowFinding<T>>, keep: KeepCount) {
+  proved require every finding in findings { finding.error >= 0.0 }
+
+  claim is_worst_first(findings) and stands_for(findings, old findings)
+
   findings.sort_with((a, b) => a.error > b.error)
   findings.truncate(min(keep, findings.size))
 }
 
 fn RowVersion.judge_row(self, row: Int, scores: Frozen<List<T>>) -> List<RowFinding<T>> {
+  claim every finding in result { finding.error >= 0.0 }
+  claim @has_results(scores.value, none, result.map(finding => finding.result))
+
   results = @map(scores.value)
   answers = true_row_answers(@function, scores.value.map(score => F64(score)))
   List.filled_by(results.size, i => RowFinding {
