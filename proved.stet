@@ -4,15 +4,15 @@
 // could stop being proved without a word. Instead, each law names both types.
 must be proved
 
-part proofs/extremes, proofs/shuffling
+part proofs/certainty, proofs/extremes, proofs/shuffling
 
 import ./kernels/exponentials { Reduced, expand_carefully, reduce }
 import ./kernels/powers { Power }
 import ./kernels/real
 import ./kernels/rows { result_of }
 import ./kernels/score_rows { excess_in, result_in, row_behind, top_of, total_against }
-import ./kernels/softmax { below, weight_of }
-import ./kernels/totals { exact_total, units_of }
+import ./kernels/softmax { below, excess_of, log_of_total, reduce_gap, scale_for, weight_of }
+import ./kernels/totals { exact_total, full_weight, units_of }
 import ./listmath {
   Function, PairVersion, Real, RowFunction, RowVersion, Version, choose, choose_pairs, choose_rows,
   pair_versions,
@@ -123,11 +123,33 @@ spec fn edge_answer<T: Real>(function: RowFunction, row: [T], score: T) -> T? {
 
   winners = row.count(other => other == infinity)
   if winners == 0 { return none }
+  if winners > 1 and function is not :log_sum_exp { return T.nan() }
+  certain_answer(function, infinity, score)
+}
+
+// If just one score isn't ruled out, it's exactly certain, and its padding is exactly impossible.
+pub proof fn lone_scores_are_certain(f64: RowVersion<F64>, f32: RowVersion<F32>) {
+  claim every row: List<F64> { is_certain_if_alone(f64, row) } by { lone_score(f64, row) }
+  claim every row: List<F32> { is_certain_if_alone(f32, row) } by { lone_score(f32, row) }
+}
+
+spec fn is_certain_if_alone<T: Real>(version: RowVersion<T>, row: [T]) -> Bool {
+  if choices(row).size == 1 and choices(row)[0].is_finite() {
+    (winner, padding) = (choices(row)[0], -T.infinity())
+    identical(version.result_in(row, winner), certain_answer(version.function, winner, winner))
+      and identical(
+        version.result_in(row, padding),
+        certain_answer(version.function, winner, padding),
+      )
+  }
+}
+
+// What a score gets in a row where only the winner counts.
+spec fn certain_answer<T: Real>(function: RowFunction, winner: T, score: T) -> T {
   match function {
-    :log_sum_exp => infinity
-    _ if winners > 1 => T.nan()
-    :softmax => if score == infinity { T(1) } else { T(0) }
-    :log_softmax => if score == infinity { T(0) } else { -infinity }
+    :softmax => if score == winner { T(1) } else { T(0) }
+    :log_softmax => if score == winner { T(0) } else { -T.infinity() }
+    :log_sum_exp => winner
   }
 }
 

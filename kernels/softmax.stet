@@ -15,7 +15,7 @@ pub type RowFunction =
 
 // Reduces a full weight times e^(score - top). The exponential magnifies what the subtraction
 // rounds off by up to hundreds of times, so the best level puts that back.
-inline fn reduce_gap<T: Real, level>(score: T, top: T) -> Reduced<T> {
+pub inline fn reduce_gap<T: Real, level>(score: T, top: T) -> Reduced<T> {
   gap = score - top
   var reduced = reduce(gap, false)
   if level == T.best_level {
