@@ -36,20 +36,8 @@
 - Lists of different lengths in one call are the caller's bug, and panic.
 
 ### Rows of scores
-- A width below 1, or one that doesn't divide the length, panics. So does log-sum-exp in place.
-- With no width, an empty list is one empty row. With a width, it has no rows.
-- A log-sum-exp's error is absolute where its true answer is between -1 and 1. Every other error is
-  relative, even for a log-probability that's nearly 0.
+- With no width, an empty list is one empty row, whose log-sum-exp is minus infinity. With a width,
+  it has no rows.
 - A request for 1e-14 in F64 or 1e-6 in F32 is met, and one for 1e-3 gets a cheaper version.
-- Minus infinity is ruled out: its probability is exactly 0, and its log-probability minus infinity.
-- If just one score isn't ruled out, its probability is exactly 1, its log-probability is exactly 0,
-  and the log-sum-exp is that score, even if it's -0.
-- If all are ruled out, or the row is empty, the log-sum-exp is minus infinity and the rest NaN.
-- One plus infinity rules out the other scores. With more, the log-sum-exp is plus infinity and the
-  rest NaN.
-- A NaN makes every result of its row NaN.
-- Finite scores never give NaN, and give an infinity only if the true answer is beyond the largest
-  float.
-- No probability is outside 0 to 1, no log-probability is above 0, and no score gets a higher result
-  than the highest score does.
+- If just one score isn't ruled out, the log-sum-exp is that score, even if it's -0.
 - A survey of rows lists each row and position once, even if another has the same scores.

@@ -1,22 +1,23 @@
-// Holds the table of errors in README.md to what the package promises.
+// Holds the tables of errors in README.md to what the package promises.
 import listmath { Function, Level, Real }
+import ./helpers { all_row_versions }
 
 const readme: [u8] = embed "../README.md"
 
 data Promise { function: Text, level: Level, max_error: F64 }
 
-// Returns the cells of the table's header, and then of each of its rows.
-fn error_table() -> List<List<Text>> {
+// Returns the cells of the header of a section's table, and then of each of its rows.
+fn error_table(title: Str) -> List<List<Text>> {
   text = readme.utf8_lossy()
-  section = text.cut_text("## Functions and their errors").1 else panic("no such section")
+  section = text.cut_text("## {title}").1 else panic("no such section")
   rows = section.cut_text("\n## ").0.lines().filter(line => line.starts_with("| "))
   rows.map(row => row.trim_chars("|").split('|').map(cell => copy cell.trim()))
 }
 
 // What the table promises in the columns from start to end, which are one type's levels.
-fn documented(start: Size, end: Size) -> List<Promise> {
+fn documented(title: Str, start: Size, end: Size) -> List<Promise> {
   var promises = List<Promise>()
-  for row in error_table()[1..] {
+  for row in error_table(title)[1..] {
     for name in row[0].split_text("`, `") {
       function = name.trim_chars("`").trim_prefix(":").cut('(').0
       for i, cell in row[start..end] {
@@ -52,10 +53,26 @@ fn offered<T: Real>() -> List<Promise> {
   })
 }
 
-test "the README's table has the errors that the versions promise, and no others" {
-  expect error_table()[0].join("|")
+fn offered_for_rows<T: Real>() -> List<Promise> {
+  all_row_versions<T>().map(version => Promise {
+    function: version.function.name,
+    level: version.level,
+    max_error: version.max_error,
+  })
+}
+
+fn expect_table(title: Str, f64: [Promise], f32: [Promise]) {
+  expect error_table(title)[0].join("|")
     == "Function|F64 rough|fair|single|fine|double|F32 rough|fair|single"
-  expect error_table().all(row => row.size == 9)
-  expect documented(1, 6) == offered<F64>()
-  expect documented(6, 9) == offered<F32>()
+  expect error_table(title).all(row => row.size == 9)
+  expect documented(title, 1, 6) == f64
+  expect documented(title, 6, 9) == f32
+}
+
+test "the README's table has the errors that the versions promise, and no others" {
+  expect_table("Functions and their errors", offered<F64>(), offered<F32>())
+}
+
+test "so does its table for rows of scores" {
+  expect_table("Rows of scores", offered_for_rows<F64>(), offered_for_rows<F32>())
 }
