@@ -11,7 +11,7 @@ import ./kernels/powers { Power }
 import ./kernels/real
 import ./kernels/rows { result_of }
 import ./kernels/score_rows { excess_in, result_in, row_behind, top_of, total_against }
-import ./kernels/softmax { below, excess_of, log_of_total, reduce_gap, scale_for, weight_of }
+import ./kernels/softmax { below, excess_of, reduce_gap, scale_for, weight_of }
 import ./kernels/totals { exact_total, full_weight, units_of }
 import ./listmath {
   Function, PairVersion, Real, RowFunction, RowVersion, Version, choose, choose_pairs, choose_rows,

@@ -159,11 +159,7 @@ inline fn highest<T: Real>(scores: [T], value_of: pure fn(T) -> T) -> T {
   claim identical(result, top_of(scores.map(score => value_of(score))))
 
   var top = -T.infinity()
-  for at, score in scores {
-    invariant identical(top, top_of(scores[..at].map(other => value_of(other))))
-
-    top = max(top, value_of(score))
-  }
+  for score in scores { top = max(top, value_of(score)) }
 
   top
 }

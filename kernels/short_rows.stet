@@ -29,10 +29,6 @@ simd fn fill_short_rows<T: Real, level, n>(
     end = min(first + n, shape.rows)
     group = Shape { width, rows: end - first }
     proof part_has_same_outputs<T, level>(function, shape, given, first, end)
-    prove identical(
-      (scores else out[..])[first * width..end * width],
-      given[first * width..end * width],
-    )
     fill_group<T, level, n>(
       function,
       group,
@@ -192,11 +188,7 @@ inline fn count_in_lanes<T: Real, n>(columns: [[T; n]], tops: [T; n]) -> [Int; n
   }
 
   var counts = [0; n]
-  for done, column in columns {
-    invariant every k in 0..n {
-      counts[k] == lane(columns[..done], k).count(score => score == tops[k])
-    }
-
+  for column in columns {
     for k in 0..n { counts[k] += Int(column[k] == tops[k]) }
   }
 

@@ -8,17 +8,11 @@ proof fn top_weighs_in_full<T: Real, level>(top: T) {
   claim identical(weight_of<T, level>(top, top), T(full_weight))
 
   spec zero = T(0)
-  spec lost = (top - (zero - (zero - top))) - (top + (zero - top))
   prove identical(top - top, zero)
   prove zero - top == -top and zero - (zero - top) == top
   prove identical(top + (zero - top), zero)
-  prove identical(lost, zero) or identical(lost, -zero)
   prove identical(weight_of<T, level>(0.0, 0.0), T(full_weight))
   prove identical(weight_of<T, level>(-0.0, -0.0), T(full_weight))
-  prove if top != 0.0 { identical(lost, zero) }
-  prove if top != 0.0 {
-    identical(reduce_gap<T, level>(top, top), reduce_gap<T, level>(0.0, 0.0))
-  }
 }
 
 proof fn no_runner_up_no_excess<T: Real, level>(top: T) {
@@ -28,11 +22,8 @@ proof fn no_runner_up_no_excess<T: Real, level>(top: T) {
 
   spec bottom = -F64.infinity()
   spec reduced = reduce_gap<F64, level>(bottom, F64(top))
-  prove identical(F64(-T.infinity()), bottom)
   prove identical(bottom - F64(top), bottom)
   prove identical(reduce(bottom, false).k_plus_rounder, bottom)
-  prove identical(bottom + 60.0, bottom)
-  prove identical(reduced.k_plus_rounder, bottom)
   prove identical(expand_carefully<F64, level>(reduced), 0.0)
   prove identical(excess_of<T, level>(0.0, 0.0, -T.infinity(), 0.0), T(0))
 }
@@ -50,7 +41,6 @@ proof fn lone_score_at<T: Real, level>(function: RowFunction, score: T) {
   )
 
   spec row: [T] = [score]
-  top_is_highest(row)
   prove identical(top_of(row), score)
   top_weighs_in_full<T, level>(score)
   padding_weighs_nothing<T, level>(score)
@@ -61,7 +51,6 @@ proof fn lone_score_at<T: Real, level>(function: RowFunction, score: T) {
   prove identical(total_against<T, level>(row, score), full_weight)
   prove identical(row.map(other => below(other, score)), [-T.infinity()])
   prove identical(top_of([-T.infinity()]), -T.infinity())
-  prove units_of(T(0)).coarse == 0 and units_of(T(0)).fine == 0
   prove identical(total_against<T, level>([-T.infinity()], -T.infinity()), 0.0)
   no_runner_up_no_excess<T, level>(score)
   prove identical(excess_in<T, level>(row, score), T(0))
@@ -69,7 +58,6 @@ proof fn lone_score_at<T: Real, level>(function: RowFunction, score: T) {
   prove identical(T(full_weight) * scale_for<T>(full_weight), T(1))
   prove identical(T(0) * scale_for<T>(full_weight), T(0))
   prove identical(T(0) - T(0), T(0)) and identical(-T.infinity() - T(0), -T.infinity())
-  prove identical(log_of_total<T, level>(score, full_weight), score)
 }
 
 proof fn lone_score<T: Real>(version: RowVersion<T>, row: [T]) {
@@ -78,9 +66,9 @@ proof fn lone_score<T: Real>(version: RowVersion<T>, row: [T]) {
   if choices(row).size != 1 { return }
   spec score = choices(row)[0]
   if not score.is_finite() { return }
-  prove identical(choices([score]), choices(row))
+
+  // The results are what they would be if the row had only the score.
   same_result(version, row, [score], score)
-  same_result(version, row, [score], -T.infinity())
   match version.level {
     :rough => lone_score_at<T, real.rough>(version.function, score)
     :fair => lone_score_at<T, real.fair>(version.function, score)
