@@ -100,6 +100,14 @@ pub inline fn row_at<T: Real, n>(xs: [T], at: Size) -> [T; n] {
   row
 }
 
+pub inline fn each_lane<T: Real, n>(value_at: pure fn(Int) -> T) -> [T; n] {
+  claim every k in 0..n { identical(result[k], value_at(k)) }
+
+  var row: [T; n] = [0.0; n]
+  for k in 0..n { row[k] = value_at(k) }
+  row
+}
+
 // Whether a row has been written from start on, as far as the list goes, and nothing else has.
 pub spec fn is_stored<T: Real, n>(row: [T; n], start: Int, before: [T], after: [T]) -> Bool {
   after.size == before.size and every i in 0..after.size {

@@ -1,10 +1,9 @@
 // Runs softmax, log-softmax and log-sum-exp over rows of scores.
 part row_results, short_rows
 
-import arrays
 import cpu/simd512
 import ./real { Real }
-import ./rows { store_row }
+import ./rows { each_lane, store_row }
 import ./softmax {
   RowFunction, below, excess_of, log_of_total, log_probability, scale_for, weight_of,
 }

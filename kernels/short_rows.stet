@@ -2,7 +2,7 @@
 // lanes empty, and would spend most of its time on what's worked out once for the row.
 part of score_rows
 
-// Wider rows are faster one at a time.
+// Moving scores into lanes and back has a cost for each score, so it stops paying for wider rows.
 const max_short_width = 64
 
 // Fills the rows n at a time.
@@ -125,7 +125,7 @@ inline fn softmax_in_lanes<T: Real, level, n>(edit columns: [[T; n]], tops: [T; 
 
   change_lanes(edit columns, (score, k) => weight_of<T, level>(score, tops[k]))
   totals = lane_totals(columns, (weight, _) => weight)
-  scales: [T; n] = arrays.filled_by(k => scale_for<T>(totals[k]))
+  scales: [T; n] = each_lane(k => scale_for<T>(totals[k]))
   change_lanes(edit columns, (weight, k) => weight * scales[k])
 }
 
@@ -145,9 +145,22 @@ inline fn log_softmax_in_lanes<T: Real, level, n>(edit columns: [[T; n]], tops: 
   runners_up = highest_in_lanes(columns, (score, k) => below(score, tops[k]))
   totals =
     lane_totals(columns, (score, k) => weight_of<T, level>(below(score, tops[k]), runners_up[k]))
-  excesses: [T; n] = arrays.filled_by(
-    k => excess_of<T, level>(tops[k], F64(counts[k] - 1), runners_up[k], totals[k])
-  )
+  excesses: [T; n] =
+    each_lane(k => excess_of<T, level>(tops[k], F64(counts[k] - 1), runners_up[k], totals[k]))
+
+  // Without these steps, the proof takes a long search.
+  prove every k in 0..n { identical(F64(counts[k] - 1), as_float(counts[k] - 1)) }
+  prove every k in 0..n {
+    identical(
+      totals[k],
+      total_against<T, level>(lane(columns, k).map(score => below(score, tops[k])), runners_up[k]),
+    )
+  }
+
+  prove every k in 0..n {
+    identical(excesses[k], excess_in<T, level>(lane(columns, k), tops[k]))
+  }
+
   change_lanes(edit columns, (score, k) => log_probability(score, tops[k], excesses[k]))
 }
 
@@ -159,7 +172,7 @@ inline fn log_sum_exp_in_lanes<T: Real, level, n>(columns: [[T; n]], tops: [T; n
   }
 
   totals = lane_totals(columns, (score, k) => weight_of<T, level>(score, tops[k]))
-  arrays.filled_by(k => log_of_total<T, level>(tops[k], totals[k]))
+  each_lane(k => log_of_total<T, level>(tops[k], totals[k]))
 }
 
 inline fn highest_in_lanes<T: Real, n>(

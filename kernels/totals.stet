@@ -4,8 +4,8 @@
 // The rounding is at most 2^-102 of a full weight. So if one weight is full, even the longest list,
 // of 2^48, loses less than an F64's last digit. The units can't depend on the list's length, or
 // padding would change the total.
-import arrays
 import ./real { Real }
+import ./rows { each_lane }
 
 // Weights run from 0 to 2^60, and not to 1, so that those of subnormal probabilities are normal.
 pub const weight_exponent = 60
@@ -110,7 +110,7 @@ pub inline fn lane_totals<T: Real, n>(columns: [[T; n]], weigh: pure fn(T, Int) 
     }
   }
 
-  arrays.filled_by(k => F64(coarse[k]).mul_add(coarse_unit, F64(fine[k]) * fine_unit))
+  each_lane(k => F64(coarse[k]).mul_add(coarse_unit, F64(fine[k]) * fine_unit))
 }
 
 spec fn lane_weights<T: Real, n>(columns: [[T; n]], k: Int, weigh: fn(T, Int) -> T) -> [T] {
