@@ -1,12 +1,11 @@
 # Notes
 
 ## Open questions about the spec
-- **Which zero is a log-probability that's too small for a float?** Taken as 0 and never -0, as the
-  row 1e308, -1e308 has in its ticket. A survey accepts that 0, though the true answer is negative.
+None.
 
 ## Rules that must always hold
 1. No result is further from the true answer than the error that I said I could accept, however
-   long its row of scores.
+   long its row of scores, and whatever its temperature.
 2. I get the cheapest version that's accurate enough. If there's none, I'm refused.
 3. A number's result is the same at any position in any length of list. For a row of scores,
    shuffling it or padding it with minus infinity never changes a bit of a score's result, or of the
@@ -16,6 +15,9 @@
 6. An extreme input gets its true answer, be it an infinity, a zero or a NaN, and never a
    plausible wrong number.
 7. The survey never makes a version look better than it is.
+8. With no temperature, or a temperature of 1, I get the same version as before there were
+   temperatures, and every result keeps every bit.
+9. At any temperature, a choice that I ruled out stays ruled out.
 
 ## Other rules
 - A faster version mustn't change a result's last digits: results match reference/plain.stet bit for
@@ -39,5 +41,12 @@
 - With no width, an empty list is one empty row, whose log-sum-exp is minus infinity. With a width,
   it has no rows.
 - A request for 1e-14 in F64 or 1e-6 in F32 is met, and one for 1e-3 gets a cheaper version.
-- If just one score isn't ruled out, the log-sum-exp is that score, even if it's -0.
+- At a temperature t, a score s has the weight e^(s/t). t is 1 if it's left out, and may be any
+  finite float above 0. Any other has no versions, and is refused for that, whatever the error.
+- If just one score isn't ruled out, the log-sum-exp is that score over the temperature, to the
+  nearest float, even if that's -0 or an infinity.
+- A log-probability that's too small for a float is 0, and never -0. A survey accepts that 0, though
+  the true answer is negative.
+- A survey measures a version at its temperature. A finding shows the scores as they were given, and
+  its text names the temperature unless that's 1.
 - A survey of rows lists each row and position once, even if another has the same scores.
