@@ -144,6 +144,31 @@ test "the answers for a row are right to 27 digits" {
   expect is_close(log_softmax([1e308, -1e308])[1], -0.5562684646268004, 0.0, 1025)
 }
 
+test "so are those at a temperature, however large or small" {
+  row = [2.0, 0.0, -1.0]
+  expect is_close(softmax(row, 0.75)[1], 0.06387526139195167, 3.534557961430689e-18)
+  expect is_close(log_softmax(row, 0.75)[1], -2.750823138224737, 1.0371291394052936e-16)
+  expect is_close(log_sum_exp(row, 0.75), 2.750823138224737, -1.0371291394052936e-16)
+  expect is_close(softmax([0.1, -70.3], 0.1)[1], 0.6340599747284692, -1.049912385333677e-17, -1015)
+
+  huge = [1.7e308, -1.7e308]
+  expect is_close(softmax(huge, 1.3e308)[1], 0.06815483191708722, -5.504766400741472e-19)
+  expect is_close(log_softmax(huge, 1.3e308)[1], -2.685973222148459, -6.906490689087406e-17)
+  expect is_close(log_sum_exp(huge, 1.3e308), 1.3782809144561514, 5.817127873783838e-18)
+
+  tiny = [1.5e-323, -5e-324]
+  expect is_close(softmax(tiny, 1.5e-323)[1], 0.20860852732604493, 1.0870663483909768e-17)
+  expect is_close(log_softmax(tiny, 1.5e-323)[1], -1.5672958584108816, -1.858243540447141e-17)
+  expect is_close(log_sum_exp(tiny, 1.5e-323), 1.2339625250775483, -5.543243290387236e-17)
+  expect is_close(log_sum_exp([0.0, 0.0], 5e-324), 0.6931471805599453, 2.3190468138462996e-17)
+  expect is_close(
+    log_sum_exp([1e300, 0.0], 3e-300),
+    0.7432371043172025,
+    7.030459343322895e-19,
+    1992,
+  )
+}
+
 test "the answers for a row agree with std" (picks: List<i8>) {
   scores = picks.map(pick => F64(pick) / 8.0) + [0.0, 0.0]
   total = scores.map(score => score.exp()).sum()
