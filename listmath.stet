@@ -21,7 +21,7 @@ import ./kernels/rows { Kernel, fill, result_of }
 import ./kernels/score_rows {
   Shape, fill_rows, is_filled_to, result_in, row_behind, part_has_same_rows,
 }
-import ./kernels/softmax
+import ./kernels/softmax { divided, undivided }
 import ./reference/exact { Exact }
 import ./reference/inputs
 import ./reference/series
@@ -76,14 +76,16 @@ pub type Version<T: Real> {
   claim hits_its_edges(@function)
 
 // :too_accurate has the smallest error that could have been asked for. :bad_edges is for a step
-// whose edges are equal, or aren't finite.
-pub type Refusal = too_accurate(F64) | bad_edges
+// whose edges are equal, or aren't finite. :bad_temperature is for one that isn't finite and
+// above 0.
+pub type Refusal = too_accurate(F64) | bad_edges | bad_temperature
 
 Refusal is Shown {
   fn text(self) -> Text {
     match self {
       :too_accurate(best) => "no version is that accurate: the best has an error of up to {best}"
       :bad_edges => "a step's edges have to be finite and different"
+      :bad_temperature => "a temperature has to be finite and above 0"
     }
   }
 }
@@ -155,6 +157,7 @@ pub fn choose<T: Real>(function: Function<T>, max_error: F64) -> Version<T> fail
   }
 
   claim (fails :bad_edges) == not has_usable_edges(function)
+  claim never (fails :bad_temperature)
   claim if fails :too_accurate(best) { is_best_error(function, best) and not (best <= max_error) }
 
   offered = versions(function)

@@ -6,12 +6,15 @@ must be proved
 
 part proofs/certainty, proofs/extremes, proofs/shuffling
 
+import ./kernels/divisor { Divisor }
 import ./kernels/exponentials { Reduced, expand_carefully, reduce }
 import ./kernels/powers { Power }
 import ./kernels/real
 import ./kernels/rows { result_of }
 import ./kernels/score_rows { excess_in, result_in, row_behind, top_of, total_against }
-import ./kernels/softmax { below, excess_of, reduce_gap, scale_for, weight_of }
+import ./kernels/softmax {
+  below, divided, excess_of, exponent_of, reduce_gap, undivided, scale_for, weight_of,
+}
 import ./kernels/totals { exact_total, full_weight, units_of }
 import ./listmath {
   Function, PairVersion, Real, RowFunction, RowVersion, Version, choose, choose_pairs, choose_rows,
@@ -124,7 +127,7 @@ spec fn edge_answer<T: Real>(function: RowFunction, row: [T], score: T) -> T? {
   winners = row.count(other => other == infinity)
   if winners == 0 { return none }
   if winners > 1 and function is not :log_sum_exp { return T.nan() }
-  certain_answer(function, infinity, score)
+  certain_answer(function, 1.0, infinity, score)
 }
 
 // If just one score isn't ruled out, it's exactly certain, and its padding is exactly impossible.
@@ -136,20 +139,23 @@ pub proof fn lone_scores_are_certain(f64: RowVersion<F64>, f32: RowVersion<F32>)
 spec fn is_certain_if_alone<T: Real>(version: RowVersion<T>, row: [T]) -> Bool {
   if choices(row).size == 1 and choices(row)[0].is_finite() {
     (winner, padding) = (choices(row)[0], -T.infinity())
-    identical(version.result_in(row, winner), certain_answer(version.function, winner, winner))
+    identical(
+      version.result_in(row, winner),
+      certain_answer(version.function, version.temperature, winner, winner),
+    )
       and identical(
         version.result_in(row, padding),
-        certain_answer(version.function, winner, padding),
+        certain_answer(version.function, version.temperature, winner, padding),
       )
   }
 }
 
 // What a score gets in a row where only the winner counts.
-spec fn certain_answer<T: Real>(function: RowFunction, winner: T, score: T) -> T {
+spec fn certain_answer<T: Real>(function: RowFunction, temperature: T, winner: T, score: T) -> T {
   match function {
     :softmax => if score == winner { T(1) } else { T(0) }
     :log_softmax => if score == winner { T(0) } else { -T.infinity() }
-    :log_sum_exp => winner
+    :log_sum_exp => winner / temperature
   }
 }
 

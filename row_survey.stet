@@ -13,6 +13,7 @@ pub data RowFinding<T: Real> {
   result: T,
   expected: F64,
   error: F64,
+  temperature: T = 1.0,
 }
 
 // How many rows were tried, and the worst findings in them, starting with the very worst.
@@ -123,7 +124,7 @@ fn RowVersion.judge_row(self, row: Int, scores: Frozen<List<T>>) -> List<RowFind
   claim @has_results(scores.value, none, result.map(finding => finding.result))
 
   results = @map(scores.value)
-  answers = true_row_answers(@function, scores.value.map(score => F64(score)))
+  answers = true_row_answers(@function, F64(@temperature), scores.value.map(score => F64(score)))
   List.filled_by(results.size, i => RowFinding {
     function: @function,
     row,
@@ -132,14 +133,15 @@ fn RowVersion.judge_row(self, row: Int, scores: Frozen<List<T>>) -> List<RowFind
     result: results[i],
     expected: answers[i].rounded(),
     error: row_error(@function, answers[i], results[i]),
+    temperature: @temperature,
   })
 }
 
-fn true_row_answers(function: RowFunction, scores: [F64]) -> List<Exact> {
+fn true_row_answers(function: RowFunction, temperature: F64, scores: [F64]) -> List<Exact> {
   match function {
-    :softmax => series.softmax(scores)
-    :log_softmax => series.log_softmax(scores)
-    :log_sum_exp => [series.log_sum_exp(scores)]
+    :softmax => series.softmax(scores, temperature)
+    :log_softmax => series.log_softmax(scores, temperature)
+    :log_sum_exp => [series.log_sum_exp(scores, temperature)]
   }
 }
 
@@ -165,7 +167,8 @@ pub RowFinding<T> is Shown {
     size = @scores.value.size
     row = if size <= 4 { "{@scores.value}" } else { "({size.with_commas()} scores)" }
     place = if @position is some(at) { " at position {at}" } else { "" }
-    "{@function} of row {@row} {row}{place} gave {@result} for {@expected}, "
+    heat = if @temperature == 1.0 { "" } else { " at temperature {@temperature}" }
+    "{@function}{heat} of row {@row} {row}{place} gave {@result} for {@expected}, "
       + "an error of {three_digits(@error)}"
   }
 }

@@ -2,59 +2,81 @@
 //
 // A list is one row, or with a width it's rows that lie end to end. A width below 1, or one that
 // doesn't divide the length, panics.
+//
+// At a temperature t, a score s has the weight e^(s/t). So one below 1 sharpens the probabilities,
+// and one above 1 flattens them.
 part of listmath
 
 pub type RowFunction = softmax.RowFunction
 
-// One function of a row at one level. Its error is at most max_error, in a row of any length. The
-// error is relative, except that it's absolute for a log-sum-exp between -1 and 1.
+// One function of a row at one level and temperature. Its error is at most max_error, in a row of
+// any length. The error is relative, except that it's absolute for a log-sum-exp between -1 and 1.
 pub type RowVersion<T: Real> {
   pub readonly function: RowFunction,
   pub readonly level: Level,
   pub readonly max_error: F64,
+  pub readonly temperature: T,
 }
   claim Int(@level) <= T.best_level
   claim promised_row_error<T>(@function, @level) == @max_error
+  claim is_usable_temperature(@temperature)
 
-// Returns a function's versions, from the cheapest to the most accurate.
-pub fn row_versions<T: Real>(function: RowFunction) -> List<RowVersion<T>> {
-  claim result.size == T.best_level + 1
+spec fn is_usable_temperature<T: Real>(temperature: T) -> Bool {
+  temperature.is_finite() and temperature > 0.0
+}
+
+// Returns a function's versions, from the cheapest to the most accurate. There are none unless the
+// temperature is finite and above 0.
+pub fn row_versions<T: Real>(function: RowFunction, temperature: T = 1.0) -> List<RowVersion<T>> {
+  claim result.size == if is_usable_temperature(temperature) { T.best_level + 1 } else { 0 }
   claim every i, version in result { version.function == function and Int(version.level) == i }
+  claim every version in result { identical(version.temperature, temperature) }
   claim every i in 1..result.size { result[i - 1].max_error > result[i].max_error }
 
+  if not (0.0 < temperature < T.infinity()) { return [] }
   bounds = row_error_bounds<T>(function)
   List.filled_by(bounds.size, i => RowVersion<T> {
     function,
     level: Level.all[i],
     max_error: bounds[i],
+    temperature,
   })
 }
 
 // Returns the cheapest version whose error is never more than max_error.
-pub fn choose_rows<T: Real>(function: RowFunction, max_error: F64) -> RowVersion<T> fails Refusal {
-  claim fails == not row_versions<T>(function).any(version => version.max_error <= max_error)
+pub fn choose_rows<T: Real>(
+  function: RowFunction,
+  max_error: F64,
+  temperature: T = 1.0,
+) -> RowVersion<T> fails Refusal {
+  spec listed = row_versions<T>(function, temperature)
+  claim fails == not listed.any(version => version.max_error <= max_error)
   claim if succeeds {
-    result.function == function and result.max_error <= max_error
+    result.function == function
+      and identical(result.temperature, temperature)
+      and result.max_error <= max_error
   }
 
   claim if succeeds {
-    every version in row_versions<T>(function) {
+    every version in listed {
       if version.max_error <= max_error { Int(result.level) <= Int(version.level) }
     }
   }
 
-  claim if fails {
+  claim (fails :bad_temperature) == not is_usable_temperature(temperature)
+  claim if fails and is_usable_temperature(temperature) {
     fails :too_accurate(best)
-      and row_versions<T>(function).any(version => version.max_error == best)
-      and row_versions<T>(function).all(version => version.max_error >= best)
+      and listed.any(version => version.max_error == best)
+      and listed.all(version => version.max_error >= best)
   }
 
-  offered = row_versions<T>(function)
+  offered = row_versions<T>(function, temperature)
   for version in offered {
     if version.max_error <= max_error { return version }
   }
 
-  fail :too_accurate(offered[T.best_level].max_error)
+  best = offered.last() else fail :bad_temperature
+  fail :too_accurate(best.max_error)
 }
 
 // Returns a result for each score, or a log-sum-exp for each row. A long list's rows are shared
@@ -134,19 +156,34 @@ fn RowVersion.fill(self, shape: Shape, scores: [T]?, edit out: [T]) {
   }
 
   match @level {
-    :rough => fill_rows_at<T, real.rough>(@function, shape, scores, edit out)
-    :fair => fill_rows_at<T, real.fair>(@function, shape, scores, edit out)
-    :single => fill_rows_at<T, real.single>(@function, shape, scores, edit out)
-    :fine => fill_rows_at<T, real.fine>(@function, shape, scores, edit out)
-    :double => fill_rows_at<T, real.double>(@function, shape, scores, edit out)
+    :rough => fill_rows_at<T, real.rough>(@function, @temperature, shape, scores, edit out)
+    :fair => fill_rows_at<T, real.fair>(@function, @temperature, shape, scores, edit out)
+    :single => fill_rows_at<T, real.single>(@function, @temperature, shape, scores, edit out)
+    :fine => fill_rows_at<T, real.fine>(@function, @temperature, shape, scores, edit out)
+    :double => fill_rows_at<T, real.double>(@function, @temperature, shape, scores, edit out)
   }
 }
 
-fn fill_rows_at<T: Real, level>(function: RowFunction, shape: Shape, scores: [T]?, edit out: [T]) {
+fn fill_rows_at<T: Real, level>(
+  function: RowFunction,
+  temperature: T,
+  shape: Shape,
+  scores: [T]?,
+  edit out: [T],
+) {
   require shape.fits(function, scores, out)
 
-  claim is_filled_to<T, level>(function, shape.width, scores else old out, out, out.size)
+  spec given = scores else old out
+  claim if temperature == 1.0 {
+    is_filled_to<T, level, undivided>(function, temperature, shape.width, given, out, out.size)
+  } else {
+    is_filled_to<T, level, divided>(function, temperature, shape.width, given, out, out.size)
+  }
 
   if level > T.best_level { panic("the type has no such level") }
-  fill_rows<T, level>(function, shape, scores, edit out)
+  if temperature == 1.0 {
+    fill_rows<T, level, undivided>(function, temperature, shape, scores, edit out)
+  } else {
+    fill_rows<T, level, divided>(function, temperature, shape, scores, edit out)
+  }
 }

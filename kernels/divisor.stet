@@ -37,7 +37,7 @@ pub inline fn Divisor.quick_gap(self, score: T, top: T) -> T {
 }
 
 // Returns (score - top) / temperature, for a score that's at most top. It overflows only if the
-// true answer does.
+// true answer does. With a top of 0 the score may be higher, so long as its quotient is finite.
 pub inline fn Divisor.gap(self, score: T, top: T) -> Gap<T> {
   // The sum isn't positive, so the lower of its parts is the larger in size.
   (a, b) = (score * @shrink, -top * @shrink)

@@ -22,22 +22,36 @@ pub fn Shape.fits<T: Real>(self, function: RowFunction, scores: [T]?, out: [T]) 
 }
 
 // Writes each row's results to out. With no scores, out holds them, and they're replaced.
-pub fn fill_rows<T: Real, level>(function: RowFunction, shape: Shape, scores: [T]?, edit out: [T]) {
+pub fn fill_rows<T: Real, level, mode>(
+  function: RowFunction,
+  temperature: T,
+  shape: Shape,
+  scores: [T]?,
+  edit out: [T],
+) {
   require shape.fits(function, scores, out)
 
-  claim is_filled_to<T, level>(function, shape.width, scores else old out, out, out.size)
+  claim is_filled_to<T, level, mode>(
+    function,
+    temperature,
+    shape.width,
+    scores else old out,
+    out,
+    out.size,
+  )
 
   if shape.rows < T.row_size or shape.width > max_short_width {
-    fill_one_by_one<T, level>(function, shape, scores, edit out)
+    fill_one_by_one<T, level, mode>(function, temperature, shape, scores, edit out)
   } else if T.row_size == 8 {
-    fill_short_rows<T, level, 8>(function, shape, scores, edit out)
+    fill_short_rows<T, level, mode, 8>(function, temperature, shape, scores, edit out)
   } else {
-    fill_short_rows<T, level, 16>(function, shape, scores, edit out)
+    fill_short_rows<T, level, mode, 16>(function, temperature, shape, scores, edit out)
   }
 }
 
-simd fn fill_one_by_one<T: Real, level>(
+simd fn fill_one_by_one<T: Real, level, mode>(
   function: RowFunction,
+  temperature: T,
   shape: Shape,
   scores: [T]?,
   edit out: [T],
@@ -45,12 +59,13 @@ simd fn fill_one_by_one<T: Real, level>(
   require shape.fits(function, scores, out)
 
   spec given = scores else old out
-  claim is_filled_to<T, level>(function, shape.width, given, out, out.size)
+  claim is_filled_to<T, level, mode>(function, temperature, shape.width, given, out, out.size)
 
   simd512.enable()
   for row in 0..shape.rows {
-    invariant is_filled_to<T, level>(
+    invariant is_filled_to<T, level, mode>(
       function,
+      temperature,
       shape.width,
       given,
       out,
@@ -64,9 +79,11 @@ simd fn fill_one_by_one<T: Real, level>(
     end = start + shape.width
     row_scores = part_of(scores, start, end)
     match function {
-      :softmax => fill_softmax<T, level>(row_scores, edit out[start..end])
-      :log_softmax => fill_log_softmax<T, level>(row_scores, edit out[start..end])
-      :log_sum_exp => out[row] = log_sum_exp<T, level>(row_scores else out[start..end])
+      :softmax => fill_softmax<T, level, mode>(temperature, row_scores, edit out[start..end])
+      :log_softmax =>
+        fill_log_softmax<T, level, mode>(temperature, row_scores, edit out[start..end])
+      :log_sum_exp =>
+        out[row] = log_sum_exp<T, level, mode>(temperature, row_scores else out[start..end])
     }
   }
 }
@@ -77,52 +94,63 @@ inline fn part_of<T: Real>(scores: [T]?, start: Size, end: Size) -> [T]? {
   if scores is some(all) { some(all[start..end]) } else { none }
 }
 
-inline fn fill_softmax<T: Real, level>(scores: [T]?, edit out: [T]) {
+inline fn fill_softmax<T: Real, level, mode>(temperature: T, scores: [T]?, edit out: [T]) {
   require (scores?.size else out.size) == out.size
 
   spec row = scores else old out
-  claim every i in 0..out.size { identical(out[i], probability_in<T, level>(row, row[i])) }
+  claim every i in 0..out.size {
+    identical(out[i], probability_in<T, level, mode>(temperature, row, row[i]))
+  }
 
   top = highest(scores else out[..], score => score)
   if not top.is_finite() {
     return fill_edge(scores, top, winner: 1.0, loser: 0.0, out: edit out)
   }
 
-  fill_each(scores, edit out, score => weight_of<T, level>(score, top))
+  fill_each(scores, edit out, score => weight_of<T, level, mode>(temperature, score, top))
   scale = scale_for<T>(total_weight(out, weight => weight))
   for edit weight in out { weight *= scale }
 }
 
-inline fn fill_log_softmax<T: Real, level>(scores: [T]?, edit out: [T]) {
+inline fn fill_log_softmax<T: Real, level, mode>(temperature: T, scores: [T]?, edit out: [T]) {
   require (scores?.size else out.size) == out.size
 
   spec row = scores else old out
-  claim every i in 0..out.size { identical(out[i], log_probability_in<T, level>(row, row[i])) }
+  claim every i in 0..out.size {
+    identical(out[i], log_probability_in<T, level, mode>(temperature, row, row[i]))
+  }
 
   top = highest(scores else out[..], score => score)
   if not top.is_finite() {
     return fill_edge(scores, top, winner: 0.0, loser: -T.infinity(), out: edit out)
   }
 
-  excess = excess_over<T, level>(scores else out[..], top)
-  fill_each(scores, edit out, score => log_probability(score, top, excess))
+  excess = excess_over<T, level, mode>(temperature, scores else out[..], top)
+  fill_each(scores, edit out, score => log_probability<T, mode>(temperature, score, top, excess))
 }
 
-inline fn excess_over<T: Real, level>(scores: [T], top: T) -> T {
-  claim identical(result, excess_in<T, level>(scores, top))
+inline fn excess_over<T: Real, level, mode>(temperature: T, scores: [T], top: T) -> T {
+  claim identical(result, excess_in<T, level, mode>(temperature, scores, top))
 
   ties = scores.count(score => score == top) - 1
   runner_up = highest(scores, score => below(score, top))
-  lower_total = total_weight(scores, score => weight_of<T, level>(below(score, top), runner_up))
-  excess_of<T, level>(top, F64(ties), runner_up, lower_total)
+  lower_total = total_weight(
+    scores,
+    score => weight_of<T, level, mode>(temperature, below(score, top), runner_up),
+  )
+  excess_of<T, level, mode>(temperature, top, F64(ties), runner_up, lower_total)
 }
 
-inline fn log_sum_exp<T: Real, level>(scores: [T]) -> T {
-  claim identical(result, log_sum_exp_of<T, level>(scores))
+inline fn log_sum_exp<T: Real, level, mode>(temperature: T, scores: [T]) -> T {
+  claim identical(result, log_sum_exp_of<T, level, mode>(temperature, scores))
 
   top = highest(scores, score => score)
   if not top.is_finite() { return top }
-  log_of_total<T, level>(top, total_weight(scores, score => weight_of<T, level>(score, top)))
+  log_of_total<T, level, mode>(
+    temperature,
+    top,
+    total_weight(scores, score => weight_of<T, level, mode>(temperature, score, top)),
+  )
 }
 
 // Fills a row whose top isn't finite. Its results are NaN, unless a lone plus infinity wins.

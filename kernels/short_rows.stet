@@ -6,8 +6,9 @@ part of score_rows
 const max_short_width = 64
 
 // Fills the rows n at a time.
-simd fn fill_short_rows<T: Real, level, n>(
+simd fn fill_short_rows<T: Real, level, mode, n>(
   function: RowFunction,
+  temperature: T,
   shape: Shape,
   scores: [T]?,
   edit out: [T],
@@ -15,7 +16,7 @@ simd fn fill_short_rows<T: Real, level, n>(
   require shape.fits(function, scores, out), shape.width <= max_short_width
 
   spec given = scores else old out
-  claim is_filled_to<T, level>(function, shape.width, given, out, out.size)
+  claim is_filled_to<T, level, mode>(function, temperature, shape.width, given, out, out.size)
 
   simd512.enable()
   (width, per_row) = (shape.width, shape.results_per_row(function))
@@ -23,14 +24,22 @@ simd fn fill_short_rows<T: Real, level, n>(
   // A column has the scores at one position in n rows.
   var columns: [[T; n]; max_short_width] = [[0.0; n]; max_short_width]
   for first in 0..shape.rows by n {
-    invariant is_filled_to<T, level>(function, width, given, out, min(first, shape.rows) * per_row)
+    invariant is_filled_to<T, level, mode>(
+      function,
+      temperature,
+      width,
+      given,
+      out,
+      min(first, shape.rows) * per_row,
+    )
     invariant every at in first * per_row..out.size { identical(out[at], (old out)[at]) }
 
     end = min(first + n, shape.rows)
     group = Shape { width, rows: end - first }
-    proof part_has_same_outputs<T, level>(function, shape, given, first, end)
-    fill_group<T, level, n>(
+    proof part_has_same_outputs<T, level, mode>(function, temperature, shape, given, first, end)
+    fill_group<T, level, mode, n>(
       function,
+      temperature,
       group,
       part_of(scores, first * width, end * width),
       edit columns[..width],
@@ -40,8 +49,9 @@ simd fn fill_short_rows<T: Real, level, n>(
 }
 
 // A group goes one by one if it doesn't fill the lanes, or if a row's top isn't finite.
-inline fn fill_group<T: Real, level, n>(
+inline fn fill_group<T: Real, level, mode, n>(
   function: RowFunction,
+  temperature: T,
   shape: Shape,
   scores: [T]?,
   edit columns: [[T; n]],
@@ -50,28 +60,29 @@ inline fn fill_group<T: Real, level, n>(
   require shape.fits(function, scores, out), columns.size == shape.width <= max_short_width
 
   spec given = scores else old out
-  claim is_filled_to<T, level>(function, shape.width, given, out, out.size)
+  claim is_filled_to<T, level, mode>(function, temperature, shape.width, given, out, out.size)
 
   if shape.rows != n {
-    return fill_one_by_one<T, level>(function, shape, scores, edit out)
+    return fill_one_by_one<T, level, mode>(function, temperature, shape, scores, edit out)
   }
 
   load_columns(scores else out[..], edit columns)
   tops = highest_in_lanes(columns, (score, _) => score)
   if not tops.all(top => top.is_finite()) {
-    return fill_one_by_one<T, level>(function, shape, scores, edit out)
+    return fill_one_by_one<T, level, mode>(function, temperature, shape, scores, edit out)
   }
 
   match function {
     :softmax => {
-      softmax_in_lanes<T, level, n>(edit columns, tops)
+      softmax_in_lanes<T, level, mode, n>(temperature, edit columns, tops)
       store_columns(columns, edit out)
     }
     :log_softmax => {
-      log_softmax_in_lanes<T, level, n>(edit columns, tops)
+      log_softmax_in_lanes<T, level, mode, n>(temperature, edit columns, tops)
       store_columns(columns, edit out)
     }
-    :log_sum_exp => store_row(log_sum_exp_in_lanes<T, level, n>(columns, tops), 0, edit out)
+    :log_sum_exp =>
+      store_row(log_sum_exp_in_lanes<T, level, mode, n>(temperature, columns, tops), 0, edit out)
   }
 }
 
@@ -114,65 +125,97 @@ inline fn store_columns<T: Real, n>(columns: [[T; n]], edit out: [T]) {
   }
 }
 
-inline fn softmax_in_lanes<T: Real, level, n>(edit columns: [[T; n]], tops: [T; n]) {
-  proved require has_finite_tops(columns, tops)
-
-  claim every k in 0..n {
-    every i in 0..columns.size {
-      identical(columns[i][k], probability_in<T, level>(lane(old columns, k), (old columns)[i][k]))
-    }
-  }
-
-  change_lanes(edit columns, (score, k) => weight_of<T, level>(score, tops[k]))
-  totals = lane_totals(columns, (weight, _) => weight)
-  scales: [T; n] = each_lane(k => scale_for<T>(totals[k]))
-  change_lanes(edit columns, (weight, k) => weight * scales[k])
-}
-
-inline fn log_softmax_in_lanes<T: Real, level, n>(edit columns: [[T; n]], tops: [T; n]) {
+inline fn softmax_in_lanes<T: Real, level, mode, n>(
+  temperature: T,
+  edit columns: [[T; n]],
+  tops: [T; n],
+) {
   proved require has_finite_tops(columns, tops)
 
   claim every k in 0..n {
     every i in 0..columns.size {
       identical(
         columns[i][k],
-        log_probability_in<T, level>(lane(old columns, k), (old columns)[i][k]),
+        probability_in<T, level, mode>(temperature, lane(old columns, k), (old columns)[i][k]),
+      )
+    }
+  }
+
+  change_lanes(edit columns, (score, k) => weight_of<T, level, mode>(temperature, score, tops[k]))
+  totals = lane_totals(columns, (weight, _) => weight)
+  scales: [T; n] = each_lane(k => scale_for<T>(totals[k]))
+  change_lanes(edit columns, (weight, k) => weight * scales[k])
+}
+
+inline fn log_softmax_in_lanes<T: Real, level, mode, n>(
+  temperature: T,
+  edit columns: [[T; n]],
+  tops: [T; n],
+) {
+  proved require has_finite_tops(columns, tops)
+
+  claim every k in 0..n {
+    every i in 0..columns.size {
+      identical(
+        columns[i][k],
+        log_probability_in<T, level, mode>(temperature, lane(old columns, k), (old columns)[i][k]),
       )
     }
   }
 
   counts = count_in_lanes(columns, tops)
   runners_up = highest_in_lanes(columns, (score, k) => below(score, tops[k]))
-  totals =
-    lane_totals(columns, (score, k) => weight_of<T, level>(below(score, tops[k]), runners_up[k]))
-  excesses: [T; n] =
-    each_lane(k => excess_of<T, level>(tops[k], F64(counts[k] - 1), runners_up[k], totals[k]))
+  totals = lane_totals(
+    columns,
+    (score, k) => weight_of<T, level, mode>(temperature, below(score, tops[k]), runners_up[k]),
+  )
+  excesses: [T; n] = each_lane(
+    k => excess_of<T, level, mode>(
+      temperature,
+      tops[k],
+      F64(counts[k] - 1),
+      runners_up[k],
+      totals[k],
+    )
+  )
 
   // Without these steps, the proof takes a long search.
   prove every k in 0..n { identical(F64(counts[k] - 1), as_float(counts[k] - 1)) }
   prove every k in 0..n {
     identical(
       totals[k],
-      total_against<T, level>(lane(columns, k).map(score => below(score, tops[k])), runners_up[k]),
+      total_against<T, level, mode>(
+        temperature,
+        lane(columns, k).map(score => below(score, tops[k])),
+        runners_up[k],
+      ),
     )
   }
 
   prove every k in 0..n {
-    identical(excesses[k], excess_in<T, level>(lane(columns, k), tops[k]))
+    identical(excesses[k], excess_in<T, level, mode>(temperature, lane(columns, k), tops[k]))
   }
 
-  change_lanes(edit columns, (score, k) => log_probability(score, tops[k], excesses[k]))
+  change_lanes(
+    edit columns,
+    (score, k) => log_probability<T, mode>(temperature, score, tops[k], excesses[k]),
+  )
 }
 
-inline fn log_sum_exp_in_lanes<T: Real, level, n>(columns: [[T; n]], tops: [T; n]) -> [T; n] {
+inline fn log_sum_exp_in_lanes<T: Real, level, mode, n>(
+  temperature: T,
+  columns: [[T; n]],
+  tops: [T; n],
+) -> [T; n] {
   proved require has_finite_tops(columns, tops)
 
   claim every k in 0..n {
-    identical(result[k], log_sum_exp_of<T, level>(lane(columns, k)))
+    identical(result[k], log_sum_exp_of<T, level, mode>(temperature, lane(columns, k)))
   }
 
-  totals = lane_totals(columns, (score, k) => weight_of<T, level>(score, tops[k]))
-  each_lane(k => log_of_total<T, level>(tops[k], totals[k]))
+  totals =
+    lane_totals(columns, (score, k) => weight_of<T, level, mode>(temperature, score, tops[k]))
+  each_lane(k => log_of_total<T, level, mode>(temperature, tops[k], totals[k]))
 }
 
 inline fn highest_in_lanes<T: Real, n>(

@@ -3,6 +3,7 @@
 // A result depends on the rest of its row only through maximums, counts and exact totals. So the
 // scores' order makes no difference, and nor do those that are ruled out. What's worked out once
 // for a row is worked out in F64, for both types.
+import ./divisor { Divisor, Gap }
 import ./exponentials { Reduced, expand, expand_carefully, reduce }
 import ./logarithms { Log1p, plus_ln }
 import ./real { Real, ln2 }
@@ -13,25 +14,46 @@ pub type RowFunction =
   | log_softmax  // Each score minus the log-sum-exp, which is the logarithm of its probability.
   | log_sum_exp  // One number for the row: the logarithm of the sum of its scores' exponentials.
 
-// Reduces a full weight times e^(score - top). The exponential magnifies what the subtraction
-// rounds off by up to hundreds of times, so the best level puts that back.
-pub inline fn reduce_gap<T: Real, level>(score: T, top: T) -> Reduced<T> {
-  gap = score - top
-  var reduced = reduce(gap, false)
+// Whether the scores are divided by the temperature, which they needn't be if it's 1. Like a level,
+// the mode is a size parameter, so each gets its own machine code.
+pub const undivided = 0
+pub const divided = 1
+
+// Returns (score - top) / temperature, for a score that's at most top. A Divisor is the same for
+// every score, so the compiler works it out before a loop.
+inline fn gap_to<T: Real, mode>(temperature: T, score: T, top: T) -> Gap<T> {
+  if mode == divided { return Divisor(temperature).gap(score, top) }
+  nearest = score - top
+  moved = nearest - score
+  Gap { nearest, lost: (score - (nearest - moved)) - (top + moved) }
+}
+
+// The exponential magnifies a gap's error by up to hundreds of times. Only the best two levels are
+// accurate enough for a quick gap's roundings to matter.
+pub inline fn exponent_of<T: Real, level, mode>(temperature: T, score: T, top: T) -> Gap<T> {
+  if mode == divided and level < T.best_level - 1 {
+    Gap { nearest: Divisor(temperature).quick_gap(score, top), lost: 0.0 }
+  } else {
+    gap_to<T, mode>(temperature, score, top)
+  }
+}
+
+// Reduces a full weight times e^gap. The best level puts back what the gap rounded off.
+pub inline fn reduce_gap<T: Real, level>(gap: Gap<T>) -> Reduced<T> {
+  var reduced = reduce(gap.nearest, false)
   if level == T.best_level {
-    moved = gap - score
-    lost = (score - (gap - moved)) - (top + moved)
-    reduced.rest += (reduced.k_plus_rounder - T.rounder).mul_add(-T.ln2_low, lost)
+    reduced.rest += (reduced.k_plus_rounder - T.rounder).mul_add(-T.ln2_low, gap.lost)
   }
 
   reduced.k_plus_rounder += T(weight_exponent)
   reduced
 }
 
-// Returns a full weight times e^(score - top), for a score that's at most top.
-pub inline fn weight_of<T: Real, level>(score: T, top: T) -> T {
-  weight = expand<T, level>(reduce_gap<T, level>(score, top))
-  if score - top > -(T.safe_exponent + T(weight_exponent)) * ln2 { weight } else { 0.0 }
+// Returns a full weight times e^((score - top) / temperature), for a score that's at most top.
+pub inline fn weight_of<T: Real, level, mode>(temperature: T, score: T, top: T) -> T {
+  gap = exponent_of<T, level, mode>(temperature, score, top)
+  weight = expand<T, level>(reduce_gap<T, level>(gap))
+  if gap.nearest > -(T.safe_exponent + T(weight_exponent)) * ln2 { weight } else { 0.0 }
 }
 
 // Rules out the top score, and any that tie with it.
@@ -42,19 +64,37 @@ pub inline fn below<T: Real>(score: T, top: T) -> T {
 // What turns a row's weights into probabilities.
 pub inline fn scale_for<T: Real>(total: F64) -> T { T(1.0 / total) }
 
-// Returns how far the log-sum-exp is above the top score, which `ties` other scores equal. It has
-// to keep its digits even if it's tiny. So lower_total weighs the lower scores against the highest
-// of them, the runner-up, and not against the top.
-pub inline fn excess_of<T: Real, level>(top: T, ties: F64, runner_up: T, lower_total: F64) -> T {
-  weight = expand_carefully<F64, level>(reduce_gap<F64, level>(F64(runner_up), F64(top)))
+// Returns minus the log-probability of the top score, which `ties` other scores equal. It has to
+// keep its digits even if it's tiny. So lower_total weighs the lower scores against the highest of
+// them, the runner-up, and not against the top.
+pub inline fn excess_of<T: Real, level, mode>(
+  temperature: T,
+  top: T,
+  ties: F64,
+  runner_up: T,
+  lower_total: F64,
+) -> T {
+  gap = exponent_of<F64, level, mode>(F64(temperature), F64(runner_up), F64(top))
+  weight = expand_carefully<F64, level>(reduce_gap<F64, level>(gap))
   others = (lower_total * weight).mul_add(1.0 / (full_weight * full_weight), ties)
   T(Log1p<F64, level> {}.quick(others).result)
 }
 
-// Neither part is positive, so no digits cancel.
-pub inline fn log_probability<T: Real>(score: T, top: T, excess: T) -> T { (score - top) - excess }
+// Neither part is positive, so no digits cancel. No level's gap is quick, as it could overflow
+// early.
+pub inline fn log_probability<T: Real, mode>(temperature: T, score: T, top: T, excess: T) -> T {
+  gap_to<T, mode>(temperature, score, top).nearest - excess
+}
 
-pub inline fn log_of_total<T: Real, level>(top: T, total: F64) -> T {
-  sum = T(plus_ln<F64, level>(F64(top), total / full_weight))
-  if total == full_weight { top } else { sum }  // This keeps the sign of a lone -0.
+pub inline fn log_of_total<T: Real, level, mode>(temperature: T, top: T, total: F64) -> T {
+  if mode == undivided {
+    sum = T(plus_ln<F64, level>(F64(top), total / full_weight))
+    return if total == full_weight { top } else { sum }  // This keeps the sign of a lone -0.
+  }
+
+  // The logarithm may cancel most of the quotient, so what that rounded off is put back.
+  start = Divisor(F64(temperature)).gap(F64(top), 0.0)
+  sum = T(plus_ln<F64, level>(start.nearest, total / full_weight) + start.lost)
+  alone = top / temperature
+  if total == full_weight or not alone.is_finite() { alone } else { sum }
 }

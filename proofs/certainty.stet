@@ -2,62 +2,79 @@
 part of proved
 
 // The prover only works out a formula on constants, so the steps show that the top drops out.
-proof fn top_weighs_in_full<T: Real, level>(top: T) {
+proof fn top_weighs_in_full<T: Real, level, mode>(temperature: T, top: T) {
   require top.is_finite()
 
-  claim identical(weight_of<T, level>(top, top), T(full_weight))
+  claim identical(weight_of<T, level, mode>(temperature, top, top), T(full_weight))
 
   spec zero = T(0)
   prove identical(top - top, zero)
   prove zero - top == -top and zero - (zero - top) == top
   prove identical(top + (zero - top), zero)
-  prove identical(weight_of<T, level>(0.0, 0.0), T(full_weight))
-  prove identical(weight_of<T, level>(-0.0, -0.0), T(full_weight))
+  prove identical(weight_of<T, level, mode>(temperature, 0.0, 0.0), T(full_weight))
+  prove identical(weight_of<T, level, mode>(temperature, -0.0, -0.0), T(full_weight))
 }
 
-proof fn no_runner_up_no_excess<T: Real, level>(top: T) {
+proof fn no_runner_up_no_excess<T: Real, level, mode>(temperature: T, top: T) {
   require top.is_finite()
 
-  claim identical(excess_of<T, level>(top, 0.0, -T.infinity(), 0.0), T(0))
+  claim identical(excess_of<T, level, mode>(temperature, top, 0.0, -T.infinity(), 0.0), T(0))
 
   spec bottom = -F64.infinity()
-  spec reduced = reduce_gap<F64, level>(bottom, F64(top))
+  spec reduced =
+    reduce_gap<F64, level>(exponent_of<F64, level, mode>(F64(temperature), bottom, F64(top)))
   prove identical(bottom - F64(top), bottom)
   prove identical(reduce(bottom, false).k_plus_rounder, bottom)
   prove identical(expand_carefully<F64, level>(reduced), 0.0)
-  prove identical(excess_of<T, level>(0.0, 0.0, -T.infinity(), 0.0), T(0))
+  prove identical(excess_of<T, level, mode>(temperature, 0.0, 0.0, -T.infinity(), 0.0), T(0))
 }
 
-proof fn lone_score_at<T: Real, level>(function: RowFunction, score: T) {
+proof fn lone_score_at<T: Real, level, mode>(function: RowFunction, temperature: T, score: T) {
   require score.is_finite()
 
   claim identical(
-    result_in<T, level>(function, [score], score),
-    certain_answer(function, score, score),
+    result_in<T, level, mode>(function, temperature, [score], score),
+    certain_answer(function, temperature, score, score),
   )
   claim identical(
-    result_in<T, level>(function, [score], -T.infinity()),
-    certain_answer(function, score, -T.infinity()),
+    result_in<T, level, mode>(function, temperature, [score], -T.infinity()),
+    certain_answer(function, temperature, score, -T.infinity()),
   )
 
   spec row: [T] = [score]
   prove identical(top_of(row), score)
-  top_weighs_in_full<T, level>(score)
-  padding_weighs_nothing<T, level>(score)
-  padding_weighs_nothing<T, level>(-T.infinity())
+  top_weighs_in_full<T, level, mode>(temperature, score)
+  padding_weighs_nothing<T, level, mode>(temperature, score)
+  padding_weighs_nothing<T, level, mode>(temperature, -T.infinity())
   prove units_of(T(full_weight)).coarse == 1 << 50 and units_of(T(full_weight)).fine == 0
-  prove identical(row.map(other => weight_of<T, level>(other, score)), [T(full_weight)])
+  prove identical(row.map(other => weight_of<T, level, mode>(temperature, other, score)), [
+    T(full_weight),
+  ])
   prove identical(exact_total([T(full_weight)]), full_weight)
-  prove identical(total_against<T, level>(row, score), full_weight)
+  prove identical(total_against<T, level, mode>(temperature, row, score), full_weight)
   prove identical(row.map(other => below(other, score)), [-T.infinity()])
   prove identical(top_of([-T.infinity()]), -T.infinity())
-  prove identical(total_against<T, level>([-T.infinity()], -T.infinity()), 0.0)
-  no_runner_up_no_excess<T, level>(score)
-  prove identical(excess_in<T, level>(row, score), T(0))
+  prove identical(total_against<T, level, mode>(temperature, [-T.infinity()], -T.infinity()), 0.0)
+  no_runner_up_no_excess<T, level, mode>(temperature, score)
+  prove identical(excess_in<T, level, mode>(temperature, row, score), T(0))
   prove identical(score - score, T(0)) and -T.infinity() - score == -T.infinity()
   prove identical(T(full_weight) * scale_for<T>(full_weight), T(1))
   prove identical(T(0) * scale_for<T>(full_weight), T(0))
   prove identical(T(0) - T(0), T(0)) and identical(-T.infinity() - T(0), -T.infinity())
+}
+
+proof fn lone_score_in_mode<T: Real, mode>(version: RowVersion<T>, score: T) {
+  require score.is_finite(), (mode == undivided) == (version.temperature == 1.0)
+
+  claim is_certain_if_alone(version, [score])
+
+  match version.level {
+    :rough => lone_score_at<T, real.rough, mode>(version.function, version.temperature, score)
+    :fair => lone_score_at<T, real.fair, mode>(version.function, version.temperature, score)
+    :single => lone_score_at<T, real.single, mode>(version.function, version.temperature, score)
+    :fine => lone_score_at<T, real.fine, mode>(version.function, version.temperature, score)
+    :double => lone_score_at<T, real.double, mode>(version.function, version.temperature, score)
+  }
 }
 
 proof fn lone_score<T: Real>(version: RowVersion<T>, row: [T]) {
@@ -69,11 +86,9 @@ proof fn lone_score<T: Real>(version: RowVersion<T>, row: [T]) {
 
   // The results are what they would be if the row had only the score.
   same_result(version, row, [score], score)
-  match version.level {
-    :rough => lone_score_at<T, real.rough>(version.function, score)
-    :fair => lone_score_at<T, real.fair>(version.function, score)
-    :single => lone_score_at<T, real.single>(version.function, score)
-    :fine => lone_score_at<T, real.fine>(version.function, score)
-    :double => lone_score_at<T, real.double>(version.function, score)
+  if version.temperature == 1.0 {
+    lone_score_in_mode<T, undivided>(version, score)
+  } else {
+    lone_score_in_mode<T, divided>(version, score)
   }
 }

@@ -49,46 +49,75 @@ proof fn same_ties<T: Real>(a: [T], b: [T], top: T) {
   same_sum(a, b, score => Int(score == top))
 }
 
-proof fn padding_weighs_nothing<T: Real, level>(top: T) {
-  claim identical(weight_of<T, level>(-T.infinity(), top), T(0))
+proof fn padding_weighs_nothing<T: Real, level, mode>(temperature: T, top: T) {
+  claim identical(weight_of<T, level, mode>(temperature, -T.infinity(), top), T(0))
 }
 
-proof fn same_excess<T: Real, level>(a: [T], b: [T], top: T) {
+proof fn same_excess<T: Real, level, mode>(temperature: T, a: [T], b: [T], top: T) {
   require has_same_choices(a, b), top.is_finite()
 
-  claim identical(excess_in<T, level>(a, top), excess_in<T, level>(b, top))
+  claim identical(
+    excess_in<T, level, mode>(temperature, a, top),
+    excess_in<T, level, mode>(temperature, b, top),
+  )
 
   spec lower_a = a.map(score => below(score, top))
   spec lower_b = b.map(score => below(score, top))
   spec runner_up = top_of(lower_a)
   same_ties(a, b, top)
   same_top(a, b, score => below(score, top))
-  padding_weighs_nothing<T, level>(runner_up)
-  same_total(a, b, score => weight_of<T, level>(below(score, top), runner_up))
+  padding_weighs_nothing<T, level, mode>(temperature, runner_up)
+  same_total(a, b, score => weight_of<T, level, mode>(temperature, below(score, top), runner_up))
   prove identical(
-    lower_a.map(score => weight_of<T, level>(score, runner_up)),
-    a.map(score => weight_of<T, level>(below(score, top), runner_up)),
+    lower_a.map(score => weight_of<T, level, mode>(temperature, score, runner_up)),
+    a.map(score => weight_of<T, level, mode>(temperature, below(score, top), runner_up)),
   )
   prove identical(
-    lower_b.map(score => weight_of<T, level>(score, runner_up)),
-    b.map(score => weight_of<T, level>(below(score, top), runner_up)),
+    lower_b.map(score => weight_of<T, level, mode>(temperature, score, runner_up)),
+    b.map(score => weight_of<T, level, mode>(temperature, below(score, top), runner_up)),
   )
 }
 
-proof fn same_result_at<T: Real, level>(function: RowFunction, a: [T], b: [T], score: T) {
+proof fn same_result_at<T: Real, level, mode>(
+  function: RowFunction,
+  temperature: T,
+  a: [T],
+  b: [T],
+  score: T,
+) {
   require has_same_choices(a, b)
 
-  claim identical(result_in<T, level>(function, a, score), result_in<T, level>(function, b, score))
+  claim identical(
+    result_in<T, level, mode>(function, temperature, a, score),
+    result_in<T, level, mode>(function, temperature, b, score),
+  )
 
   spec top = top_of(a)
   same_top(a, b, other => other)
   prove identical(a.map(other => other), a) and identical(b.map(other => other), b)
 
   // This is why padding leaves the total alone.
-  padding_weighs_nothing<T, level>(top)
-  same_total(a, b, other => weight_of<T, level>(other, top))
+  padding_weighs_nothing<T, level, mode>(temperature, top)
+  same_total(a, b, other => weight_of<T, level, mode>(temperature, other, top))
   if top != -T.infinity() { same_ties(a, b, top) }
-  if top.is_finite() { same_excess<T, level>(a, b, top) }
+  if top.is_finite() { same_excess<T, level, mode>(temperature, a, b, top) }
+}
+
+proof fn same_result_in_mode<T: Real, mode>(version: RowVersion<T>, a: [T], b: [T], score: T) {
+  require has_same_choices(a, b), (mode == undivided) == (version.temperature == 1.0)
+
+  claim identical(version.result_in(a, score), version.result_in(b, score))
+
+  match version.level {
+    :rough =>
+      same_result_at<T, real.rough, mode>(version.function, version.temperature, a, b, score)
+    :fair => same_result_at<T, real.fair, mode>(version.function, version.temperature, a, b, score)
+    :single =>
+      same_result_at<T, real.single, mode>(version.function, version.temperature, a, b, score)
+    :fine => same_result_at<T, real.fine, mode>(version.function, version.temperature, a, b, score)
+    :double =>
+      same_result_at<T, real.double, mode>(version.function, version.temperature, a, b, score)
+  }
 }
 
 proof fn same_result<T: Real>(version: RowVersion<T>, a: [T], b: [T], score: T) {
@@ -96,12 +125,10 @@ proof fn same_result<T: Real>(version: RowVersion<T>, a: [T], b: [T], score: T) 
 
   claim identical(version.result_in(a, score), version.result_in(b, score))
 
-  match version.level {
-    :rough => same_result_at<T, real.rough>(version.function, a, b, score)
-    :fair => same_result_at<T, real.fair>(version.function, a, b, score)
-    :single => same_result_at<T, real.single>(version.function, a, b, score)
-    :fine => same_result_at<T, real.fine>(version.function, a, b, score)
-    :double => same_result_at<T, real.double>(version.function, a, b, score)
+  if version.temperature == 1.0 {
+    same_result_in_mode<T, undivided>(version, a, b, score)
+  } else {
+    same_result_in_mode<T, divided>(version, a, b, score)
   }
 }
 

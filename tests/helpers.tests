@@ -4,13 +4,32 @@ import listmath { Real, RowFunction, RowVersion }
 pub const infinity = F64.infinity()
 pub const nan = F64.nan()
 
-pub fn all_row_versions<T: Real>() -> List<RowVersion<T>> {
-  RowFunction.all.flat_map(function => listmath.row_versions<T>(function))
+pub fn all_row_versions<T: Real>(temperature: T = 1.0) -> List<RowVersion<T>> {
+  RowFunction.all.flat_map(function => listmath.row_versions<T>(function, temperature))
 }
 
 // Whether two lists are the same, counting NaN as itself and telling 0 from -0.
 pub fn is_same<T: Real>(found: [T], expected: [T]) -> Bool {
   found.map(x => F64(x).bits()) == expected.map(x => F64(x).bits())
+}
+
+pub fn request<T: Real>() -> F64 {
+  if T.float_bits() == 64 { 1e-14 } else { 1e-6 }
+}
+
+// Whether each result is within the request. A 0, a 1, an infinity or a NaN has to be exact.
+pub fn is_close<T: Real>(found: [T], expected: [F64]) -> Bool {
+  found.size == expected.size
+    and List
+      .filled_by(found.size, i => {
+        (result, answer) = (F64(found[i]), expected[i])
+        if answer == 0.0 or answer == 1.0 or not answer.is_finite() {
+          return result.bits() == answer.bits()
+        }
+
+        (result - answer).abs() <= request<T>() * answer.abs()
+      })
+      .all(is_good => is_good)
 }
 
 // Five rows of three, with every kind of edge.

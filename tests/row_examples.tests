@@ -2,29 +2,10 @@
 import listmath { Real, Refusal, RowFunction, choose_rows, row_versions }
 import sim
 import tasks
-import ./helpers { all_row_versions, five_rows, infinity, is_same, nan }
-
-fn request<T: Real>() -> F64 {
-  if T.float_bits() == 64 { 1e-14 } else { 1e-6 }
-}
+import ./helpers { all_row_versions, five_rows, infinity, is_close, is_same, nan, request }
 
 fn results<T: Real>(function: RowFunction, scores: [T], width: Int? = none) -> List<T> {
   choose_rows<T>(function, request<T>()).map(scores, width)
-}
-
-// Whether each result is within the request. A 0, a 1, an infinity or a NaN has to be exact.
-fn is_close<T: Real>(found: [T], expected: [F64]) -> Bool {
-  found.size == expected.size
-    and List
-      .filled_by(found.size, i => {
-        (result, answer) = (F64(found[i]), expected[i])
-        if answer == 0.0 or answer == 1.0 or not answer.is_finite() {
-          return result.bits() == answer.bits()
-        }
-
-        (result - answer).abs() <= request<T>() * answer.abs()
-      })
-      .all(is_good => is_good)
 }
 
 test "large scores, with one that's ruled out" {
