@@ -62,13 +62,13 @@ pub fn RowVersion.survey(
   keep: KeepCount = 5,
 ) -> RowSurvey<T> {
   var rng = random.new(seed)
-  landmarks = inputs.landmark_rows<T>()
+  landmarks = inputs.landmark_rows(@temperature)
   @survey_rows(landmarks.size + samples, keep, row => {
     if row < landmarks.size { return landmarks[row] }
     if row % rows_per_long_row == 0 {
-      inputs.long_row<T>(edit rng)
+      inputs.long_row(edit rng, @temperature)
     } else {
-      inputs.any_row<T>(edit rng)
+      inputs.any_row(edit rng, @temperature)
     }
   })
 }

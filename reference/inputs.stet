@@ -53,8 +53,10 @@ pub fn between<T: Float + Ordered>(edit rng: Rng, start: T, end: T) -> T {
 }
 
 // The rows where a function of a row changes behavior: none, one or two of these scores.
-pub fn landmark_rows<T: Float + Ordered>() -> List<List<T>> {
-  sizes = [0.0, T(2).ln(), T.smallest_normal().ln(), T.max_value(), T.infinity()]
+pub fn landmark_rows<T: Float + Ordered>(temperature: T = 1.0) -> List<List<T>> {
+  var sizes = [0.0, T(2).ln(), T.smallest_normal().ln()].map(size => size * temperature)
+  if temperature < 1.0 { sizes.push(T.max_value() * temperature) }
+  sizes.extend([T.max_value(), T.infinity()])
   scores = [T.nan()].list() + sizes.flat_map(size => [size, -size].list())
   var rows = [List<T>()].list()
   for first in scores {
@@ -66,8 +68,9 @@ pub fn landmark_rows<T: Float + Ordered>() -> List<List<T>> {
 }
 
 // Returns a row of up to about 1,000 scores, and most often of a few. The scores come in runs that
-// are equal or close, whose errors add up where others' would cancel.
-pub fn any_row<T: Float + Ordered>(edit rng: Rng) -> List<T> {
+// are equal or close, whose errors add up where others' would cancel. They're spread in
+// proportion to the temperature, or an extreme one would leave every weight 0 or 1.
+pub fn any_row<T: Float + Ordered>(edit rng: Rng, temperature: T = 1.0) -> List<T> {
   deepest = 20.0 - F64(T.smallest_normal()).ln()
   var gaps = [0.0].list()
   for _ in 0..=rng.below(3) {
@@ -83,7 +86,7 @@ pub fn any_row<T: Float + Ordered>(edit rng: Rng) -> List<T> {
     else => either_sign(edit rng)
   }
 
-  var row = gaps.map(gap => T(top - gap))
+  var row = gaps.map(gap => T((top - gap) * F64(temperature)))
   if rng.chance(0.2) { row.push(-T.infinity()) }
   if rng.chance(0.1) { row.push(any_number<T>(edit rng)) }
   rng.shuffle(edit row)
@@ -91,8 +94,8 @@ pub fn any_row<T: Float + Ordered>(edit rng: Rng) -> List<T> {
 }
 
 // Returns a row of about 50,000 scores, where all but the highest come many times over.
-pub fn long_row<T: Float + Ordered>(edit rng: Rng) -> List<T> {
-  var row = any_row<T>(edit rng)
+pub fn long_row<T: Float + Ordered>(edit rng: Rng, temperature: T) -> List<T> {
+  var row = any_row(edit rng, temperature)
   top = row.swap_remove(row.find_max_by(score => score) else panic("a drawn row is empty"))
   row.repeat(50_000 / row.size) + [top]
 }

@@ -12,7 +12,8 @@ fn is_sound<T: Real>(level: Level, promised: F64, survey: Survey<T>, is_tight: B
 
 // A promise for rows is a sum of worst cases that seldom meet, so it gets twice the room.
 fn is_sound_for_rows<T: Real>(version: RowVersion<T>) -> Bool {
-  (survey, promised) = (version.survey(), version.max_error)
+  samples = if version.temperature == 1.0 { 2000 } else { 500 }
+  (survey, promised) = (version.survey(samples), version.max_error)
   is_good = promised / 8.0 < survey.max_error() <= promised
   verdict = if is_good { "ok" } else { "BAD" }
   Console.print(
@@ -45,7 +46,11 @@ fn count_unsound<T: Real>() -> Int {
     not is_sound(version.level, version.max_error, version.survey(200_000), is_tight: true)
   })
 
-  row_versions = RowFunction.all.flat_map(function => listmath.row_versions<T>(function))
+  temperatures: List<T> = [1.0, 0.7, 1.9, T.smallest_normal() / 3000.0, T.max_value() / 30.0]
+  row_versions = temperatures.flat_map(temperature => {
+    RowFunction.all.flat_map(function => listmath.row_versions(function, temperature))
+  })
+
   count_unsound_in(plain, is_tight: true)
     + count_unsound_in(with_parameters, is_tight: false)
     + unsound_pairs

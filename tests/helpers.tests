@@ -1,11 +1,20 @@
 // What the tests of rows share.
 import listmath { Real, RowFunction, RowVersion }
+import random { Rng }
+import /reference/inputs
 
 pub const infinity = F64.infinity()
 pub const nan = F64.nan()
 
 pub fn all_row_versions<T: Real>(temperature: T = 1.0) -> List<RowVersion<T>> {
   RowFunction.all.flat_map(function => listmath.row_versions<T>(function, temperature))
+}
+
+// Returns a temperature from anywhere in the type's range, and now and then from its very ends.
+pub fn any_temperature<T: Real>(edit rng: Rng) -> T {
+  size = inputs.any_number<T>(edit rng).abs()
+  if 0.0 < size < T.infinity() and rng.chance(0.8) { return size }
+  if rng.chance(0.5) { T.max_value() } else { T(0).nextafter(1.0) * T(1 + rng.below(9)) }
 }
 
 // Whether two lists are the same, counting NaN as itself and telling 0 from -0.

@@ -1,6 +1,7 @@
 // The survey of rows, and the accuracy that it finds.
 import listmath { Real, RowFunction, choose_rows, row_versions }
-import ./helpers { all_row_versions, five_rows, is_same }
+import random
+import ./helpers { all_row_versions, any_temperature, five_rows, is_same }
 
 test "the best softmax is within its promise on rows with every edge" {
   survey = choose_rows<F64>(:softmax, 1e-14).survey_of(five_rows, width: 3)
@@ -19,7 +20,22 @@ test "a short survey finds every version within its error" (seed: Int, pick: u8)
   expect single.survey(5, seed).max_error() <= single.max_error
 }
 
-fn expect_hard_rows_are_accurate<T: Real>() {
+test "so does one at any temperature" (seed: Int, pick: u8) {
+  var rng = random.new(seed)
+  f64 = all_row_versions(any_temperature<F64>(edit rng))
+  f32 = all_row_versions(any_temperature<F32>(edit rng))
+  (double, single) = (f64[Int(pick) % f64.size], f32[Int(pick) % f32.size])
+  expect double.survey(5, seed).max_error() <= double.max_error
+  expect single.survey(5, seed).max_error() <= single.max_error
+}
+
+test "a survey finds as large an error at an extreme temperature as at 1" {
+  (function, temperature) = (each(RowFunction.all), each(1e-300, 1e300))
+  usual = row_versions<F64>(function)[0].survey(50).max_error()
+  expect row_versions(function, temperature)[0].survey(50).max_error() > 0.9 * usual
+}
+
+fn expect_hard_rows_are_accurate<T: Real>(temperature: T) {
   vanishing = (T.smallest_normal() * T.epsilon()).ln()
   rows: List<List<T>> = [
     // Each exponential underflows, but their sum doesn't.
@@ -29,16 +45,18 @@ fn expect_hard_rows_are_accurate<T: Real>() {
     // The log-sum-exp cancels.
     List.filled(4000, -T(4000).ln()),
   ]
-  for version in all_row_versions<T>() {
+  for version in all_row_versions(temperature) {
     for row in rows {
-      expect version.survey_of(row).max_error() <= version.max_error
+      expect version.survey_of(row.map(score => score * temperature)).max_error()
+        <= version.max_error
     }
   }
 }
 
 test "rows that underflow or cancel are within every promise" {
-  expect_hard_rows_are_accurate<F64>()
-  expect_hard_rows_are_accurate<F32>()
+  temperature = each(1.0, 0.7, 3e30, 3e-41)
+  expect_hard_rows_are_accurate(temperature)
+  expect_hard_rows_are_accurate(F32(temperature))
 }
 
 // A result's error, worked out with std's F64 functions.
