@@ -4,7 +4,7 @@
 part plain_rows
 
 import /kernels/coefficients as fits
-import /listmath { Function, Level, Real, RowFunction }
+import /listmath { Function, Level, Real, RowVersion }
 
 const ln2 = 0.6931471805599453
 const log2_e = 1.4426950408889634

@@ -6,11 +6,11 @@ import /reference/inputs
 import /reference/plain
 
 // Returns drawn rows and landmarks, each cut, repeated or padded to the width.
-fn rows_to_try<T: Real>(edit rng: Rng, count: Int, width: Int) -> List<T> {
-  landmarks = inputs.landmark_rows<T>()
+fn rows_to_try<T: Real>(edit rng: Rng, count: Int, width: Int, temperature: T) -> List<T> {
+  landmarks = inputs.landmark_rows(temperature)
   var scores = List<T>()
   for _ in 0..count {
-    var row = inputs.any_row<T>(edit rng)
+    var row = inputs.any_row(edit rng, temperature)
     if rng.chance(0.5) { row = row.repeat(width.ceil_div(row.size)) }
     if rng.chance(0.05) { row = landmarks[rng.below(landmarks.size)] }
     row.truncate(width)
@@ -25,7 +25,7 @@ fn rows_to_try<T: Real>(edit rng: Rng, count: Int, width: Int) -> List<T> {
 fn is_same_as_plain<T: Real>(version: RowVersion<T>, scores: [T], width: Int) -> Bool {
   var expected = List<T>(), alone = List<T>()
   for row in scores.chunks(width) {
-    expected.append(plain.row_results(version.function, version.level, row))
+    expected.append(plain.row_results(version, row))
     alone.append(version.map(row))
   }
 
@@ -41,17 +41,20 @@ fn is_same_as_plain<T: Real>(version: RowVersion<T>, scores: [T], width: Int) ->
   ways.all(found => found.map(x => F64(x).bits()) == expected.map(x => F64(x).bits()))
 }
 
-fn count_differences<T: Real>() -> Int {
+fn count_differences<T: Real>(temperature: T) -> Int {
   var rng = random.new(1), differences = 0
 
   // The last three are long enough for `map` to share them among the cores.
   shapes = List.filled_by(70, i => (83, i + 1))
     + [(5, 2047), (5, 2048), (5, 2049), (14_003, 10), (141, 1000), (3, 50_000)]
   for (count, width) in shapes {
-    scores = rows_to_try<T>(edit rng, count, width)
-    for version in RowFunction.all.flat_map(function => listmath.row_versions<T>(function)) {
+    scores = rows_to_try<T>(edit rng, count, width, temperature)
+    for version in RowFunction.all.flat_map(
+      function => listmath.row_versions(function, temperature)
+    ) {
       if is_same_as_plain(version, scores, width) { continue }
-      Console.print("F{T.float_bits()} {version.function} {version.level}, in rows of {width}")
+      name = "F{T.float_bits()} {version.function} {version.level}"
+      Console.print("{name} at a temperature of {temperature}, in rows of {width}")
       differences += 1
     }
   }
@@ -60,7 +63,9 @@ fn count_differences<T: Real>() -> Int {
 }
 
 fn main() -> u8 {
-  differences = count_differences<F64>() + count_differences<F32>()
+  differences = [1.0, 0.7, 1.9, 3e-320, 1e306].sum(
+    temperature => count_differences<F64>(temperature)
+  ) + [F32(1), 0.7, 1.9, 3e-42, 1e36].sum(temperature => count_differences<F32>(temperature))
   Console.print("{differences} lists differ")
   u8(differences > 0)
 }
