@@ -14,11 +14,19 @@ fn print_disc() {
   }
 }
 
+fn four_places(chances: [F64]) -> Text { chances.map(chance => chance.to_fixed(4)).join(" ") }
+
 fn main() {
   // A score of minus infinity is a choice that's ruled out.
   softmax = listmath.choose_rows<F64>(:softmax, 1e-9)
-  chances = softmax.map([1000.0, 1001.0, -F64.infinity(), 999.0])
-  Console.print("softmax: {chances.map(chance => chance.to_fixed(4)).join(" ")}")
+  scores = [1000.0, 1001.0, -F64.infinity(), 999.0]
+  Console.print("softmax: {four_places(softmax.map(scores))}")
+
+  // A temperature below 1 sharpens the probabilities, and one above 1 flattens them.
+  for temperature in [0.5, 2.0] {
+    version = listmath.choose_rows<F64>(:softmax, 1e-9, temperature)
+    Console.print("  at a temperature of {temperature}: {four_places(version.map(scores))}")
+  }
 
   ln = listmath.choose<F64>(:ln, 1e-6)
   Console.print("ln at the {ln.level} level: {ln.map([1.0, 10.0, -1.0, 0.0, 5e-324])}")
