@@ -4,16 +4,19 @@
 // could stop being proved without a word. Instead, each law names both types.
 must be proved
 
-part proofs/certainty, proofs/extremes, proofs/shuffling
+part proofs/certainty, proofs/extremes, proofs/ruling_out, proofs/shuffling
 
-import ./kernels/divisor { Divisor }
+import ./kernels/divisor {
+  Divisor, Gap, has_sound_factors, ruled_out_has_endless_gap, top_has_no_gap,
+}
 import ./kernels/exponentials { Reduced, expand_carefully, reduce }
 import ./kernels/powers { Power }
 import ./kernels/real
 import ./kernels/rows { result_of }
 import ./kernels/score_rows { excess_in, result_in, row_behind, top_of, total_against }
 import ./kernels/softmax {
-  below, divided, excess_of, exponent_of, reduce_gap, undivided, scale_for, weight_of,
+  below, divided, excess_of, exponent_of, log_probability, reduce_gap, undivided, scale_for,
+  weight_of,
 }
 import ./kernels/totals { exact_total, full_weight, units_of }
 import ./listmath {
@@ -131,6 +134,7 @@ spec fn edge_answer<T: Real>(function: RowFunction, row: [T], score: T) -> T? {
 }
 
 // If just one score isn't ruled out, it's exactly certain, and its padding is exactly impossible.
+// The log-sum-exp is that score over the temperature, rounded as a division is.
 pub proof fn lone_scores_are_certain(f64: RowVersion<F64>, f32: RowVersion<F32>) {
   claim every row: List<F64> { is_certain_if_alone(f64, row) } by { lone_score(f64, row) }
   claim every row: List<F32> { is_certain_if_alone(f32, row) } by { lone_score(f32, row) }
@@ -150,12 +154,31 @@ spec fn is_certain_if_alone<T: Real>(version: RowVersion<T>, row: [T]) -> Bool {
   }
 }
 
+// At any temperature, a choice that's ruled out never gets a chance. Its results are 0 and minus
+// infinity, or else NaN.
+pub proof fn ruled_out_stays_ruled_out(f64: RowVersion<F64>, f32: RowVersion<F32>) {
+  claim every row: List<F64> { gives_no_chance(f64, row) } by { no_chance(f64, row) }
+  claim every row: List<F32> { gives_no_chance(f32, row) } by { no_chance(f32, row) }
+}
+
+spec fn gives_no_chance<T: Real>(version: RowVersion<T>, row: [T]) -> Bool {
+  is_no_chance(version.function, version.result_in(row, -T.infinity()))
+}
+
+spec fn is_no_chance<T: Real>(function: RowFunction, found: T) -> Bool {
+  match function {
+    :softmax => found == 0.0 or found.is_nan()
+    :log_softmax => found == -T.infinity() or found.is_nan()
+    :log_sum_exp => true
+  }
+}
+
 // What a score gets in a row where only the winner counts.
 spec fn certain_answer<T: Real>(function: RowFunction, temperature: T, winner: T, score: T) -> T {
   match function {
     :softmax => if score == winner { T(1) } else { T(0) }
     :log_softmax => if score == winner { T(0) } else { -T.infinity() }
-    :log_sum_exp => winner / temperature
+    :log_sum_exp => if temperature == 1.0 { winner } else { winner / temperature }
   }
 }
 

@@ -130,7 +130,7 @@ inline fn softmax_in_lanes<T: Real, level, mode, n>(
   edit columns: [[T; n]],
   tops: [T; n],
 ) {
-  proved require has_finite_tops(columns, tops)
+  proved require has_finite_tops(columns, tops), columns.size <= max_short_width
 
   claim every k in 0..n {
     every i in 0..columns.size {
@@ -143,6 +143,17 @@ inline fn softmax_in_lanes<T: Real, level, mode, n>(
 
   change_lanes(edit columns, (score, k) => weight_of<T, level, mode>(temperature, score, tops[k]))
   totals = lane_totals(columns, (weight, _) => weight)
+  prove every k in 0..n {
+    identical(
+      lane(columns, k),
+      lane(old columns, k).map(score => weight_of<T, level, mode>(temperature, score, tops[k])),
+    )
+  }
+
+  prove every k in 0..n {
+    identical(totals[k], total_against<T, level, mode>(temperature, lane(old columns, k), tops[k]))
+  }
+
   scales: [T; n] = each_lane(k => scale_for<T>(totals[k]))
   change_lanes(edit columns, (weight, k) => weight * scales[k])
 }
@@ -152,7 +163,7 @@ inline fn log_softmax_in_lanes<T: Real, level, mode, n>(
   edit columns: [[T; n]],
   tops: [T; n],
 ) {
-  proved require has_finite_tops(columns, tops)
+  proved require has_finite_tops(columns, tops), columns.size <= max_short_width
 
   claim every k in 0..n {
     every i in 0..columns.size {
@@ -207,7 +218,7 @@ inline fn log_sum_exp_in_lanes<T: Real, level, mode, n>(
   columns: [[T; n]],
   tops: [T; n],
 ) -> [T; n] {
-  proved require has_finite_tops(columns, tops)
+  proved require has_finite_tops(columns, tops), columns.size <= max_short_width
 
   claim every k in 0..n {
     identical(result[k], log_sum_exp_of<T, level, mode>(temperature, lane(columns, k)))

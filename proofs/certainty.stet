@@ -3,7 +3,7 @@ part of proved
 
 // The prover only works out a formula on constants, so the steps show that the top drops out.
 proof fn top_weighs_in_full<T: Real, level, mode>(temperature: T, top: T) {
-  require top.is_finite()
+  require top.is_finite(), runs_in_mode<T, mode>(temperature)
 
   claim identical(weight_of<T, level, mode>(temperature, top, top), T(full_weight))
 
@@ -11,26 +11,39 @@ proof fn top_weighs_in_full<T: Real, level, mode>(temperature: T, top: T) {
   prove identical(top - top, zero)
   prove zero - top == -top and zero - (zero - top) == top
   prove identical(top + (zero - top), zero)
-  prove identical(weight_of<T, level, mode>(temperature, 0.0, 0.0), T(full_weight))
-  prove identical(weight_of<T, level, mode>(temperature, -0.0, -0.0), T(full_weight))
+  has_sound_factors(temperature)
+  top_has_no_gap(Divisor(temperature), top)
+  spec gap = exponent_of<T, level, mode>(temperature, top, top)
+  prove identical(gap.nearest, zero) and gap.lost == 0.0
+  prove identical(weight_of<T, level, undivided>(1.0, 0.0, 0.0), T(full_weight))
+  prove identical(weight_of<T, level, undivided>(1.0, -0.0, -0.0), T(full_weight))
+}
+
+proof fn endless_gap_vanishes<level>(gap: Gap<F64>) {
+  require identical(gap.nearest, -F64.infinity())
+
+  claim identical(expand_carefully<F64, level>(reduce_gap<F64, level>(gap)), 0.0)
+
+  spec bottom = -F64.infinity()
+  prove identical(reduce(bottom, false).k_plus_rounder, bottom)
 }
 
 proof fn no_runner_up_no_excess<T: Real, level, mode>(temperature: T, top: T) {
-  require top.is_finite()
+  require top.is_finite(), runs_in_mode<T, mode>(temperature)
 
   claim identical(excess_of<T, level, mode>(temperature, top, 0.0, -T.infinity(), 0.0), T(0))
 
   spec bottom = -F64.infinity()
-  spec reduced =
-    reduce_gap<F64, level>(exponent_of<F64, level, mode>(F64(temperature), bottom, F64(top)))
+  spec gap = exponent_of<F64, level, mode>(F64(temperature), bottom, F64(top))
+  has_sound_factors(F64(temperature))
+  ruled_out_has_endless_gap(Divisor(F64(temperature)), F64(top))
   prove identical(bottom - F64(top), bottom)
-  prove identical(reduce(bottom, false).k_plus_rounder, bottom)
-  prove identical(expand_carefully<F64, level>(reduced), 0.0)
-  prove identical(excess_of<T, level, mode>(temperature, 0.0, 0.0, -T.infinity(), 0.0), T(0))
+  endless_gap_vanishes<level>(gap)
+  prove identical(excess_of<T, level, undivided>(1.0, 0.0, 0.0, -T.infinity(), 0.0), T(0))
 }
 
 proof fn lone_score_at<T: Real, level, mode>(function: RowFunction, temperature: T, score: T) {
-  require score.is_finite()
+  require score.is_finite(), runs_in_mode<T, mode>(temperature)
 
   claim identical(
     result_in<T, level, mode>(function, temperature, [score], score),
@@ -54,9 +67,19 @@ proof fn lone_score_at<T: Real, level, mode>(function: RowFunction, temperature:
   prove identical(total_against<T, level, mode>(temperature, row, score), full_weight)
   prove identical(row.map(other => below(other, score)), [-T.infinity()])
   prove identical(top_of([-T.infinity()]), -T.infinity())
+  spec padding: [T] = [-T.infinity()]
+  prove identical(
+    padding.map(other => weight_of<T, level, mode>(temperature, other, -T.infinity())),
+    [T(0)],
+  )
+  prove units_of(T(0)).coarse == 0 and units_of(T(0)).fine == 0
+  prove identical(exact_total([T(0)]), 0.0)
   prove identical(total_against<T, level, mode>(temperature, [-T.infinity()], -T.infinity()), 0.0)
   no_runner_up_no_excess<T, level, mode>(temperature, score)
   prove identical(excess_in<T, level, mode>(temperature, row, score), T(0))
+  has_sound_factors(temperature)
+  top_has_no_gap(Divisor(temperature), score)
+  ruled_out_has_endless_gap(Divisor(temperature), score)
   prove identical(score - score, T(0)) and -T.infinity() - score == -T.infinity()
   prove identical(T(full_weight) * scale_for<T>(full_weight), T(1))
   prove identical(T(0) * scale_for<T>(full_weight), T(0))
@@ -64,7 +87,7 @@ proof fn lone_score_at<T: Real, level, mode>(function: RowFunction, temperature:
 }
 
 proof fn lone_score_in_mode<T: Real, mode>(version: RowVersion<T>, score: T) {
-  require score.is_finite(), (mode == undivided) == (version.temperature == 1.0)
+  require score.is_finite(), runs_in_mode<T, mode>(version.temperature)
 
   claim is_certain_if_alone(version, [score])
 

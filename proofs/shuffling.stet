@@ -49,12 +49,22 @@ proof fn same_ties<T: Real>(a: [T], b: [T], top: T) {
   same_sum(a, b, score => Int(score == top))
 }
 
+// Whether a version can have this temperature, and then runs in this mode.
+spec fn runs_in_mode<T: Real, mode>(temperature: T) -> Bool {
+  temperature.is_finite() and temperature > 0.0 and (mode == undivided) == (temperature == 1.0)
+}
+
 proof fn padding_weighs_nothing<T: Real, level, mode>(temperature: T, top: T) {
+  require runs_in_mode<T, mode>(temperature)
+
   claim identical(weight_of<T, level, mode>(temperature, -T.infinity(), top), T(0))
+
+  has_sound_factors(temperature)
+  ruled_out_has_endless_gap(Divisor(temperature), top)
 }
 
 proof fn same_excess<T: Real, level, mode>(temperature: T, a: [T], b: [T], top: T) {
-  require has_same_choices(a, b), top.is_finite()
+  require has_same_choices(a, b), top.is_finite(), runs_in_mode<T, mode>(temperature)
 
   claim identical(
     excess_in<T, level, mode>(temperature, a, top),
@@ -85,7 +95,7 @@ proof fn same_result_at<T: Real, level, mode>(
   b: [T],
   score: T,
 ) {
-  require has_same_choices(a, b)
+  require has_same_choices(a, b), runs_in_mode<T, mode>(temperature)
 
   claim identical(
     result_in<T, level, mode>(function, temperature, a, score),
@@ -104,7 +114,7 @@ proof fn same_result_at<T: Real, level, mode>(
 }
 
 proof fn same_result_in_mode<T: Real, mode>(version: RowVersion<T>, a: [T], b: [T], score: T) {
-  require has_same_choices(a, b), (mode == undivided) == (version.temperature == 1.0)
+  require has_same_choices(a, b), runs_in_mode<T, mode>(version.temperature)
 
   claim identical(version.result_in(a, score), version.result_in(b, score))
 
