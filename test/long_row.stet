@@ -13,15 +13,16 @@ fn true_answers(function: RowFunction, other: F64, size: Int) -> (F64, F64) {
   }
 }
 
-fn count_misses<T: Real>(request: F64, size: Int) -> Int {
+// Each of the others has to be exact when it's multiplied by the temperature.
+fn count_misses_at<T: Real>(temperature: T, others: [T], request: F64, size: Int) -> Int {
   var misses = 0
-  for other in [T(-0.34), T(-17.0), T(-60.3)] {
-    var row = List.filled(size, other)
+  for other in others {
+    var row = List.filled(size, other * temperature)
     row[0] = 0.0
     for function in RowFunction.all {
       (first, rest) = true_answers(function, F64(other), size)
       floor = if function is :log_sum_exp { 1.0 } else { 0.0 }
-      for at, result in listmath.choose_rows<T>(function, request).map(row) {
+      for at, result in listmath.choose_rows<T>(function, request, temperature).map(row) {
         answer = if at == 0 { first } else { rest }
         if (F64(result) - answer).abs() <= request * max(answer.abs(), floor) { continue }
         Console.print("F{T.float_bits()} {function} among {other}s gave {result} for {answer}")
@@ -32,6 +33,11 @@ fn count_misses<T: Real>(request: F64, size: Int) -> Int {
   }
 
   misses
+}
+
+fn count_misses<T: Real>(request: F64, size: Int) -> Int {
+  count_misses_at<T>(1.0, [-0.34, -17.0, -60.3], request, size)
+    + count_misses_at<T>(0.6875, [-0.34375, -17.0, -60.25], request, size)
 }
 
 fn main() -> u8 {
