@@ -72,11 +72,7 @@ proof fn scaled_is_normal<T: Real>(temperature: T) {
   claim T.smallest_normal() <= temperature * divisor.shrink * divisor.stretch <= T.max_value()
 
   spec shrunk = temperature * divisor.shrink
-  prove temperature * 1.0 == temperature
-  prove temperature >= T.smallest_normal() * T.epsilon()
   if temperature > T(lift) {
-    prove identical(divisor.shrink, T(1.0 / lift)) and identical(divisor.stretch, T(1))
-    product_is_between(temperature, T(lift), T.max_value(), T(1.0 / lift))
     prove 1.0 <= shrunk <= T.max_value()
     prove shrunk * divisor.stretch == shrunk
   } else if temperature > 1.0 {
@@ -140,12 +136,6 @@ pub proof fn top_has_no_gap<T: Real>(divisor: Divisor<T>, top: T) {
   claim identical(divisor.gap(top, top), Gap<T> { nearest: 0.0, lost: 0.0 })
 
   shrunk_is_finite(top, divisor.shrink)
-  spec shrunk = top * divisor.shrink
-  prove identical(shrunk - shrunk, T(0))
-    and identical(-shrunk + shrunk, T(0))
-    and identical(shrunk + -shrunk, T(0))
-  prove identical(T(0) * divisor.stretch, T(0))
-  prove identical(T(0) * divisor.inverse, T(0))
 }
 
 // A ruled-out score's gap is minus infinity. If the top isn't finite, it may be NaN.
@@ -159,5 +149,4 @@ pub proof fn ruled_out_has_endless_gap<T: Real>(divisor: Divisor<T>, top: T) {
 
   shrunk_is_finite(top, divisor.shrink)
   prove bottom * divisor.shrink == bottom and bottom * divisor.stretch == bottom
-  prove bottom * divisor.inverse == bottom
 }

@@ -8,9 +8,7 @@ proof fn top_weighs_in_full<T: Real, level, mode>(temperature: T, top: T) {
   claim identical(weight_of<T, level, mode>(temperature, top, top), T(full_weight))
 
   spec zero = T(0)
-  prove identical(top - top, zero)
   prove zero - top == -top and zero - (zero - top) == top
-  prove identical(top + (zero - top), zero)
   has_sound_factors(temperature)
   top_has_no_gap(Divisor(temperature), top)
   spec gap = exponent_of<T, level, mode>(temperature, top, top)
@@ -59,7 +57,6 @@ proof fn lone_score_at<T: Real, level, mode>(function: RowFunction, temperature:
   top_weighs_in_full<T, level, mode>(temperature, score)
   padding_weighs_nothing<T, level, mode>(temperature, score)
   padding_weighs_nothing<T, level, mode>(temperature, -T.infinity())
-  prove units_of(T(full_weight)).coarse == 1 << 50 and units_of(T(full_weight)).fine == 0
   prove identical(row.map(other => weight_of<T, level, mode>(temperature, other, score)), [
     T(full_weight),
   ])
@@ -67,14 +64,7 @@ proof fn lone_score_at<T: Real, level, mode>(function: RowFunction, temperature:
   prove identical(total_against<T, level, mode>(temperature, row, score), full_weight)
   prove identical(row.map(other => below(other, score)), [-T.infinity()])
   prove identical(top_of([-T.infinity()]), -T.infinity())
-  spec padding: [T] = [-T.infinity()]
-  prove identical(
-    padding.map(other => weight_of<T, level, mode>(temperature, other, -T.infinity())),
-    [T(0)],
-  )
-  prove units_of(T(0)).coarse == 0 and units_of(T(0)).fine == 0
   prove identical(exact_total([T(0)]), 0.0)
-  prove identical(total_against<T, level, mode>(temperature, [-T.infinity()], -T.infinity()), 0.0)
   no_runner_up_no_excess<T, level, mode>(temperature, score)
   prove identical(excess_in<T, level, mode>(temperature, row, score), T(0))
   has_sound_factors(temperature)

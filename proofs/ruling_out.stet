@@ -20,7 +20,6 @@ proof fn padding_has_no_log<T: Real, mode>(temperature: T, top: T, excess: T) {
   has_sound_factors(temperature)
   ruled_out_has_endless_gap(Divisor(temperature), top)
   bottom_stays_bottom(Divisor(temperature).gap(-T.infinity(), top).nearest, excess)
-  bottom_stays_bottom(-T.infinity() - top, excess)
 }
 
 proof fn no_chance_at<T: Real, level, mode>(function: RowFunction, temperature: T, row: [T]) {

@@ -24,8 +24,6 @@ proof fn same_sum<T: Real>(a: [T], b: [T], term: fn(T) -> Int) {
 
   claim a.sum(term) == b.sum(term)
 
-  prove a.sum(term) == choices(a).sum(term)
-
   // Without their padding, the rows differ only in order, which a sum of integers ignores.
   permutation_sum(choices(a), choices(b), term)
 }
@@ -104,7 +102,6 @@ proof fn same_result_at<T: Real, level, mode>(
 
   spec top = top_of(a)
   same_top(a, b, other => other)
-  prove identical(a.map(other => other), a) and identical(b.map(other => other), b)
 
   // This is why padding leaves the total alone.
   padding_weighs_nothing<T, level, mode>(temperature, top)
