@@ -98,7 +98,7 @@ fn expect_in_range<T: Real>(version: RowVersion<T>, scores: [T]) {
     match version.function {
       :softmax => expect 0.0 <= result <= results[top_at] <= 1.0
       :log_softmax => {
-        expect result <= results[top_at] <= 0.0
+        expect result <= results[top_at] <= 0.0 and not is_same([result], [-T(0)])
         expect result.is_finite() == is_finite_gap(scores[i], top, temperature)
       }
       :log_sum_exp => {
