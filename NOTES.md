@@ -41,12 +41,11 @@ None.
 - With no width, an empty list is one empty row, whose log-sum-exp is minus infinity. With a width,
   it has no rows.
 - A request for 1e-14 in F64 or 1e-6 in F32 is met, and one for 1e-3 gets a cheaper version.
-- At a temperature t, a score s has the weight e^(s/t). t is 1 if it's left out, and may be any
-  finite float above 0. Any other has no versions, and is refused for that, whatever the error.
+- A bad temperature is refused as such, even if the error that's asked for couldn't be met either.
 - If just one score isn't ruled out, the log-sum-exp is that score over the temperature, to the
   nearest float, even if that's -0 or an infinity.
 - A log-probability that's too small for a float is 0, and never -0. A survey accepts that 0, though
   the true answer is negative.
-- A survey measures a version at its temperature. A finding shows the scores as they were given, and
-  its text names the temperature unless that's 1.
+- A finding's text names the temperature unless that's 1. The rows that `survey` draws are spread in
+  proportion to the temperature.
 - A survey of rows lists each row and position once, even if another has the same scores.
