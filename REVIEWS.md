@@ -41,3 +41,46 @@ All ran as built code, and true answers came from C's 80-bit and 128-bit functio
   short rows. Also extreme temperatures, exponents and seeds, empty lists, and a `keep` of 2 million,
   which took seconds.
 - **A new project** that adds the package, with the README's calls and some refused requests.
+
+## 2027-01-07, second review, at 7d73e24
+No new bug. The code hasn't changed since the review above, so its bug is still open.
+
+### For the owner to decide
+The first two are gaps that README.md names.
+- **At the rough level, a rising curve can fall, and scores can swap ranks.** With an F64 request for
+  1e-3, the logistic of 0.34657 is 0.585831 and that of 0.34658 is 0.585820, so a chance that's
+  taken as their difference is negative. The softmax of 0, -0.34657, -0.34658 gives the second score
+  0.292867 and the third 0.292880, so a caller who keeps the top two keeps the wrong one. Between -10
+  and 10 in steps of 1e-5, F64's exp fell 28 times at that level, and no function fell at another.
+- **A log-sum-exp near 0 loses its digits,** as its error there is absolute. At F64's best level the
+  row 0, -30 gives 9.348e-14 for 9.358e-14, and 0, -37 gives 0 for 8.5e-17. That hurts a caller who
+  uses it for ln(1 + e^x), and then divides by it or takes its logarithm.
+- **README.md's recipe for sharing work among cores is wrong for rows,** and doesn't say so. It's
+  given for lists, but builds just as well with a version for rows, and then each chunk is a row of
+  its own. The F64 softmax of 50,000 zeros added up to 4, with no warning.
+- **Very short lists are slower than README.md says,** which is 1.5 to 2 times as long for lists of 3
+  to 50. In bench/main.stet, the best F32 exp took 0.23 ns a number on a list of 2,000, 0.37 on 50,
+  1.6 on 8 and 4.4 on 3, which is 19 times as long. F64 took 6 times as long on 3. On 8, the F32 exp,
+  logistic and tanh were slower than std's loop.
+- **F64's log1p is 40 to 50 times as slow from 1e-163 to 1e-153,** at its best two levels: 55 ns a
+  number against 1.1. README.md warns of subnormal numbers, but these inputs and results are normal.
+
+### What was tried
+All but the benchmarks ran in new projects that add the package. True answers came from C.
+- **Every F32,** NaNs of every pattern included, at every level: the nine functions that have no
+  parameter, powers to six exponents, and both steps. The largest error was 97% of its promise. No
+  curve left its range, and only powers overflowed in the wrong place, within their margin.
+- **Extremes in pairs:** 495 edge values as F64 inputs, and as base and exponent in both types. Steps
+  got 2.4 million pairs of edges, from subnormal to the largest, and their run-time check never failed.
+- **Other builds:** every function and level gave the same bits in a plain, a development, a `--min`
+  and a `--no-avx512` build, and as JavaScript and Wasm. So did two tables worked out at build time.
+  A caller's release passed and ran. Builds for ARM, a Mac and Windows couldn't be made here.
+- **Several callers at once:** 64 tasks, and 64 passes of a parallel loop, shared two versions and
+  each mapped a million scores. All got the same results as one caller alone.
+- **The largest input:** an F32 list, and a single row, of just over 2^31 numbers. The row's errors
+  were at most 10% of their promises. A survey of a row of 10 million took 21 s and 1.1 GB.
+- **Whether a default survey finds the worst error.** For the nine F32 functions above, it found at
+  least two thirds of the true worst at every level. Surveys of rows still found errors of the usual
+  size at the smallest and largest temperatures.
+- **Times:** no level was much slower than the one above it, and masks such as -1e4, -1e9 and -3.4e38
+  cost a softmax nothing extra.
