@@ -1,0 +1,57 @@
+// A log-sum-exp keeps its digits however small it is, if the row's highest score is 0 or more.
+import listmath { Real, row_versions }
+import ./helpers { is_same }
+
+fn expect_sum<T: Real>(row: [T], answer: F64, temperature: T = 1.0) {
+  for version in row_versions<T>(:log_sum_exp, temperature) {
+    expect (F64(version.map(row)[0]) - answer).abs() <= version.max_error * answer
+  }
+}
+
+test "ln(1 + e^x) keeps its digits at every level" {
+  expect_sum([0.0, -30.0], 9.3576229688397368e-14)
+  expect_sum([0.0, -37.0], 8.5330476257440654e-17)
+  expect_sum([-0.0, -37.0], 8.5330476257440654e-17)
+  expect_sum([0.0, -700.0], 9.8596765437597709e-305)
+  expect_sum([1e-20, -46.0], 2.0530617357553812e-20)
+  expect_sum<F32>([0.0, -40.0], 4.2483543e-18)
+}
+
+fn expect_same_wherever_it_is<T: Real>() {
+  row: List<T> = [0.0, -20.0, -21.0]
+  expect_sum<T>(row, 4.823306481720945e-18, temperature: 0.5)
+
+  moved: List<T> = [-21.0, -T.infinity(), 0.0, -20.0]
+  others = List.filled_by(4 * 20, i => T(i % 7) - 5.0)
+  for version in row_versions<T>(:log_sum_exp, temperature: 0.5) {
+    sum = version.map(row)
+    expect is_same(version.map(moved), sum)
+    expect is_same(version.map(row + List.filled(997, -T.infinity())), sum)
+    expect is_same(version.map(moved + others, width: 4), sum + version.map(others, width: 4))
+  }
+}
+
+test "so does a row at a temperature, in any order, padding or list" {
+  expect_same_wherever_it_is<F64>()
+  expect_same_wherever_it_is<F32>()
+}
+
+test "a row whose highest score is negative keeps its bits" {
+  expect row_versions<F64>(:log_sum_exp).map(version => version.map([-1.0; 3])[0]) == [
+    0.09856899485040765, 0.09860988957064859, 0.09861228655542237, 0.09861228866931998,
+    0.09861228866810973,
+  ]
+  expect row_versions<F32>(:log_sum_exp).map(version => version.map([-1.0; 3])[0])
+    == [0.098569, 0.09860989, 0.098612286]
+}
+
+test "a survey finds a small sum's relative error" {
+  // The second part is what an F64 is too short to hold, from mpmath.
+  (answer, answer_low) = (8.5330476257440654e-17, -3.7146206874097755e-33)
+  for version in row_versions<F64>(:log_sum_exp) {
+    [finding] = version.survey_of([0.0, -37.0]).worst else panic("there isn't one finding")
+    expect finding.expected == answer
+    error = ((finding.result - answer) - answer_low).abs() / answer
+    expect (finding.error - error).abs() <= 1e-9 * error
+  }
+}
