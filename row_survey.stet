@@ -125,6 +125,7 @@ fn RowVersion.judge_row(self, row: Int, scores: Frozen<List<T>>) -> List<RowFind
 
   results = @map(scores.value)
   answers = true_row_answers(@function, F64(@temperature), scores.value.map(score => F64(score)))
+  may_cancel = scores.value.all(score => score < 0.0)
   List.filled_by(results.size, i => RowFinding {
     function: @function,
     row,
@@ -132,7 +133,7 @@ fn RowVersion.judge_row(self, row: Int, scores: Frozen<List<T>>) -> List<RowFind
     position: if @function is :log_sum_exp { none } else { some(i) },
     result: results[i],
     expected: answers[i].rounded(),
-    error: row_error(@function, answers[i], results[i]),
+    error: row_error(@function, may_cancel, answers[i], results[i]),
     temperature: @temperature,
   })
 }
@@ -145,12 +146,15 @@ fn true_row_answers(function: RowFunction, temperature: F64, scores: [F64]) -> L
   }
 }
 
-fn row_error<T: Real>(function: RowFunction, answer: Exact, output: T) -> F64 {
+// A log-sum-exp may cancel if the row's highest score is negative.
+fn row_error<T: Real>(function: RowFunction, may_cancel: Bool, answer: Exact, output: T) -> F64 {
   match function {
-    :log_sum_exp => answer.mixed_error_of(output)
+    :log_sum_exp if may_cancel => answer.mixed_error_of(output)
+    // A lone -0 is its own log-sum-exp, which isn't counted as a wrong sign.
+    :log_sum_exp if output == 0.0 and answer is :special(_) => answer.error_of(T(0))
     // A log-probability that's too small for a float is 0, which isn't counted as a wrong sign.
     :log_softmax if output == 0.0 and answer is :scaled(_, _) => answer.error_of(-T(0))
-    :softmax | :log_softmax => answer.error_of(output)
+    else => answer.error_of(output)
   }
 }
 

@@ -10,7 +10,8 @@ part of listmath
 pub type RowFunction = softmax.RowFunction
 
 // One function of a row at one level and temperature. Its error is at most max_error, in a row of
-// any length. The error is relative, except that it's absolute for a log-sum-exp between -1 and 1.
+// any length. The error is relative, except that it's absolute for a log-sum-exp between -1 and 1
+// in a row whose highest score is negative.
 pub type RowVersion<T: Real> {
   pub readonly function: RowFunction,
   pub readonly level: Level,

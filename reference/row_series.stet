@@ -65,10 +65,11 @@ fn gap_over(a: F64, b: F64, temperature: F64) -> (Wide, Int) {
   (gap.over(Wide(fraction)), exponent - twos)
 }
 
-// Returns a gap plus lifted / 2^lift. Both parts are scaled down if the gap is large.
+// Returns a gap plus lifted / 2^lift. Both parts are measured in units of about the gap, so that a
+// large sum doesn't overflow and a tiny one keeps its digits.
 fn plus_lifted(gap: (Wide, Int), lifted: Wide) -> Exact {
   (value, exponent) = gap
-  unit = max(exponent, 0)
+  unit = if value.high == 0.0 { -lift } else { max(exponent, -lift) }
   sum = value.scaled(exponent - unit).plus(lifted.scaled(-lift - unit))
   if sum.high == 0.0 { :special(0.0) } else { :scaled(sum, unit) }
 }

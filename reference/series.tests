@@ -169,6 +169,17 @@ test "so are those at a temperature, however large or small" {
   )
 }
 
+test "so is a log-sum-exp that's near or below the smallest normal float" {
+  expect is_close(log_sum_exp([0.0, -708.0]), 0.7432456659792498, 3.835388181678553e-17, -1021)
+  expect is_close(log_sum_exp([-0.0, -750.0]), 0.9853576235212083, 4.7364335926308914e-17, -1082)
+  expect is_close(
+    log_sum_exp([1e-310, -2140.0], 3.0),
+    0.5551861394780663,
+    4.6660301363554917e-17,
+    -1028,
+  )
+}
+
 test "the answers for a row agree with std" (picks: List<i8>) {
   scores = picks.map(pick => F64(pick) / 8.0) + [0.0, 0.0]
   total = scores.map(score => score.exp()).sum()

@@ -21,10 +21,9 @@ fn count_misses_at<T: Real>(temperature: T, others: [T], request: F64, size: Int
     row[0] = 0.0
     for function in RowFunction.all {
       (first, rest) = true_answers(function, F64(other), size)
-      floor = if function is :log_sum_exp { 1.0 } else { 0.0 }
       for at, result in listmath.choose_rows<T>(function, request, temperature).map(row) {
         answer = if at == 0 { first } else { rest }
-        if (F64(result) - answer).abs() <= request * max(answer.abs(), floor) { continue }
+        if (F64(result) - answer).abs() <= request * answer.abs() { continue }
         Console.print("F{T.float_bits()} {function} among {other}s gave {result} for {answer}")
         misses += 1
         break

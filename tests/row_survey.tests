@@ -62,7 +62,8 @@ test "rows that underflow or cancel are within every promise" {
 // A result's error, worked out with std's F64 functions.
 fn error_from_std(function: RowFunction, row: [F32], position: Int?, result: F32) -> F64 {
   log = row.map(score => F64(score).exp()).sum().ln()
-  at = position else return (F64(result) - log).abs() / max(log.abs(), 1.0)
+  floor = if row.any(score => score >= 0.0) { 0.0 } else { 1.0 }
+  at = position else return (F64(result) - log).abs() / max(log.abs(), floor)
   answer = if function is :softmax { (F64(row[at]) - log).exp() } else { F64(row[at]) - log }
   (F64(result) / answer - 1.0).abs()
 }
