@@ -5,7 +5,8 @@ None.
 
 ## Rules that must always hold
 1. No result is further from the true answer than the error that I said I could accept, however
-   long its row of scores, and whatever its temperature.
+   long its row of scores, and whatever its temperature. A log-sum-exp's error is relative, however
+   small the answer, unless the row's highest score is negative.
 2. I get the cheapest version that's accurate enough. If there's none, I'm refused.
 3. A number's result is the same at any position in any length of list. For a row of scores,
    shuffling it or padding it with minus infinity never changes a bit of a score's result, or of the
@@ -16,7 +17,8 @@ None.
    plausible wrong number.
 7. The survey never makes a version look better than it is.
 8. With no temperature, or a temperature of 1, I get the same version as before there were
-   temperatures, and every result keeps every bit.
+   temperatures, and every result keeps every bit. The exception is a log-sum-exp of about 1 or less
+   whose row's highest score is 0 or more. A temperature of 1 always gives the same bits as none.
 9. At any temperature, a choice that I ruled out stays ruled out.
 
 ## Other rules
@@ -44,6 +46,8 @@ None.
 - A bad temperature is refused as such, even if the error that's asked for couldn't be met either.
 - If just one score isn't ruled out, the log-sum-exp is that score over the temperature, to the
   nearest float, even if that's -0 or an infinity.
+- Otherwise, a log-sum-exp that's positive but too small for a float is 0, even if the highest score
+  is -0.
 - A log-probability that's too small for a float is 0, and never -0. A survey accepts that 0, though
   the true answer is negative.
 - A finding's text names the temperature unless that's 1. The rows that `survey` draws are spread in

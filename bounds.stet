@@ -52,7 +52,8 @@ spec fn promised_row_error<T: Real>(function: RowFunction, level: Level) -> F64?
 
 // A row's errors can line up in more ways than a survey will draw, so these are added up from the
 // worst of their parts, with their roundings. A softmax has two exponentials, a log-softmax two and
-// a logarithm, and a log-sum-exp one and the absolute error of a logarithm.
+// a logarithm, and a log-sum-exp one and the absolute error of a logarithm. A small log-sum-exp has
+// a log-softmax's parts, but takes two of them from the level above, if there is one.
 fn row_error_bounds<T: Real>(function: RowFunction) -> List<F64> {
   if T.float_bits() == 64 { f64_row_bounds(function) } else { f32_row_bounds(function) }
 }

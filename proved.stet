@@ -13,9 +13,9 @@ import ./kernels/exponentials { Reduced, expand_carefully, reduce }
 import ./kernels/powers { Power }
 import ./kernels/real
 import ./kernels/rows { result_of }
-import ./kernels/score_rows { excess_in, result_in, row_behind, top_of, total_against }
+import ./kernels/score_rows { excess_in, result_in, rivals_in, row_behind, top_of, total_against }
 import ./kernels/softmax {
-  below, divided, excess_of, exponent_of, log_probability, reduce_gap, undivided, scale_for,
+  Rivals, below, divided, excess_of, exponent_of, log_probability, reduce_gap, undivided, scale_for,
   weight_of,
 }
 import ./kernels/totals { exact_total, full_weight, units_of }

@@ -119,15 +119,11 @@ pub spec fn log_probability_in<T: Real, level, mode>(temperature: T, row: [T], s
 
 pub spec fn log_sum_exp_of<T: Real, level, mode>(temperature: T, row: [T]) -> T {
   top = top_of(row)
-  if top.is_finite() {
-    log_of_total<T, level, mode>(
-      temperature,
-      top,
-      total_against<T, level, mode>(temperature, row, top),
-    )
-  } else {
-    top
-  }
+  if not top.is_finite() { return top }
+  total = total_against<T, level, mode>(temperature, row, top)
+  sum = log_of_total<T, level, mode>(temperature, top, total)
+  if not is_small_sum(top, sum) { return sum }
+  small_sum<T, level, mode>(temperature, top, rivals_in<T, level, mode>(temperature, row, top))
 }
 
 pub spec fn edge_result<T: Real>(row: [T], top: T, score: T, winner: T, loser: T) -> T {
@@ -136,15 +132,16 @@ pub spec fn edge_result<T: Real>(row: [T], top: T, score: T, winner: T, loser: T
 }
 
 pub spec fn excess_in<T: Real, level, mode>(temperature: T, row: [T], top: T) -> T {
+  excess_of<T, level, mode>(temperature, top, rivals_in<T, level, mode>(temperature, row, top))
+}
+
+pub spec fn rivals_in<T: Real, level, mode>(temperature: T, row: [T], top: T) -> Rivals {
   lower = row.map(score => below(score, top))
-  ties = row.count(score => score == top) - 1
-  excess_of<T, level, mode>(
-    temperature,
-    top,
-    as_float(ties),
-    top_of(lower),
-    total_against<T, level, mode>(temperature, lower, top_of(lower)),
-  )
+  Rivals {
+    ties: as_float(row.count(score => score == top) - 1),
+    runner_up: F64(top_of(lower)),
+    lower_total: total_against<T, level, mode>(temperature, lower, top_of(lower)),
+  }
 }
 
 pub spec fn total_against<T: Real, level, mode>(temperature: T, row: [T], top: T) -> F64 {

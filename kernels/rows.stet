@@ -108,6 +108,20 @@ pub inline fn each_lane<T: Real, n>(value_at: pure fn(Int) -> T) -> [T; n] {
   row
 }
 
+// This tries every lane, since stopping at the first would keep it out of the SIMD lanes.
+pub inline fn any_lane<n>(holds_at: pure fn(Int) -> Bool) -> Bool {
+  claim result == any k in 0..n { holds_at(k) }
+
+  var found: u32 = 0
+  for k in 0..n {
+    invariant (found != 0) == any j in 0..k { holds_at(j) }
+
+    found |= if holds_at(k) { u32(1) << k } else { 0 }
+  }
+
+  found != 0
+}
+
 // Whether a row has been written from start on, as far as the list goes, and nothing else has.
 pub spec fn is_stored<T: Real, n>(row: [T; n], start: Int, before: [T], after: [T]) -> Bool {
   after.size == before.size and every i in 0..after.size {

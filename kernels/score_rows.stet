@@ -3,9 +3,10 @@ part row_results, short_rows
 
 import cpu/simd512
 import ./real { Real }
-import ./rows { each_lane, store_row }
+import ./rows { any_lane, each_lane, store_row }
 import ./softmax {
-  RowFunction, below, excess_of, log_of_total, log_probability, scale_for, weight_of,
+  Rivals, RowFunction, below, excess_of, is_small_sum, log_of_total, log_probability, scale_for,
+  small_sum, weight_of,
 }
 import ./totals { as_float, exact_total, lane_totals, total_weight }
 
@@ -125,12 +126,13 @@ inline fn fill_log_softmax<T: Real, level, mode>(temperature: T, scores: [T]?, e
     return fill_edge(scores, top, winner: 0.0, loser: -T.infinity(), out: edit out)
   }
 
-  excess = excess_over<T, level, mode>(temperature, scores else out[..], top)
+  rivals = rivals_of<T, level, mode>(temperature, scores else out[..], top)
+  excess = excess_of<T, level, mode>(temperature, top, rivals)
   fill_each(scores, edit out, score => log_probability<T, mode>(temperature, score, top, excess))
 }
 
-inline fn excess_over<T: Real, level, mode>(temperature: T, scores: [T], top: T) -> T {
-  claim identical(result, excess_in<T, level, mode>(temperature, scores, top))
+inline fn rivals_of<T: Real, level, mode>(temperature: T, scores: [T], top: T) -> Rivals {
+  claim identical(result, rivals_in<T, level, mode>(temperature, scores, top))
 
   ties = scores.count(score => score == top) - 1
   runner_up = highest(scores, score => below(score, top))
@@ -138,7 +140,7 @@ inline fn excess_over<T: Real, level, mode>(temperature: T, scores: [T], top: T)
     scores,
     score => weight_of<T, level, mode>(temperature, below(score, top), runner_up),
   )
-  excess_of<T, level, mode>(temperature, top, F64(ties), runner_up, lower_total)
+  Rivals { ties: F64(ties), runner_up: F64(runner_up), lower_total }
 }
 
 inline fn log_sum_exp<T: Real, level, mode>(temperature: T, scores: [T]) -> T {
@@ -146,11 +148,10 @@ inline fn log_sum_exp<T: Real, level, mode>(temperature: T, scores: [T]) -> T {
 
   top = highest(scores, score => score)
   if not top.is_finite() { return top }
-  log_of_total<T, level, mode>(
-    temperature,
-    top,
-    total_weight(scores, score => weight_of<T, level, mode>(temperature, score, top)),
-  )
+  total = total_weight(scores, score => weight_of<T, level, mode>(temperature, score, top))
+  sum = log_of_total<T, level, mode>(temperature, top, total)
+  if not is_small_sum(top, sum) { return sum }
+  small_sum<T, level, mode>(temperature, top, rivals_of<T, level, mode>(temperature, scores, top))
 }
 
 // Fills a row whose top isn't finite. Its results are NaN, unless a lone plus infinity wins.

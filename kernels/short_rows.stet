@@ -174,39 +174,8 @@ inline fn log_softmax_in_lanes<T: Real, level, mode, n>(
     }
   }
 
-  counts = count_in_lanes(columns, tops)
-  runners_up = highest_in_lanes(columns, (score, k) => below(score, tops[k]))
-  totals = lane_totals(
-    columns,
-    (score, k) => weight_of<T, level, mode>(temperature, below(score, tops[k]), runners_up[k]),
-  )
-  excesses: [T; n] = each_lane(
-    k => excess_of<T, level, mode>(
-      temperature,
-      tops[k],
-      F64(counts[k] - 1),
-      runners_up[k],
-      totals[k],
-    )
-  )
-
-  // Without these steps, the proof takes a long search.
-  prove every k in 0..n { identical(F64(counts[k] - 1), as_float(counts[k] - 1)) }
-  prove every k in 0..n {
-    identical(
-      totals[k],
-      total_against<T, level, mode>(
-        temperature,
-        lane(columns, k).map(score => below(score, tops[k])),
-        runners_up[k],
-      ),
-    )
-  }
-
-  prove every k in 0..n {
-    identical(excesses[k], excess_in<T, level, mode>(temperature, lane(columns, k), tops[k]))
-  }
-
+  rivals = rivals_in_lanes<T, level, mode, n>(temperature, columns, tops)
+  excesses: [T; n] = each_lane(k => excess_of<T, level, mode>(temperature, tops[k], rivals.lane(k)))
   change_lanes(
     edit columns,
     (score, k) => log_probability<T, mode>(temperature, score, tops[k], excesses[k]),
@@ -226,7 +195,56 @@ inline fn log_sum_exp_in_lanes<T: Real, level, mode, n>(
 
   totals =
     lane_totals(columns, (score, k) => weight_of<T, level, mode>(temperature, score, tops[k]))
-  each_lane(k => log_of_total<T, level, mode>(temperature, tops[k], totals[k]))
+  sums: [T; n] = each_lane(k => log_of_total<T, level, mode>(temperature, tops[k], totals[k]))
+  if not any_lane<n>(k => is_small_sum(tops[k], sums[k])) { return sums }
+
+  rivals = rivals_in_lanes<T, level, mode, n>(temperature, columns, tops)
+  small: [T; n] = each_lane(k => small_sum<T, level, mode>(temperature, tops[k], rivals.lane(k)))
+  each_lane(k => if is_small_sum(tops[k], sums[k]) { small[k] } else { sums[k] })
+}
+
+// A field is an array of its own, so that it stays in a register.
+data RivalLanes<T: Real, n> { ties: [F64; n], runners_up: [T; n], totals: [F64; n] }
+
+inline fn RivalLanes.lane(self, k: Int) -> Rivals {
+  require 0 <= k < n
+
+  Rivals { ties: @ties[k], runner_up: F64(@runners_up[k]), lower_total: @totals[k] }
+}
+
+inline fn rivals_in_lanes<T: Real, level, mode, n>(
+  temperature: T,
+  columns: [[T; n]],
+  tops: [T; n],
+) -> RivalLanes<T, n> {
+  proved require columns.size <= max_short_width
+
+  claim every k in 0..n {
+    identical(result.lane(k), rivals_in<T, level, mode>(temperature, lane(columns, k), tops[k]))
+  }
+
+  counts = count_in_lanes(columns, tops)
+  runners_up = highest_in_lanes(columns, (score, k) => below(score, tops[k]))
+  totals = lane_totals(
+    columns,
+    (score, k) => weight_of<T, level, mode>(temperature, below(score, tops[k]), runners_up[k]),
+  )
+  ties: [F64; n] = each_lane(k => F64(counts[k] - 1))
+
+  // Without these steps, the proof takes a long search.
+  prove every k in 0..n { identical(F64(counts[k] - 1), as_float(counts[k] - 1)) }
+  prove every k in 0..n {
+    identical(
+      totals[k],
+      total_against<T, level, mode>(
+        temperature,
+        lane(columns, k).map(score => below(score, tops[k])),
+        runners_up[k],
+      ),
+    )
+  }
+
+  RivalLanes { ties, runners_up, totals }
 }
 
 inline fn highest_in_lanes<T: Real, n>(

@@ -6,7 +6,7 @@
 import ./divisor { Divisor, Gap }
 import ./exponentials { Reduced, expand, expand_carefully, reduce }
 import ./logarithms { Log1p, plus_ln }
-import ./real { Real, ln2 }
+import ./real { Real, double, ln2 }
 import ./totals { full_weight, weight_exponent }
 
 pub type RowFunction =
@@ -64,19 +64,16 @@ pub inline fn below<T: Real>(score: T, top: T) -> T {
 // What turns a row's weights into probabilities.
 pub inline fn scale_for<T: Real>(total: F64) -> T { T(1.0 / total) }
 
-// Returns minus the log-probability of the top score, which `ties` other scores equal. It has to
-// keep its digits even if it's tiny. So lower_total weighs the lower scores against the highest of
-// them, the runner-up, and not against the top.
-pub inline fn excess_of<T: Real, level, mode>(
-  temperature: T,
-  top: T,
-  ties: F64,
-  runner_up: T,
-  lower_total: F64,
-) -> T {
-  gap = exponent_of<F64, level, mode>(F64(temperature), F64(runner_up), F64(top))
+// The rest of a row, apart from one top score, which `ties` of them equal. Their share has to keep
+// its digits even if it's tiny. So lower_total weighs the lower scores against the highest of them,
+// the runner-up, and not against the top.
+pub data Rivals { ties: F64, runner_up: F64, lower_total: F64 }
+
+// Returns minus the log-probability of the top score.
+pub inline fn excess_of<T: Real, level, mode>(temperature: T, top: T, rivals: Rivals) -> T {
+  gap = exponent_of<F64, level, mode>(F64(temperature), rivals.runner_up, F64(top))
   weight = expand_carefully<F64, level>(reduce_gap<F64, level>(gap))
-  others = (lower_total * weight).mul_add(1.0 / (full_weight * full_weight), ties)
+  others = (rivals.lower_total * weight).mul_add(1.0 / (full_weight * full_weight), rivals.ties)
   T(Log1p<F64, level> {}.quick(others).result)
 }
 
@@ -86,6 +83,7 @@ pub inline fn log_probability<T: Real, mode>(temperature: T, score: T, top: T, e
   gap_to<T, mode>(temperature, score, top).nearest - excess
 }
 
+// Returns the log-sum-exp. Between -1 and 1, its error is absolute.
 pub inline fn log_of_total<T: Real, level, mode>(temperature: T, top: T, total: F64) -> T {
   if mode == undivided {
     sum = T(plus_ln<F64, level>(F64(top), total / full_weight))
@@ -97,4 +95,21 @@ pub inline fn log_of_total<T: Real, level, mode>(temperature: T, top: T, total: 
   sum = T(plus_ln<F64, level>(start.nearest, total / full_weight) + start.lost)
   alone = top / temperature
   if total == full_weight or not alone.is_finite() { alone } else { sum }
+}
+
+// Whether a sum from log_of_total has too few digits for its promise, and small_sum has to be used.
+pub inline fn is_small_sum<T: Real>(top: T, sum: T) -> Bool { (top >= 0.0) & (sum < 1.0) }
+
+// Returns the log-sum-exp with a relative error, for a top of 0 or more, where no digits cancel.
+// The excess comes from the level above, as its errors would add up to more than the promise.
+pub inline fn small_sum<T: Real, level, mode>(temperature: T, top: T, rivals: Rivals) -> T {
+  excess = if level < double {
+    excess_of<F64, level + 1, mode>(F64(temperature), F64(top), rivals)
+  } else {
+    excess_of<F64, level, mode>(F64(temperature), F64(top), rivals)
+  }
+
+  sum = T(F64(top) / F64(temperature) + excess)
+  is_alone = (rivals.ties == 0.0) & (rivals.runner_up == -F64.infinity())
+  if is_alone { top / temperature } else { sum }  // This keeps the sign of a lone -0.
 }

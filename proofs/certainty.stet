@@ -26,10 +26,12 @@ proof fn endless_gap_vanishes<level>(gap: Gap<F64>) {
   prove identical(reduce(bottom, false).k_plus_rounder, bottom)
 }
 
+const no_rivals = Rivals { ties: 0.0, runner_up: -F64.infinity(), lower_total: 0.0 }
+
 proof fn no_runner_up_no_excess<T: Real, level, mode>(temperature: T, top: T) {
   require top.is_finite(), runs_in_mode<T, mode>(temperature)
 
-  claim identical(excess_of<T, level, mode>(temperature, top, 0.0, -T.infinity(), 0.0), T(0))
+  claim identical(excess_of<T, level, mode>(temperature, top, no_rivals), T(0))
 
   spec bottom = -F64.infinity()
   spec gap = exponent_of<F64, level, mode>(F64(temperature), bottom, F64(top))
@@ -37,7 +39,7 @@ proof fn no_runner_up_no_excess<T: Real, level, mode>(temperature: T, top: T) {
   ruled_out_has_endless_gap(Divisor(F64(temperature)), F64(top))
   prove identical(bottom - F64(top), bottom)
   endless_gap_vanishes<level>(gap)
-  prove identical(excess_of<T, level, undivided>(1.0, 0.0, 0.0, -T.infinity(), 0.0), T(0))
+  prove identical(excess_of<T, level, undivided>(1.0, 0.0, no_rivals), T(0))
 }
 
 proof fn lone_score_at<T: Real, level, mode>(function: RowFunction, temperature: T, score: T) {
@@ -65,6 +67,7 @@ proof fn lone_score_at<T: Real, level, mode>(function: RowFunction, temperature:
   prove identical(row.map(other => below(other, score)), [-T.infinity()])
   prove identical(top_of([-T.infinity()]), -T.infinity())
   prove identical(exact_total([T(0)]), 0.0)
+  prove identical(rivals_in<T, level, mode>(temperature, row, score), no_rivals)
   no_runner_up_no_excess<T, level, mode>(temperature, score)
   prove identical(excess_in<T, level, mode>(temperature, row, score), T(0))
   has_sound_factors(temperature)

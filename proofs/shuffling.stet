@@ -61,12 +61,12 @@ proof fn padding_weighs_nothing<T: Real, level, mode>(temperature: T, top: T) {
   ruled_out_has_endless_gap(Divisor(temperature), top)
 }
 
-proof fn same_excess<T: Real, level, mode>(temperature: T, a: [T], b: [T], top: T) {
+proof fn same_rivals<T: Real, level, mode>(temperature: T, a: [T], b: [T], top: T) {
   require has_same_choices(a, b), top.is_finite(), runs_in_mode<T, mode>(temperature)
 
   claim identical(
-    excess_in<T, level, mode>(temperature, a, top),
-    excess_in<T, level, mode>(temperature, b, top),
+    rivals_in<T, level, mode>(temperature, a, top),
+    rivals_in<T, level, mode>(temperature, b, top),
   )
 
   spec lower_a = a.map(score => below(score, top))
@@ -107,7 +107,7 @@ proof fn same_result_at<T: Real, level, mode>(
   padding_weighs_nothing<T, level, mode>(temperature, top)
   same_total(a, b, other => weight_of<T, level, mode>(temperature, other, top))
   if top != -T.infinity() { same_ties(a, b, top) }
-  if top.is_finite() { same_excess<T, level, mode>(temperature, a, b, top) }
+  if top.is_finite() { same_rivals<T, level, mode>(temperature, a, b, top) }
 }
 
 proof fn same_result_in_mode<T: Real, mode>(version: RowVersion<T>, a: [T], b: [T], score: T) {

@@ -18,6 +18,14 @@ pub fn row_results<T: Real>(version: RowVersion<T>, scores: [T]) -> List<T> {
 
 fn log_sum_exp<T: Real>(level: Level, temperature: T, scores: [T], top: T) -> T {
   if not top.is_finite() { return top }
+  if scores.count(score => score != -T.infinity()) == 1 { return top / temperature }
+  sum = log_of_total(level, temperature, scores, top)
+  if top < 0.0 or sum >= 1.0 { return sum }
+  finer = Level.all.get(Int(level) + 1) else level
+  T(F64(top) / F64(temperature) + excess_over(level, finer, temperature, scores, top))
+}
+
+fn log_of_total<T: Real>(level: Level, temperature: T, scores: [T], top: T) -> T {
   sum = total(level, temperature, scores, top).ldexp(-60)
   if sum == 1.0 or not (top / temperature).is_finite() { return top / temperature }
   (exponent, f) = split(sum)
@@ -26,16 +34,28 @@ fn log_sum_exp<T: Real>(level: Level, temperature: T, scores: [T], top: T) -> T 
 }
 
 fn log_softmax<T: Real>(level: Level, temperature: T, scores: [T], top: T) -> List<T> {
+  excess = T(excess_over(level, level, temperature, scores, top))
+  scores.map(score => long_gap(temperature, score, top).0 - excess)
+}
+
+// Returns how far the log-sum-exp is above the top score over the temperature. What's worked out
+// once for the row is at row_level.
+fn excess_over<T: Real>(
+  level: Level,
+  row_level: Level,
+  temperature: T,
+  scores: [T],
+  top: T,
+) -> F64 {
   lower = scores.filter(score => -T.infinity() < score < top)
   var others = F64(scores.count(score => score == top) - 1)
   if lower.max() is some(runner_up) {
     lifted = total(level, temperature, lower, runner_up)
-      * lifted_exp(level, F64(temperature), F64(runner_up), F64(top))
+      * lifted_exp(row_level, F64(temperature), F64(runner_up), F64(top))
     others += lifted.ldexp(-120)
   }
 
-  excess = T(log1p(level, others))
-  scores.map(score => long_gap(temperature, score, top).0 - excess)
+  log1p(row_level, others)
 }
 
 // Returns the powers of two that a temperature is scaled by, before and after a subtraction.

@@ -38,6 +38,12 @@ test "so does a row at a temperature, in any order, padding or list" {
   expect_same_wherever_it_is<F32>()
 }
 
+test "a sum that's too small for a float is 0, and not -0" {
+  for version in row_versions<F64>(:log_sum_exp, each(1.0, 0.7)) {
+    expect is_same(version.map([-0.0, each(-800.0, -1e300)]), [0.0])
+  }
+}
+
 test "a row whose highest score is negative keeps its bits" {
   expect row_versions<F64>(:log_sum_exp).map(version => version.map([-1.0; 3])[0]) == [
     0.09856899485040765, 0.09860988957064859, 0.09861228655542237, 0.09861228866931998,
