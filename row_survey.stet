@@ -67,6 +67,8 @@ pub fn RowVersion.survey(
     if row < landmarks.size { return landmarks[row] }
     if row % rows_per_long_row == 0 {
       inputs.long_row(edit rng, @temperature)
+    } else if @function is :log_sum_exp and (row - landmarks.size) % 4 == 3 {
+      inputs.small_row(edit rng, @temperature)
     } else {
       inputs.any_row(edit rng, @temperature)
     }

@@ -93,6 +93,23 @@ pub fn any_row<T: Float + Ordered>(edit rng: Rng, temperature: T = 1.0) -> List<
   row
 }
 
+// Returns a row whose log-sum-exp is anywhere from a few to far below the smallest float. The top
+// score and the others' weights each give anything from all of it to none.
+pub fn small_row<T: Float + Ordered>(edit rng: Rng, temperature: T) -> List<T> {
+  deepest = 60.0 - F64(T.smallest_normal()).ln()
+  depth = rng.float() * [2.0, 40.0, deepest][rng.below(3)]
+  top = [0.0, -0.0, (-depth).exp() * rng.float(), (-depth * rng.float()).exp()][rng.below(4)]
+  var row = [T(top) * temperature].list()
+  for _ in 0..=rng.below(3) {
+    score = T(top - depth - 3.0 * rng.float()) * temperature
+    row.grow_by(1 << rng.below(1 + rng.below(6)), near(edit rng, score))
+  }
+
+  if rng.chance(0.1) { row.push(row[0]) }
+  rng.shuffle(edit row)
+  row
+}
+
 // Returns a row of about 50,000 scores, where all but the highest come many times over.
 pub fn long_row<T: Float + Ordered>(edit rng: Rng, temperature: T) -> List<T> {
   var row = any_row(edit rng, temperature)

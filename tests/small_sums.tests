@@ -76,26 +76,9 @@ test "a survey's error is absolute only if the highest score is negative" {
   expect rough.survey_of([each(0.0, -0.0), -F64.infinity()]).max_error() == 0.0
 }
 
-// Returns a row whose answer is anywhere from a few to far below the smallest float. The top score
-// and the others' weights each give anything from all of it to none.
-fn small_row<T: Real>(edit rng: Rng, temperature: T) -> List<T> {
-  deepest = 60.0 - F64(T.smallest_normal()).ln()
-  depth = rng.float() * [2.0, 40.0, deepest][rng.below(3)]
-  top = [0.0, -0.0, (-depth).exp() * rng.float(), (-depth * rng.float()).exp()][rng.below(4)]
-  var row = [T(top) * temperature].list()
-  for _ in 0..=rng.below(3) {
-    score = T(top - depth - 3.0 * rng.float()) * temperature
-    row.grow_by(1 << rng.below(1 + rng.below(6)), inputs.near(edit rng, score))
-  }
-
-  if rng.chance(0.1) { row.push(row[0]) }
-  rng.shuffle(edit row)
-  row
-}
-
 fn expect_small_rows_are_accurate<T: Real>(edit rng: Rng) {
   for temperature in [T(1), T(0.05 + 3.0 * rng.float()), any_temperature<T>(edit rng)] {
-    row = small_row(edit rng, temperature)
+    row = inputs.small_row(edit rng, temperature)
     for version in row_versions<T>(:log_sum_exp, temperature) {
       expect version.survey_of(row).max_error() <= version.max_error
     }
@@ -106,4 +89,9 @@ test "a sum of any size is within every promise, at any temperature" (seed: Int)
   var rng = random.new(seed)
   expect_small_rows_are_accurate<F64>(edit rng)
   expect_small_rows_are_accurate<F32>(edit rng)
+}
+
+test "a survey draws rows with tiny sums" {
+  survey = row_versions<F64>(:log_sum_exp)[0].survey(200, keep: Int.max_value())
+  expect survey.worst.count(finding => 0.0 < finding.expected < 1e-100) >= 10
 }
