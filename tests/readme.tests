@@ -76,3 +76,7 @@ test "the README's table has the errors that the versions promise, and no others
 test "so does its table for rows of scores" {
   expect_table("Rows of scores", offered_for_rows<F64>(), offered_for_rows<F32>())
 }
+
+test "the README says that a row can't be split, and has a recipe for sharing many rows" {
+  expect readme.contains("One row can't be split") and readme.contains("fn map_rows_on_cores")
+}

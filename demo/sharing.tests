@@ -1,0 +1,28 @@
+import listmath { Real, RowFunction }
+import random
+import system { FakeStdout }
+
+fn bits_of<T: Real>(xs: [T]) -> List<u64> { xs.map(x => F64(x).bits()) }
+
+fn expect_rows_as_in_one_call<T: Real>(function: RowFunction, rows: Int, width: Int) {
+  var rng = random.new(1)
+  scores = List.filled_by(rows * width, _ => T(20.0 * rng.float() - 18.0))
+  version = listmath.choose_rows<T>(function, 1e-6)
+  expected = version.map(scores, width)
+  var out = List.filled(expected.size, T(7))
+  map_rows_on_cores(version, scores, edit out, width)
+  expect bits_of(out) == bits_of(expected)
+}
+
+test "the recipe for rows gives the same bits as one call" {
+  function = each(RowFunction.all)
+  (rows, width) = each((5000, 10), (3, 50_000), (1, 50_000), (0, 3))
+  expect_rows_as_in_one_call<F64>(function, rows, width)
+  expect_rows_as_in_one_call<F32>(function, rows, width)
+}
+
+test "it prints what its comment says" {
+  var stdout = FakeStdout.new()
+  _ = with Console = edit stdout { main() }
+  expect stdout.out.utf8_lossy() == "[0.1, 0.1, 0.1]\n"
+}
