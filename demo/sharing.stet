@@ -1,6 +1,10 @@
 // The recipes for sharing work among cores that README.md gives.
 import listmath
 
+fn map_on_cores<T: listmath.Real>(version: listmath.Version<T>, edit xs: [T]) {
+  xs.parallel_chunks(16_384, (_, edit share) => version.map_in_place(edit share))
+}
+
 fn map_rows_on_cores<T: listmath.Real>(
   version: listmath.RowVersion<T>,
   scores: [T],

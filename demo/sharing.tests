@@ -4,6 +4,14 @@ import system { FakeStdout }
 
 fn bits_of<T: Real>(xs: [T]) -> List<u64> { xs.map(x => F64(x).bits()) }
 
+test "the recipe for plain lists gives the same bits as one call" {
+  version = listmath.choose<F32>(:power(2.2), 1e-3)
+  var xs = List.filled_by(50_000, i => F32(i) / 9000.0)
+  expected = version.map(xs)
+  map_on_cores(version, edit xs)
+  expect bits_of(xs) == bits_of(expected)
+}
+
 fn expect_rows_as_in_one_call<T: Real>(function: RowFunction, rows: Int, width: Int) {
   var rng = random.new(1)
   scores = List.filled_by(rows * width, _ => T(20.0 * rng.float() - 18.0))
@@ -21,7 +29,7 @@ test "the recipe for rows gives the same bits as one call" {
   expect_rows_as_in_one_call<F32>(function, rows, width)
 }
 
-test "it prints what its comment says" {
+test "the recipe for rows prints what its comment says" {
   var stdout = FakeStdout.new()
   _ = with Console = edit stdout { main() }
   expect stdout.out.utf8_lossy() == "[0.1, 0.1, 0.1]\n"

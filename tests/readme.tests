@@ -1,8 +1,10 @@
-// Holds the tables of errors in README.md to what the package promises.
+// Holds the tables of errors in README.md to what the package promises, and its recipes to code
+// that's tested.
 import listmath { Function, Level, Real }
 import ./helpers { all_row_versions }
 
 const readme: [u8] = embed "../README.md"
+const recipes: [u8] = embed "../demo/sharing.stet"
 
 data Promise { function: Text, level: Level, max_error: F64 }
 
@@ -79,4 +81,15 @@ test "so does its table for rows of scores" {
 
 test "the README says that a row can't be split, and has a recipe for sharing many rows" {
   expect readme.contains("One row can't be split") and readme.contains("fn map_rows_on_cores")
+}
+
+// demo/sharing.tests compares those with one call.
+test "every recipe that splits up work is in demo/sharing.stet, word for word" {
+  text = readme.utf8_lossy()
+  blocks = text.split_text("```stet\n").map(rest => rest.cut_text("```").0)[1..]
+  splitting = blocks.filter(block => block.contains("parallel"))
+  expect not splitting.is_empty()
+  for block in splitting {
+    expect recipes.contains(block.trim_prefix("import local/listmath\n"))
+  }
 }
