@@ -10,7 +10,8 @@ None.
 2. I get the cheapest version that's accurate enough. If there's none, I'm refused.
 3. A number's result is the same at any position in any length of list. For a row of scores,
    shuffling it or padding it with minus infinity never changes a bit of a score's result, or of the
-   log-sum-exp. Nor does the way of calling, or the number of cores.
+   log-sum-exp. Nor does the way of calling, or the number of cores, or README.md's recipe for
+   sharing many rows among them.
 4. An invalid input never disturbs its neighbors. For a row of scores, those are the other rows.
 5. The logarithm of one is exactly zero.
 6. An extreme input gets its true answer, be it an infinity, a zero or a NaN, and never a
