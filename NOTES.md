@@ -16,7 +16,7 @@ None.
 5. The logarithm of one is exactly zero.
 6. An extreme input gets its true answer, be it an infinity, a zero or a NaN, and never a
    plausible wrong number.
-7. The survey never makes a version look better than it is.
+7. The survey never makes a version look better than it is, however few findings I keep.
 8. With no temperature, or a temperature of 1, I get the same version as before there were
    temperatures, and every result keeps every bit. The exception is a log-sum-exp of about 1 or less
    whose row's highest score is 0 or more. A temperature of 1 always gives the same bits as none.
@@ -38,6 +38,7 @@ None.
 - A survey lists an input once. It tells inputs and exponents apart by their bits, so 0 and -0 are
   two, and NaN is one.
 - `survey` draws some inputs near the findings that it has kept, so `keep` affects which it tries.
+  With a `keep` of 0, it tries the same ones as with 1.
 - Lists of different lengths in one call are the caller's bug, and panic.
 
 ### Rows of scores

@@ -20,10 +20,19 @@ pub data RowFinding<T: Real> {
 pub type RowSurvey<T: Real> {
   pub readonly tried: Int,
   pub readonly worst: List<RowFinding<T>>,
+  keep: KeepCount,
+  largest_error: F64,
   // The finding for each result that was tried.
   pub readonly judged: ProofOnly<List<RowFinding<T>>>,
 }
-  claim is_worst_first(@worst) and stands_for(@worst, @judged)
+  claim is_worst_first(@worst)
+  claim if @keep == 0 { @worst.is_empty() } else { stands_for(@worst, @judged) }
+  claim every finding in @judged { finding.error <= @largest_error }
+  claim if @judged.size == 0 {
+    @largest_error == 0.0
+  } else {
+    @judged.any(finding => finding.error == @largest_error)
+  }
 
 spec fn is_worst_first<T: Real>(findings: [RowFinding<T>]) -> Bool {
   every i in 0..findings.size {
@@ -41,7 +50,7 @@ spec fn stands_for<T: Real>(kept: [RowFinding<T>], judged: [RowFinding<T>]) -> B
     }
 }
 
-// The largest error that was found.
+// The largest error that was found, even if no findings are kept.
 pub fn RowSurvey.max_error(self) -> F64 {
   claim every finding in @judged { finding.error <= result }
   claim if @judged.size == 0 {
@@ -50,7 +59,7 @@ pub fn RowSurvey.max_error(self) -> F64 {
     @judged.any(finding => finding.error == result)
   }
 
-  @worst.first()?.error else 0.0
+  @largest_error
 }
 
 // Tries the edge cases, and then draws as many rows as `samples` says. A seed repeats a survey
@@ -94,6 +103,8 @@ fn RowVersion.survey_rows(
   keep: KeepCount,
   scores_of: fn(Int) -> List<T>,
 ) -> RowSurvey<T> {
+  // The very worst finding has the largest error, so it's held to the end, even if it isn't kept.
+  held = max(keep, 1)
   var worst = List<RowFinding<T>>()
   spec var judged = List<RowFinding<T>>()
   for row in 0..count {
@@ -104,16 +115,18 @@ fn RowVersion.survey_rows(
     worst.append(findings)
 
     // Ranking after every row would make a long report take quadratic time.
-    if worst.size / 2 > keep { keep_worst(edit worst, keep) }
+    if worst.size / 2 > held { keep_worst(edit worst, held) }
   }
 
-  keep_worst(edit worst, keep)
-  RowSurvey { tried: count, worst, judged: proof_only(judged) }
+  keep_worst(edit worst, held)
+  largest_error = worst.first()?.error else 0.0
+  if keep == 0 { worst.clear() }
+  RowSurvey { tried: count, worst, keep, largest_error, judged: proof_only(judged) }
 }
 
 // Of equal errors, the earlier comes first.
 fn keep_worst<T: Real>(edit findings: List<RowFinding<T>>, keep: KeepCount) {
-  proved require every finding in findings { finding.error >= 0.0 }
+  proved require keep > 0, every finding in findings { finding.error >= 0.0 }
 
   claim is_worst_first(findings) and stands_for(findings, old findings)
 
@@ -163,6 +176,7 @@ fn row_error<T: Real>(function: RowFunction, may_cancel: Bool, answer: Exact, ou
 pub RowSurvey<T> is Shown {
   fn text(self) -> Text {
     var text = "the worst of {@tried.with_noun("row", "rows")}:"
+    if @keep == 0 and @tried > 0 { text.add(" an error of {three_digits(@largest_error)}") }
     for finding in @worst { text.add("\n  {finding}") }
     text
   }

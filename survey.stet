@@ -12,6 +12,7 @@ pub type Survey<T: Real> {
   pub readonly tried: Int = 0,
   pub readonly worst: List<Finding<T>> = [],
   keep: KeepCount,
+  largest_error: F64 = 0.0,
   // The finding for each input that was tried.
   pub readonly judged: ProofOnly<List<Finding<T>>> = proof_only([]),
 }
@@ -24,6 +25,13 @@ pub type Survey<T: Real> {
 
   // None is left out in favor of a better one.
   claim every finding in @judged { is_covered(finding, @worst, @keep) }
+  // The largest error counts those that are left out too.
+  claim every finding in @judged { finding.error <= @largest_error }
+  claim if @tried == 0 {
+    @largest_error == 0.0
+  } else {
+    @judged.any(finding => finding.error == @largest_error)
+  }
 
 spec fn is_ranked<T: Real>(worst: [Finding<T>]) -> Bool {
   every i in 0..worst.size {
@@ -40,7 +48,7 @@ spec fn has_no_repeats<T: Real>(worst: [Finding<T>]) -> Bool {
 // Whether a finding's input is reported with no smaller an error, or the report is full of others
 // that are at least as bad.
 spec fn is_covered<T: Real>(finding: Finding<T>, worst: [Finding<T>], keep: KeepCount) -> Bool {
-  (worst.size == keep and worst[keep - 1].error >= finding.error)
+  (worst.size == keep and (keep == 0 or worst[keep - 1].error >= finding.error))
     or any kept in worst { kept.has_same_input(finding) and kept.error >= finding.error }
 }
 
@@ -49,15 +57,15 @@ spec fn Finding.has_same_input(self, other: Finding<T>) -> Bool {
   identical(@input, other.input) and identical(@exponent(), other.exponent())
 }
 
-// How many findings a survey reports.
-pub type KeepCount = Int where it >= 1
+// How many findings a survey reports. A negative count is the caller's bug.
+pub type KeepCount = Int where it >= 0
 
-// The largest error that was found.
+// The largest error that was found, even if no findings are kept.
 pub fn Survey.max_error(self) -> F64 {
   claim every finding in @judged { finding.error <= result }
   claim if @tried == 0 { result == 0.0 } else { @judged.any(finding => finding.error == result) }
 
-  @worst.first()?.error else 0.0
+  @largest_error
 }
 
 // Tries the edge cases, and then as many inputs as `samples` says. Three quarters of those come
@@ -72,11 +80,11 @@ pub fn Version.survey(
   claim result.tried == inputs.landmarks<T>().size + samples and result.keep == keep
   claim every finding in result.judged { @is_own(finding) }
 
-  var survey = @survey_of(inputs.landmarks<T>(), keep), rng = random.new(seed)
+  var survey = @survey_of(inputs.landmarks<T>(), max(keep, 1)), rng = random.new(seed)
   total = survey.tried + samples
   while survey.tried < total {
     decreases total - survey.tried
-    invariant survey.tried <= total and survey.keep == keep
+    invariant survey.tried <= total and survey.keep == max(keep, 1)
     invariant every finding in survey.judged { @is_own(finding) }
 
     xs = List.filled_by(survey.batch_size(total), i => {
@@ -87,7 +95,7 @@ pub fn Version.survey(
     survey.judge_list(self, xs)
   }
 
-  survey
+  if keep == 0 { survey.without_findings() } else { survey }
 }
 
 // Measures the errors on your own inputs.
@@ -122,10 +130,10 @@ pub fn PairVersion.survey(
   claim result.tried == landmark_count * landmark_count + samples and result.keep == keep
   claim every finding in result.judged { @is_own(finding) }
 
-  var survey = Survey<T> { keep }, rng = random.new(seed)
+  var survey = Survey<T> { keep: max(keep, 1) }, rng = random.new(seed)
   landmarks = inputs.landmarks<T>()
   for done, exponent in landmarks {
-    invariant survey.tried == done * landmark_count and survey.keep == keep
+    invariant survey.tried == done * landmark_count and survey.keep == max(keep, 1)
     invariant every finding in survey.judged { @is_own(finding) }
 
     survey.judge_pairs(self, landmarks.map(base => (base, exponent)))
@@ -134,7 +142,7 @@ pub fn PairVersion.survey(
   total = survey.tried + samples
   while survey.tried < total {
     decreases total - survey.tried
-    invariant survey.tried <= total and survey.keep == keep
+    invariant survey.tried <= total and survey.keep == max(keep, 1)
     invariant every finding in survey.judged { @is_own(finding) }
 
     pairs = List.filled_by(survey.batch_size(total), i => {
@@ -150,8 +158,11 @@ pub fn PairVersion.survey(
     survey.judge_pairs(self, pairs)
   }
 
-  survey
+  if keep == 0 { survey.without_findings() } else { survey }
 }
+
+// A survey that draws inputs near its findings needs one while it runs, even if it reports none.
+fn Survey.without_findings(take self) -> Survey<T> { Survey { ..self, worst: [], keep: 0 } }
 
 // How many inputs to try next, on the way to a total. Each batch is sorted along with the findings
 // that are kept, so it's at least as long as those, or a long report would take quadratic time.
@@ -237,11 +248,12 @@ fn Survey.record(edit self, findings: [Finding<T>]) {
   worst = first_of_each_input(ranked, @keep)
   prove every finding in @worst { is_covered(finding, worst, @keep) }
   prove every finding in findings { is_covered(finding, worst, @keep) }
-  if @worst.size == @keep {
+  if 0 < @keep and @worst.size == @keep {
     proof full_report_stays_full(@worst, worst, @keep)
   }
 
   @worst = worst
+  if ranked.first() is some(first) { @largest_error = max(@largest_error, first.error) }
   @tried += findings.size
   @judged = proof_only(@judged + findings)
 }
@@ -318,6 +330,7 @@ fn true_answer<T: Real>(function: Function<T>, x: F64) -> Exact {
 pub Survey<T> is Shown {
   fn text(self) -> Text {
     var text = "the worst of {@tried.with_noun("input", "inputs")}:"
+    if @keep == 0 and @tried > 0 { text.add(" an error of {three_digits(@largest_error)}") }
     for finding in @worst { text.add("\n  {finding}") }
     text
   }

@@ -8,7 +8,7 @@ proof fn full_report_stays_full<T: Real>(
   after: [Finding<T>],
   keep: KeepCount,
 ) {
-  require before.size == keep, is_ranked(before), has_no_repeats(before)
+  require keep > 0, before.size == keep, is_ranked(before), has_no_repeats(before)
   require after.size <= keep, every finding in before { is_covered(finding, after, keep) }
 
   claim after.size == keep and after[keep - 1].error >= before[keep - 1].error

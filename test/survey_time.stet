@@ -22,7 +22,7 @@ fn time_of(work: fn()) -> F64 {
 // Returns how many values of keep make a survey take far longer than the usual time.
 fn count_slow_keeps<T: Real>(name: Str, usual: F64, survey: fn(KeepCount)) -> Int {
   var slow = 0
-  for keep in [5, 500, input_count / 4, input_count, Int.max_value()] {
+  for keep in [0, 5, 500, input_count / 4, input_count, Int.max_value()] {
     ratio = time_of(() => survey(keep)) / usual
     if ratio <= allowed_ratio { continue }
     Console.print("F{T.float_bits()} {name}, keep {keep}: {ratio.to_fixed(0)} times as long")

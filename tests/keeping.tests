@@ -28,6 +28,14 @@ test "a survey that keeps no findings still has its count and its largest error"
   }
 }
 
+test "a survey that keeps no findings prints its count and its largest error" {
+  expect "{choose<F32>(:exp, 1e-3).survey_of([0.0, 1.0], keep: 0)}"
+    == "the worst of 2 inputs: an error of 2.71e-5"
+  expect "{choose_rows<F32>(:softmax, 1e-3).survey_of([0.0, 1.0], keep: 0)}"
+    == "the worst of 1 row: an error of 1.09e-5"
+  expect "{keep_all([])}" == "the worst of 0 inputs:"
+}
+
 // What a caller can read from any kind of survey.
 data Report { tried: Int, errors: List<F64>, max_error: F64 }
 
