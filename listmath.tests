@@ -397,15 +397,16 @@ test "a negative base only has whole powers, whose sign alternates" (
 
 fn expect_overflow_within_margin<T: Real>(exponent: T) {
   edge = F64(T.max_value()).pow(1.0 / F64(exponent))
+  best = versions<T>(:power(exponent))[T.best_level]
   for version in versions<T>(:power(exponent)) {
-    // These powers are off the largest float by twice the error, and by what rounds the base.
-    step = (2.0 * version.max_error + 2000.0 * F64(T.epsilon())) / F64(exponent)
+    // These powers are off the largest float by twice that error, and by what rounds the base.
+    step = (2.0 * best.max_error + 2000.0 * F64(T.epsilon())) / F64(exponent)
     found = version.map([T(edge * (1.0 - step)), T(edge * (1.0 + step))])
     expect found[0].is_finite() and found[1] == T.infinity()
   }
 }
 
-test "a power overflows where the true answer does, give or take its error" {
+test "a power overflows where the true answer does, give or take the best level's error" {
   exponent = each(1.5, 2.0, 2.2, 255.0, -1.0, -3.0, -255.0)
   expect_overflow_within_margin(exponent)
   expect_overflow_within_margin(F32(exponent))
