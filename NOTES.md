@@ -18,15 +18,18 @@ None.
    plausible wrong number.
 7. The survey never makes a version look better than it is, however few findings I keep.
 8. With no temperature, or a temperature of 1, I get the same version as before there were
-   temperatures, and every result keeps every bit. The exception is a log-sum-exp of about 1 or less
-   whose row's highest score is 0 or more. A temperature of 1 always gives the same bits as none.
+   temperatures, and every result keeps every bit. The exceptions are a log-sum-exp of about 1 or
+   less whose row's highest score is 0 or more, and a power that its own level would put on the
+   other side of overflow from the best level. A temperature of 1 always gives the same bits as none.
 9. At any temperature, a choice that I ruled out stays ruled out.
 
 ## Other rules
 - A faster version mustn't change a result's last digits: results match reference/plain.stet bit for
   bit.
-- Rule 6 has one margin. A power whose true answer is within its version's error of the largest
-  float may land on either side of overflow. exp, exp2 and expm1 overflow exactly where they should.
+- Rule 6 has one margin. A power whose true answer is within the best level's error of the largest
+  float may land on either side of overflow, but on the same side at every level. exp, exp2 and
+  expm1 overflow exactly where they should.
+- A power that would overflow at its own level, but doesn't at the best, gets the best's result.
 - A request for an error of zero, a negative error or NaN is refused, as no version meets it.
 - A power's promise covers every exponent, so a small exponent doesn't get a cheaper version.
 - An F32 function's exponent and edges are F32s, and its error is measured for those rounded values.

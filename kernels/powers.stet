@@ -5,8 +5,12 @@
 import ./coefficients
 import ./exponentials { Reduced, expand, expand_carefully, reduce }
 import ./logarithms { Divided, divide, ln_of_divided, or_special, split_carefully }
-import ./real { Real, Split, ln2, polynomial, without_nan }
+import ./real { Real, Split, double, ln2, polynomial, single, without_nan }
 import ./rows { Attempt, Kernel }
+
+// A power this close to overflow, in relative terms, could be on the wrong side of it. It's over
+// twice the largest error that any level promises.
+const overflow_margin = 1.0 / 64.0
 
 // The sum of two floats, where low is about the size of high's last digit.
 pub data Long<T: Real> { high: T, low: T }
@@ -75,6 +79,12 @@ pub inline fn ln_for_power<T: Real, level>(parts: Divided<T>) -> Long<T> {
   }
 }
 
+// The first two stages for |x|, which may be any float.
+inline fn careful_ln<T: Real, level>(x: T) -> Long<T> {
+  ln = ln_for_power<T, level>(divide_for_power<T, level>(split_carefully(x.abs())))
+  Long { ..ln, high: or_special(x.abs(), ln.high) }
+}
+
 // Reduces e^(exponent * ln).
 inline fn reduce_power<T: Real, level>(ln: Long<T>, exponent: T) -> Reduced<T> {
   if level < T.best_level { return reduce(ln.high * exponent, false) }
@@ -120,14 +130,30 @@ pub Power<T, level> is Kernel<T> {
   // The special cases are those of C's pow.
   inline fn careful(self, x: T) -> T {
     y = @exponent
-    ln = ln_for_power<T, level>(divide_for_power<T, level>(split_carefully(x.abs())))
-    reduced = reduce_power<T, level>(Long { ..ln, high: or_special(x.abs(), ln.high) }, y)
-    expanded = expand_carefully<T, level>(reduced)
+    expanded = expand_carefully<T, level>(reduce_power<T, level>(careful_ln<T, level>(x), y))
     size = if (y == 0.0) | (x == 1.0) | ((x == -1.0) & (not y.is_nan())) { T(1) } else { expanded }
 
     is_whole = y.trunc() == y
     is_odd = is_whole & ((0.5 * y).trunc() != 0.5 * y)
     is_complex = (x < 0.0) & (x > -T.infinity()) & (not is_whole)
     if is_complex { T.nan() } else if is_odd & T.has_minus_sign(x) { -size } else { size }
+  }
+
+  inline fn is_doubtful(self, x: T) -> Bool {
+    if level >= T.best_level { return false }
+    (careful_ln<T, level>(x).high * @exponent - T.overflow_exponent * ln2).abs() < overflow_margin
+  }
+
+  // The best level decides whether a power overflows. Where the two agree, this level's result
+  // stands.
+  inline fn checked(self, x: T) -> T {
+    own = @careful(x)
+    best = if T.best_level == double {
+      Power<T, double>(@exponent).careful(x)
+    } else {
+      Power<T, single>(@exponent).careful(x)
+    }
+
+    if own.is_finite() == best.is_finite() { own } else { best }
   }
 }

@@ -30,6 +30,9 @@ pub trait Real: Float + Ordered {
   // 2 to this power, or to minus this power, is a normal float with a little room to spare.
   const safe_exponent: Self
 
+  // 2 to this power is just too large for the type.
+  const overflow_exponent: Self
+
   // Adding this rounds a small number to an integer k, and leaves the exponent field of 2^k in the
   // sum's lowest bits.
   const rounder: Self
@@ -61,6 +64,7 @@ pub F64 is Real {
   row_size = 8
   ln2_low = 2.3190468138462996e-17
   safe_exponent = 1020.0
+  overflow_exponent = 1024.0
   rounder = F64((3 << 51) + 1023)
 
   inline fn two_to(rounded: F64) -> F64 {
@@ -89,6 +93,7 @@ pub F32 is Real {
   row_size = 16
   ln2_low = -1.9046542e-9
   safe_exponent = 124.0
+  overflow_exponent = 128.0
   rounder = F32((3 << 22) + 127)
 
   inline fn two_to(rounded: F32) -> F32 {

@@ -1,4 +1,5 @@
 // Runs a kernel over a list, a row of SIMD lanes at a time.
+import hint
 import cpu/simd512
 import ./real { Real }
 
@@ -18,6 +19,12 @@ pub trait Kernel<T: Real>: Plain {
 
   // The result for an input that quick gets wrong. By default, there are none.
   inline careful(self, x: T) -> T uses nothing { @quick(x).result }
+
+  // Whether even careful's result can't be trusted. By default, it always can.
+  inline is_doubtful(self, _x: T) -> Bool uses nothing { false }
+
+  // The result for a doubtful input. Only a row that has one pays for this.
+  inline checked(self, x: T) -> T uses nothing { @careful(x) }
 }
 
 // What a kernel gives for a number. The number alone chooses the formula, and never its neighbors.
@@ -26,7 +33,8 @@ pub spec fn result_of<T: Real, K: Kernel<T>>(kernel: K, x: T) -> T {
 }
 
 pub spec fn settled<T: Real, K: Kernel<T>>(kernel: K, x: T, attempt: Attempt<T>) -> T {
-  if attempt.is_right { attempt.result } else { kernel.careful(x) }
+  if attempt.is_right { return attempt.result }
+  if kernel.is_doubtful(x) { kernel.checked(x) } else { kernel.careful(x) }
 }
 
 // Writes each input's result to the same position in out. With no inputs, it maps out in place.
@@ -169,7 +177,7 @@ inline fn map_row<T: Real, K: Kernel<T>, n>(kernel: K, xs: [T; n]) -> [T; n] {
   settle_row(xs, _ => kernel, k => kernel.quick(xs[k]))
 }
 
-// Returns each lane's attempt if it's right, and otherwise its kernel's careful result.
+// Returns each lane's attempt if it's right, and otherwise its kernel's careful or checked result.
 pub inline fn settle_row<T: Real, K: Kernel<T>, n>(
   xs: [T; n],
   kernel_at: pure fn(Int) -> K,
@@ -191,10 +199,17 @@ pub inline fn settle_row<T: Real, K: Kernel<T>, n>(
   }
 
   if wrong != 0 {
+    var doubtful: u32 = 0
     for k in 0..n {
-      // The lanes before k are settled.
+      invariant if doubtful == 0 {
+        every j in 0..k { not kernel_at(j).is_doubtful(xs[j]) }
+      }
+
+      // The lanes before k are settled, unless they're doubtful.
       invariant every j in 0..k {
-        identical(results[j], settled(kernel_at(j), xs[j], attempt_at(j)))
+        if attempt_at(j).is_right or not kernel_at(j).is_doubtful(xs[j]) {
+          identical(results[j], settled(kernel_at(j), xs[j], attempt_at(j)))
+        }
       }
 
       // The others still hold their attempts.
@@ -202,6 +217,23 @@ pub inline fn settle_row<T: Real, K: Kernel<T>, n>(
 
       careful = kernel_at(k).careful(xs[k])
       results[k] = if attempt_at(k).is_right { results[k] } else { careful }
+      doubtful |= if kernel_at(k).is_doubtful(xs[k]) { u32(1) << k } else { 0 }
+    }
+
+    if doubtful != 0 {
+      hint.cold_path()
+      spec before = results
+      for k in 0..n {
+        invariant every j in 0..k {
+          identical(results[j], settled(kernel_at(j), xs[j], attempt_at(j)))
+        }
+
+        invariant every j in k..n { identical(results[j], before[j]) }
+
+        checked = kernel_at(k).checked(xs[k])
+        is_settled = attempt_at(k).is_right | (not kernel_at(k).is_doubtful(xs[k]))
+        results[k] = if is_settled { results[k] } else { checked }
+      }
     }
   }
 

@@ -192,7 +192,9 @@ fn power<T: Real>(level: Level, x: T, y: T) -> T {
   if x.is_nan() or y.is_nan() { return T.nan() }
   is_whole = y.trunc() == y
   if x < 0.0 and x.is_finite() and not is_whole { return T.nan() }
-  size = positive_power(level, x.abs(), y)
+  own = positive_power(level, x.abs(), y)
+  best = positive_power(if T.float_bits() == 64 { :double } else { :single }, x.abs(), y)
+  size = if own == T.infinity() or best == T.infinity() { best } else { own }
   if is_whole and (0.5 * y).trunc() != 0.5 * y { size.copysign(x) } else { size }
 }
 

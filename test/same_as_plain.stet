@@ -25,6 +25,11 @@ fn lists_to_try<T: Real>(edit rng: Rng) -> List<List<T>> {
     List.filled_by(list_size, _ => {
       if rng.chance(0.01) { landmarks[rng.below(landmarks.size)] } else { T(10.0 * rng.float()) }
     }),
+    // To the power of 1, 2 or 3, these are close to overflow.
+    List.filled_by(list_size, _ => {
+      edge = F64(T.max_value()).pow(1.0 / F64(1 + rng.below(3)))
+      inputs.near(edit rng, T(if rng.chance(0.5) { edge } else { -edge }))
+    }),
   ]
 }
 
