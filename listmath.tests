@@ -307,6 +307,12 @@ test "logarithms of special values" {
   )
 }
 
+test "log1p of a tiny number is that number" {
+  for version in versions<F64>(:log1p) {
+    expect version.map([1e-158, -1e-158]) == [1e-158, -1e-158]
+  }
+}
+
 test "log2 of a power of two is exact at every level, even a subnormal one" {
   for version in versions<F64>(:log2) {
     expect version.map(List.filled_by(2098, n => F64(1).ldexp(n - 1074)))

@@ -1,0 +1,39 @@
+// Tiny inputs mustn't be slow if they and their results are normal. A processor can take 50 times
+// as long over a subnormal number, even one that only comes up partway through a formula.
+import listmath { Real, Version }
+
+const list_size = 2000
+
+// It's a ratio of two times on the same machine.
+const allowed_ratio = 2.0
+
+fn time_of<T: Real>(version: Version<T>, xs: [T], edit out: [T]) -> F64 {
+  start = Clock.monotonic()
+  for _ in 0..20 { version.map_into(xs, edit out) }
+  (Clock.monotonic() - start).float_seconds()
+}
+
+// Whether numbers from size to twice that take too long, beside those from 1 to 2. The two are
+// timed in turns, and more often if it looks bad, so that a busy machine can't fail the test.
+fn is_slow<T: Real>(version: Version<T>, size: T) -> Bool {
+  usual_xs = List.filled_by(list_size, i => 1.0 + T(i) / T(list_size))
+  xs = usual_xs.map(x => x * size)
+  var out = copy xs, usual = F64.infinity(), tiny = F64.infinity()
+  for round in 1..=100 {
+    usual = min(usual, time_of(version, usual_xs, edit out))
+    tiny = min(tiny, time_of(version, xs, edit out))
+    if round >= 3 and tiny <= allowed_ratio * usual { return false }
+  }
+
+  name = "F{T.float_bits()} {version.function} {version.level}"
+  Console.print("{name} near {size}: {(tiny / usual).to_fixed(0)} times as long")
+  true
+}
+
+fn main() -> u8 {
+  slow = listmath.versions<F64>(:log1p)
+    .sum(version => { [1e-158, -1e-158].count(size => is_slow(version, size)) })
+
+  Console.print("{slow} lists are too slow")
+  u8(slow > 0)
+}
