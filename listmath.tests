@@ -313,6 +313,18 @@ test "log1p of a tiny number is that number" {
   }
 }
 
+fn expect_tiny_log1p_is_exact<T: Real>(digits: u32) {
+  lowest = (T.smallest_normal() * T.epsilon()).frexp().1 - 1
+  sizes = List.filled_by(-60 - lowest, i => T((1.0 + F64(digits).ldexp(-32)).ldexp(lowest + i)))
+  xs = sizes + sizes.map(size => -size)
+  for version in versions<T>(:log1p) { expect is_same(version.map(xs), xs) }
+}
+
+test "so is log1p of any number below 2^-60, of either sign" (digits: u32) {
+  expect_tiny_log1p_is_exact<F64>(digits)
+  expect_tiny_log1p_is_exact<F32>(digits)
+}
+
 test "log2 of a power of two is exact at every level, even a subnormal one" {
   for version in versions<F64>(:log2) {
     expect version.map(List.filled_by(2098, n => F64(1).ldexp(n - 1074)))

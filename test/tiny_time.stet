@@ -1,6 +1,6 @@
 // Tiny inputs mustn't be slow if they and their results are normal. A processor can take 50 times
 // as long over a subnormal number, even one that only comes up partway through a formula.
-import listmath { Real, Version }
+import listmath { Function, Real, Version }
 
 const list_size = 2000
 
@@ -18,11 +18,12 @@ fn time_of<T: Real>(version: Version<T>, xs: [T], edit out: [T]) -> F64 {
 fn is_slow<T: Real>(version: Version<T>, size: T) -> Bool {
   usual_xs = List.filled_by(list_size, i => 1.0 + T(i) / T(list_size))
   xs = usual_xs.map(x => x * size)
-  var out = copy xs, usual = F64.infinity(), tiny = F64.infinity()
+  var out = version.map(xs), usual = F64.infinity(), tiny = F64.infinity()
+  if not out.all(y => y.abs() >= T.smallest_normal()) { return false }
   for round in 1..=100 {
     usual = min(usual, time_of(version, usual_xs, edit out))
     tiny = min(tiny, time_of(version, xs, edit out))
-    if round >= 3 and tiny <= allowed_ratio * usual { return false }
+    if round >= 2 and tiny <= allowed_ratio * usual { return false }
   }
 
   name = "F{T.float_bits()} {version.function} {version.level}"
@@ -30,10 +31,24 @@ fn is_slow<T: Real>(version: Version<T>, size: T) -> Bool {
   true
 }
 
-fn main() -> u8 {
-  slow = listmath.versions<F64>(:log1p)
-    .sum(version => { [1e-158, -1e-158].count(size => is_slow(version, size)) })
+// Tries every power of two from the smallest normal float to 1/4, with both signs.
+fn count_slow<T: Real>() -> Int {
+  functions: List<Function<T>> = [:exp, :exp2, :expm1, :ln, :log2, :log10, :log1p, :logistic, :tanh]
+  var slow = 0
+  for version in functions.flat_map(function => listmath.versions(function)) {
+    // README.md says that these two are slow below twice the smallest normal float.
+    lowest = T.smallest_normal().frexp().1 - 1 + Int(version.function is :exp2 | :expm1)
+    for exponent in lowest..=-2 {
+      size = T(1).ldexp(exponent)
+      slow += Int(is_slow(version, size)) + Int(is_slow(version, -size))
+    }
+  }
 
+  slow
+}
+
+fn main() -> u8 {
+  slow = count_slow<F64>() + count_slow<F32>()
   Console.print("{slow} lists are too slow")
   u8(slow > 0)
 }
