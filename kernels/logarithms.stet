@@ -121,14 +121,17 @@ pub data Log1p<T: Real, level> {}
 
 pub Log1p<T, level> is Kernel<T> {
   // 1 + x has lost digits, so it only gives the exponent, and f is worked out from x itself. Above
-  // 1e30, adding 1 makes no difference.
+  // 1e30, adding 1 makes no difference. A tiny x is its own result, and is kept out of the formula,
+  // where it could make subnormal numbers, on which some processors are far slower.
   inline fn quick(self, x: T) -> Attempt<T> {
     sum = confine(1.0 + x, T.smallest_normal(), 1e30)
     exponent = T.split(sum).exponent
     scale = T.split_scale(sum)
-    result = ln_of<T, level>(Split { exponent, f: x.mul_add(scale, scale - 1.0) })
+    is_tiny = x.abs() < 1e-30
+    f = if is_tiny { 0.0 } else { x.mul_add(scale, scale - 1.0) }
+    result = ln_of<T, level>(Split { exponent, f })
     Attempt {
-      result: if x == 0.0 { x } else { result },  // This keeps the sign of -0.
+      result: if is_tiny { x } else { result },  // This also keeps the sign of -0.
       is_right: sum == 1.0 + x,
     }
   }
