@@ -136,6 +136,7 @@ pub spec fn excess_in<T: Real, level, mode>(temperature: T, row: [T], top: T) ->
 }
 
 pub spec fn rivals_in<T: Real, level, mode>(temperature: T, row: [T], top: T) -> Rivals {
+  opaque
   lower = row.map(score => below(score, top))
   Rivals {
     ties: as_float(row.count(score => score == top) - 1),

@@ -195,11 +195,22 @@ inline fn log_sum_exp_in_lanes<T: Real, level, mode, n>(
 
   totals =
     lane_totals(columns, (score, k) => weight_of<T, level, mode>(temperature, score, tops[k]))
+  prove every k in 0..n {
+    identical(totals[k], total_against<T, level, mode>(temperature, lane(columns, k), tops[k]))
+  }
+
   sums: [T; n] = each_lane(k => log_of_total<T, level, mode>(temperature, tops[k], totals[k]))
   if not any_lane<n>(k => is_small_sum(tops[k], sums[k])) { return sums }
 
   rivals = rivals_in_lanes<T, level, mode, n>(temperature, columns, tops)
   small: [T; n] = each_lane(k => small_sum<T, level, mode>(temperature, tops[k], rivals.lane(k)))
+  prove every k in 0..n {
+    identical(
+      if is_small_sum(tops[k], sums[k]) { small[k] } else { sums[k] },
+      log_sum_exp_of<T, level, mode>(temperature, lane(columns, k)),
+    )
+  }
+
   each_lane(k => if is_small_sum(tops[k], sums[k]) { small[k] } else { sums[k] })
 }
 

@@ -110,6 +110,7 @@ pub inline fn small_sum<T: Real, level, mode>(temperature: T, top: T, rivals: Ri
   }
 
   sum = T(F64(top) / F64(temperature) + excess)
-  is_alone = (rivals.ties == 0.0) & (rivals.runner_up == -F64.infinity())
-  if is_alone { top / temperature } else { sum }  // This keeps the sign of a lone -0.
+  alone = if mode == undivided { top } else { top / temperature }
+  has_rivals = (rivals.ties > 0.0) | (rivals.runner_up > -F64.infinity())
+  if has_rivals { sum } else { alone }  // This keeps the sign of a lone -0.
 }

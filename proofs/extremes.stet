@@ -44,7 +44,9 @@ proof fn nan_spreads<T: Real, level>(x: T, y: T) {
   prove not T.has_same_bits(real.without_nan(x), -2.0)
   prove not Power<T, level>(nan).quick(x).is_right
   prove if x != 1.0 { Power<T, level>(nan).careful(x).is_nan() }
+  prove not Power<T, level>(nan).is_doubtful(x)
   quick_gives_up<T, level>(y)
+  specials_leave_no_doubt<T, level>(y)
 }
 
 proof fn zero_exponent_gives_one<T: Real, level>(y: T) {
@@ -72,6 +74,7 @@ proof fn zeros_and_infinities_go_to_an_end<T: Real, level>(y: T) {
   claim is_right_at<T, level>(-T.infinity(), y)
 
   quick_gives_up<T, level>(y)
+  specials_leave_no_doubt<T, level>(y)
   careful_goes_to_an_end<T, level>(y)
 }
 
@@ -86,6 +89,17 @@ proof fn quick_gives_up<T: Real, level>(y: T) {
   claim if y > 0.0 { identical(result_of(power, T(0)), T(0)) }
 
   prove not T.has_same_bits(0.0, -2.0)
+}
+
+// No special base has a finite logarithm, so its power is never near overflow.
+proof fn specials_leave_no_doubt<T: Real, level>(y: T) {
+  spec power = Power<T, level>(y)
+  claim not power.is_doubtful(T.nan())
+  claim not power.is_doubtful(T.infinity()) and not power.is_doubtful(-T.infinity())
+  claim not power.is_doubtful(0.0) and not power.is_doubtful(-0.0)
+
+  prove identical(T.nan() * y, T.nan())
+  prove not (T.infinity() * y).is_finite() and not (-T.infinity() * y).is_finite()
 }
 
 proof fn careful_goes_to_an_end<T: Real, level>(y: T) {
