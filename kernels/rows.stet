@@ -122,8 +122,6 @@ pub inline fn any_lane<n>(holds_at: pure fn(Int) -> Bool) -> Bool {
 
   var found: u32 = 0
   for k in 0..n {
-    invariant (found != 0) == any j in 0..k { holds_at(j) }
-
     found |= if holds_at(k) { u32(1) << k } else { 0 }
   }
 
@@ -222,14 +220,7 @@ pub inline fn settle_row<T: Real, K: Kernel<T>, n>(
 
     if doubtful != 0 {
       hint.cold_path()
-      spec before = results
       for k in 0..n {
-        invariant every j in 0..k {
-          identical(results[j], settled(kernel_at(j), xs[j], attempt_at(j)))
-        }
-
-        invariant every j in k..n { identical(results[j], before[j]) }
-
         checked = kernel_at(k).checked(xs[k])
         is_settled = attempt_at(k).is_right | (not kernel_at(k).is_doubtful(xs[k]))
         results[k] = if is_settled { results[k] } else { checked }

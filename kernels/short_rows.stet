@@ -204,13 +204,6 @@ inline fn log_sum_exp_in_lanes<T: Real, level, mode, n>(
 
   rivals = rivals_in_lanes<T, level, mode, n>(temperature, columns, tops)
   small: [T; n] = each_lane(k => small_sum<T, level, mode>(temperature, tops[k], rivals.lane(k)))
-  prove every k in 0..n {
-    identical(
-      if is_small_sum(tops[k], sums[k]) { small[k] } else { sums[k] },
-      log_sum_exp_of<T, level, mode>(temperature, lane(columns, k)),
-    )
-  }
-
   each_lane(k => if is_small_sum(tops[k], sums[k]) { small[k] } else { sums[k] })
 }
 

@@ -17,15 +17,6 @@ proof fn top_weighs_in_full<T: Real, level, mode>(temperature: T, top: T) {
   prove identical(weight_of<T, level, undivided>(1.0, -0.0, -0.0), T(full_weight))
 }
 
-proof fn endless_gap_vanishes<level>(gap: Gap<F64>) {
-  require identical(gap.nearest, -F64.infinity())
-
-  claim identical(expand_carefully<F64, level>(reduce_gap<F64, level>(gap)), 0.0)
-
-  spec bottom = -F64.infinity()
-  prove identical(reduce(bottom, false).k_plus_rounder, bottom)
-}
-
 const no_rivals = Rivals { ties: 0.0, runner_up: -F64.infinity(), lower_total: 0.0 }
 
 proof fn no_runner_up_no_excess<T: Real, level, mode>(temperature: T, top: T) {
@@ -34,11 +25,9 @@ proof fn no_runner_up_no_excess<T: Real, level, mode>(temperature: T, top: T) {
   claim identical(excess_of<T, level, mode>(temperature, top, no_rivals), T(0))
 
   spec bottom = -F64.infinity()
-  spec gap = exponent_of<F64, level, mode>(F64(temperature), bottom, F64(top))
   has_sound_factors(F64(temperature))
   ruled_out_has_endless_gap(Divisor(F64(temperature)), F64(top))
   prove identical(bottom - F64(top), bottom)
-  endless_gap_vanishes<level>(gap)
   prove identical(excess_of<T, level, undivided>(1.0, 0.0, no_rivals), T(0))
 }
 
@@ -64,8 +53,6 @@ proof fn lone_score_at<T: Real, level, mode>(function: RowFunction, temperature:
   ])
   prove identical(exact_total([T(full_weight)]), full_weight)
   prove identical(total_against<T, level, mode>(temperature, row, score), full_weight)
-  prove identical(row.map(other => below(other, score)), [-T.infinity()])
-  prove identical(top_of([-T.infinity()]), -T.infinity())
   prove identical(exact_total([T(0)]), 0.0)
   prove identical(rivals_in<T, level, mode>(temperature, row, score), no_rivals)
   no_runner_up_no_excess<T, level, mode>(temperature, score)

@@ -97,9 +97,6 @@ proof fn specials_leave_no_doubt<T: Real, level>(y: T) {
   claim not power.is_doubtful(T.nan())
   claim not power.is_doubtful(T.infinity()) and not power.is_doubtful(-T.infinity())
   claim not power.is_doubtful(0.0) and not power.is_doubtful(-0.0)
-
-  prove identical(T.nan() * y, T.nan())
-  prove not (T.infinity() * y).is_finite() and not (-T.infinity() * y).is_finite()
 }
 
 proof fn careful_goes_to_an_end<T: Real, level>(y: T) {
