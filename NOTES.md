@@ -20,7 +20,7 @@ None.
 8. With no temperature, or a temperature of 1, I get the same version as before there were
    temperatures, and every result keeps every bit. The exceptions are a log-sum-exp of about 1 or
    less whose row's highest score is 0 or more, and a power that its own level would put on the
-   other side of overflow from the best level. A temperature of 1 always gives the same bits as none.
+   other side of overflow from the best level. A temperature of 1 gives the same bits as none.
 9. At any temperature, a choice that I ruled out stays ruled out.
 
 ## Other rules
@@ -51,8 +51,8 @@ None.
 - A bad temperature is refused as such, even if the error that's asked for couldn't be met either.
 - If just one score isn't ruled out, the log-sum-exp is that score over the temperature, to the
   nearest float, even if that's -0 or an infinity.
-- Otherwise, a log-sum-exp that's positive but too small for a float is 0, even if the highest score
-  is -0.
+- With more scores than that, a log-sum-exp that's positive but too small for a float is 0, even if
+  the highest score is -0.
 - A log-probability that's too small for a float is 0, and never -0. A survey accepts that 0, though
   the true answer is negative.
 - A finding's text names the temperature unless that's 1. The rows that `survey` draws are spread in

@@ -101,7 +101,7 @@ pub inline fn log_of_total<T: Real, level, mode>(temperature: T, top: T, total: 
 pub inline fn is_small_sum<T: Real>(top: T, sum: T) -> Bool { (top >= 0.0) & (sum < 1.0) }
 
 // Returns the log-sum-exp with a relative error, for a top of 0 or more, where no digits cancel.
-// The excess comes from the level above, as its errors would add up to more than the promise.
+// The excess is from the level above, if any, as a rough logarithm alone would break the promise.
 pub inline fn small_sum<T: Real, level, mode>(temperature: T, top: T, rivals: Rivals) -> T {
   excess = if level < double {
     excess_of<F64, level + 1, mode>(F64(temperature), F64(top), rivals)
