@@ -1,5 +1,4 @@
 // Runs a kernel over a list, a row of SIMD lanes at a time.
-import hint
 import cpu/simd512
 import ./real { Real }
 
@@ -219,7 +218,6 @@ pub inline fn settle_row<T: Real, K: Kernel<T>, n>(
     }
 
     if doubtful != 0 {
-      hint.cold_path()
       for k in 0..n {
         checked = kernel_at(k).checked(xs[k])
         is_settled = attempt_at(k).is_right | (not kernel_at(k).is_doubtful(xs[k]))
