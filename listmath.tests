@@ -1,26 +1,13 @@
 import sim
 import tasks
+import ./reference/functions { answer_by_std, every_function }
 import ./reference/plain
 
 const infinity = F64.infinity()
 const nan = F64.nan()
 
 fn all_versions<T: Real>() -> List<Version<T>> {
-  functions: List<Function<T>> = [
-    :exp,
-    :exp2,
-    :expm1,
-    :ln,
-    :log2,
-    :log10,
-    :log1p,
-    :power(2.2),
-    :power(-3.0),
-    :logistic,
-    :tanh,
-    :smoothstep(0.1, 2.3),
-    :smootherstep(2.0, -0.5),
-  ]
+  functions = every_function<T>(exponents: [2.2, -3.0], edges: [(0.1, 2.3), (2.0, -0.5)])
   functions.flat_map(function => versions(function))
 }
 
@@ -42,8 +29,8 @@ test "a function prints as it's written" {
     .filter(version => version.level == :single)
     .map(version => "{version.function}")
   expect names.join(" ")
-    == "exp exp2 expm1 ln log2 log10 log1p power(2.2) power(-3) logistic tanh "
-      + "smoothstep(0.1, 2.3) smootherstep(2, -0.5)"
+    == "exp exp2 expm1 ln log1p log2 log10 power(2.2) power(-3) logistic tanh "
+      + "smoothstep(0.1, 2.3) smootherstep(0.1, 2.3) smoothstep(2, -0.5) smootherstep(2, -0.5)"
 }
 
 // Choosing a version
@@ -593,30 +580,6 @@ test "a survey of several batches has the worst inputs once each, with ties in t
   for keep in [1, 5, min_batch_size, min_batch_size + 1, 301, Int.max_value()] {
     survey = version.survey_of(xs, keep)
     expect survey.tried == xs.size and survey.worst[..] == expected.first_items(keep)
-  }
-}
-
-// A function's answer by std, which shares nothing with the series.
-fn answer_by_std<T: Real>(function: Function<T>, x: F64) -> F64 {
-  match function {
-    :exp => x.exp()
-    :exp2 => x.exp2()
-    :expm1 => x.expm1()
-    :ln => x.ln()
-    :log2 => x.log2()
-    :log10 => x.log10()
-    :log1p => x.log1p()
-    :power(exponent) => x.pow(F64(exponent))
-    :logistic => 1.0 / (1.0 + (-x).exp())
-    :tanh => x.tanh()
-    :smoothstep(start, end) => {
-      t = ((x - F64(start)) / (F64(end) - F64(start))).clamp(0.0, 1.0)
-      t * t * (3.0 - 2.0 * t)
-    }
-    :smootherstep(start, end) => {
-      t = ((x - F64(start)) / (F64(end) - F64(start))).clamp(0.0, 1.0)
-      t * t * t * (1.0 + 3.0 * (1.0 - t) + 6.0 * (1.0 - t) * (1.0 - t))
-    }
   }
 }
 

@@ -1,6 +1,7 @@
 // Tiny inputs mustn't be slow if they and their results are normal. A processor can take 50 times
 // as long over a subnormal number, even one that only comes up partway through a formula.
-import listmath { Function, Real, Version }
+import listmath { Real, Version }
+import /reference/functions { every_function }
 
 const list_size = 2000
 
@@ -33,9 +34,8 @@ fn is_slow<T: Real>(version: Version<T>, size: T) -> Bool {
 
 // Tries every power of two from the smallest normal float to 1/4, with both signs.
 fn count_slow<T: Real>() -> Int {
-  functions: List<Function<T>> = [:exp, :exp2, :expm1, :ln, :log2, :log10, :log1p, :logistic, :tanh]
   var slow = 0
-  for version in functions.flat_map(function => listmath.versions(function)) {
+  for version in every_function<T>().flat_map(function => listmath.versions(function)) {
     // README.md says that these two are slow below twice the smallest normal float.
     lowest = T.smallest_normal().frexp().1 - 1 + Int(version.function is :exp2 | :expm1)
     for exponent in lowest..=-2 {

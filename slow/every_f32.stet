@@ -2,6 +2,7 @@
 // this a check that's independent of the package's own series. It takes a few minutes.
 import listmath { Function, Version }
 import parallel
+import /reference/functions { answer_by_std, every_function }
 
 const chunk_size = 1 << 14
 const chunk_count = (1 << 32) / chunk_size
@@ -22,9 +23,9 @@ fn error_of(result: F32, truth: F64) -> F64 {
   (min(found.abs(), largest) - truth.abs()).abs() / max(truth.abs(), F64(F32.smallest_normal()))
 }
 
-fn worst_in_chunk(versions: [Version<F32>], chunk: Int, plain: pure fn(F64) -> F64) -> List<Worst> {
+fn worst_in_chunk(function: Function<F32>, versions: [Version<F32>], chunk: Int) -> List<Worst> {
   xs = List.filled_by(chunk_size, i => F32.from_bits(u32(chunk * chunk_size + i)))
-  truths = xs.map(x => plain(F64(x)))
+  truths = xs.map(x => answer_by_std(function, F64(x)))
   versions.map(version => {
     var worst = Worst {}
     for i, result in version.map(xs) {
@@ -37,9 +38,9 @@ fn worst_in_chunk(versions: [Version<F32>], chunk: Int, plain: pure fn(F64) -> F
 }
 
 // Returns how many of a function's versions break their promise.
-fn sweep(function: Function<F32>, plain: pure fn(F64) -> F64) -> Int {
+fn sweep(function: Function<F32>) -> Int {
   versions = listmath.versions(function)
-  chunks = parallel.filled_by(chunk_count, chunk => worst_in_chunk(versions, chunk, plain))
+  chunks = parallel.filled_by(chunk_count, chunk => worst_in_chunk(function, versions, chunk))
   var broken = 0
   for i, version in versions {
     worst = chunks.map(found => found[i]).max_by(found => found.error) else panic("no chunks")
@@ -52,28 +53,6 @@ fn sweep(function: Function<F32>, plain: pure fn(F64) -> F64) -> Int {
 }
 
 fn main() -> u8 {
-  gamma: F32 = 2.2
-  broken = [
-    sweep(:exp, x => x.exp()),
-    sweep(:exp2, x => x.exp2()),
-    sweep(:expm1, x => x.expm1()),
-    sweep(:ln, x => x.ln()),
-    sweep(:log2, x => x.log2()),
-    sweep(:log10, x => x.log10()),
-    sweep(:log1p, x => x.log1p()),
-    sweep(:logistic, x => 1.0 / (1.0 + (-x).exp())),
-    sweep(:tanh, x => x.tanh()),
-    sweep(:power(gamma), x => x.pow(F64(gamma))),
-    sweep(:power(-255.0), x => x.pow(-255.0)),
-    sweep(:smoothstep(-1.0, 6.0), x => {
-      t = ((x + 1.0) / 7.0).clamp(0.0, 1.0)
-      t * t * (3.0 - 2.0 * t)
-    }),
-    sweep(:smootherstep(-1.0, 6.0), x => {
-      t = ((x + 1.0) / 7.0).clamp(0.0, 1.0)
-      t * t * t * (10.0 - 15.0 * t + 6.0 * t * t)
-    }),
-  ]
-
-  u8(broken.sum() > 0)
+  functions = every_function<F32>(exponents: [2.2, -255.0], edges: [(-1.0, 6.0)])
+  u8(functions.sum(function => sweep(function)) > 0)
 }

@@ -1,7 +1,8 @@
 // On real vector instructions, every version gives a number the same result wherever it is in a
 // list of millions, among invalid neighbors, as it does alone.
-import listmath { Function, Real }
+import listmath { Real }
 import random
+import /reference/functions { every_function }
 
 const list_size = 2_000_003
 
@@ -22,21 +23,7 @@ fn count_differences<T: Real>() -> Int {
   numbers = List.filled_by(1000, i => T(extremes.get(i) else { 9.0 * rng.float() }))
   picks = List.filled_by(list_size, _ => rng.below(numbers.size))
   xs = picks.map(pick => numbers[pick])
-  functions: List<Function<T>> = [
-    :exp,
-    :exp2,
-    :expm1,
-    :ln,
-    :log2,
-    :log10,
-    :log1p,
-    :power(2.2),
-    :power(-3.0),
-    :logistic,
-    :tanh,
-    :smoothstep(1.0, 7.0),
-    :smootherstep(8.0, 0.5),
-  ]
+  functions = every_function<T>(exponents: [2.2, -3.0], edges: [(1.0, 7.0), (8.0, 0.5)])
 
   var differences = 0
   for version in functions.flat_map(function => listmath.versions(function)) {

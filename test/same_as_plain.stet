@@ -1,7 +1,8 @@
 // On real vector instructions, every way to map a list gives the plain version's results, bit for
 // bit.
-import listmath { Function, Real, Version }
+import listmath { Real, Version }
 import random { Rng }
+import /reference/functions { every_function }
 import /reference/inputs
 import /reference/plain
 
@@ -96,24 +97,10 @@ fn check_pairs<T: Real>(bases: [T], exponents: [T]) -> Int {
 fn check_type<T: Real>() -> Int {
   var rng = random.new(1)
   lists = lists_to_try<T>(edit rng)
-  var functions: List<Function<T>> = [
-    :exp,
-    :exp2,
-    :expm1,
-    :ln,
-    :log2,
-    :log10,
-    :log1p,
-    :logistic,
-    :tanh,
-  ]
-  for y in [2.2, 1.0 / 2.2, 0.75, 0.0, 1.0, 2.0, 3.0, -3.0, -0.5, 40.0, 2040.0, 1e-30, 1e30] {
-    functions.push(:power(T(y)))
-  }
-
-  for (start, end) in [(0.0, 1.0), (0.1, 0.9), (30.0, -7.0), (-3e38, 3e38), (0.0, 1e-40)] {
-    functions.extend([:smoothstep(T(start), T(end)), :smootherstep(T(start), T(end))])
-  }
+  functions = every_function<T>(
+    exponents: [2.2, 1.0 / 2.2, 0.75, 0.0, 1.0, 2.0, 3.0, -3.0, -0.5, 40.0, 2040.0, 1e-30, 1e30],
+    edges: [(0.0, 1.0), (0.1, 0.9), (30.0, -7.0), (-3e38, 3e38), (0.0, 1e-40)],
+  )
 
   var differences = 0
   for version in functions.flat_map(function => listmath.versions(function)) {

@@ -1,5 +1,6 @@
 // Surveys every version in a built program, where the kernels run on real vector instructions.
-import listmath { Function, Level, Real, RowFunction, RowVersion, Survey }
+import listmath { Level, Real, RowFunction, RowVersion, Survey }
+import /reference/functions { every_function }
 
 // A promise that's far too loose would send callers to a slower version than they need, so one
 // that should be tight also has to be within four times the error that was found.
@@ -22,26 +23,19 @@ fn is_sound_for_rows<T: Real>(version: RowVersion<T>) -> Bool {
   is_good
 }
 
-fn count_unsound_in<T: Real>(functions: [Function<T>], is_tight: Bool) -> Int {
-  functions.flat_map(function => listmath.versions(function)).count(version => {
+fn count_unsound<T: Real>() -> Int {
+  functions = every_function<T>(exponents: [2040.0, -255.0, 2.2, 1e6], edges: [
+    (0.1, 0.7),
+    (3e38, -3e38),
+    (0.0, 1.0),
+    (-0.3, 1.6),
+  ])
+  unsound_lists = functions.flat_map(function => listmath.versions(function)).count(version => {
+    // These promises cover every exponent and all edges, so most do better.
+    is_tight = version.function is not :power(_) | :smoothstep(_, _) | :smootherstep(_, _)
     not is_sound(version.level, version.max_error, version.survey(50_000), is_tight)
   })
-}
 
-fn count_unsound<T: Real>() -> Int {
-  plain: List<Function<T>> = [:exp, :exp2, :expm1, :ln, :log2, :log10, :log1p, :logistic, :tanh]
-
-  // These promises cover every exponent and all edges, so most do better.
-  with_parameters: List<Function<T>> = [
-    :power(2040.0),
-    :power(-255.0),
-    :power(2.2),
-    :power(1e6),
-    :smoothstep(0.1, 0.7),
-    :smoothstep(3e38, -3e38),
-    :smootherstep(0.0, 1.0),
-    :smootherstep(-0.3, 1.6),
-  ]
   unsound_pairs = listmath.pair_versions<T>().count(version => {
     not is_sound(version.level, version.max_error, version.survey(200_000), is_tight: true)
   })
@@ -51,10 +45,7 @@ fn count_unsound<T: Real>() -> Int {
     RowFunction.all.flat_map(function => listmath.row_versions(function, temperature))
   })
 
-  count_unsound_in(plain, is_tight: true)
-    + count_unsound_in(with_parameters, is_tight: false)
-    + unsound_pairs
-    + row_versions.count(version => not is_sound_for_rows(version))
+  unsound_lists + unsound_pairs + row_versions.count(version => not is_sound_for_rows(version))
 }
 
 fn main() -> u8 { u8(count_unsound<F64>() + count_unsound<F32>() > 0) }

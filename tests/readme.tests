@@ -1,6 +1,7 @@
 // Holds the tables of errors in README.md to what the package promises, and its recipes to code
 // that's tested.
-import listmath { Function, Level, Real }
+import listmath { Level, Real }
+import /reference/functions { every_function }
 import ./helpers { all_row_versions }
 
 const readme: [u8] = embed "../README.md"
@@ -34,20 +35,7 @@ fn documented(title: Str, start: Size, end: Size) -> List<Promise> {
 }
 
 fn offered<T: Real>() -> List<Promise> {
-  functions: List<Function<T>> = [
-    :exp,
-    :exp2,
-    :expm1,
-    :ln,
-    :log1p,
-    :log2,
-    :log10,
-    :power(2.2),
-    :logistic,
-    :tanh,
-    :smoothstep(0.0, 1.0),
-    :smootherstep(0.0, 1.0),
-  ]
+  functions = every_function<T>(exponents: [2.2], edges: [(0.0, 1.0)])
   functions.flat_map(function => listmath.versions(function)).map(version => Promise {
     function: "{version.function}".cut('(').0,
     level: version.level,
