@@ -1,19 +1,11 @@
 import sim
-import tasks
 import ./reference/functions { answer_by_std, every_function }
 import ./reference/plain
-
-const infinity = F64.infinity()
-const nan = F64.nan()
+import ./tests/helpers { does_panic, infinity, is_same, nan, refusal }
 
 fn all_versions<T: Real>() -> List<Version<T>> {
   functions = every_function<T>(exponents: [2.2, -3.0], edges: [(0.1, 2.3), (2.0, -0.5)])
   functions.flat_map(function => versions(function))
-}
-
-// Whether two lists are the same, counting NaN as itself and telling 0 from -0.
-fn is_same<T: Real>(found: [T], expected: [T]) -> Bool {
-  found.map(x => F64(x).bits()) == expected.map(x => F64(x).bits())
 }
 
 // Expects every version of a function, for both types, to give exactly these results.
@@ -51,23 +43,18 @@ test "every version is the cheapest for some request" {
   expect_each_is_chosen_for_its_own_error<F32>()
 }
 
-fn refusal<T: Real>(function: Function<T>, max_error: F64) -> Refusal? {
-  _ = choose(function, max_error) catch e { return e }
-  none
-}
-
 test "a request that no version meets is refused" {
-  expect refusal<F64>(:exp, each(2.9e-16, 0.0, -1.0, nan)) == :too_accurate(3e-16)
-  expect refusal<F32>(:exp, 1e-9) == :too_accurate(2e-7)
+  expect refusal(() => choose<F64>(:exp, each(2.9e-16, 0.0, -1.0, nan))) == :too_accurate(3e-16)
+  expect refusal(() => choose<F32>(:exp, 1e-9)) == :too_accurate(2e-7)
   expect "{Refusal.too_accurate(2e-7)}"
     == "no version is that accurate: the best has an error of up to 2e-7"
 }
 
 fn expect_refusals_can_be_acted_on<T: Real>() {
   for version in all_versions<T>() {
-    expect refusal(version.function, 0.0) is some(:too_accurate(best))
+    expect refusal(() => choose(version.function, 0.0)) is some(:too_accurate(best))
       and choose(version.function, best).max_error == best
-      and refusal(version.function, best.nextafter(0.0)) == :too_accurate(best)
+      and refusal(() => choose(version.function, best.nextafter(0.0))) == :too_accurate(best)
   }
 }
 
@@ -163,11 +150,6 @@ test "several cores can share a version, each with its own part of a list" {
   in_place.parallel_chunks(500, (_, edit share) => version.map_in_place(edit share))
   expect is_same(given, version.map(xs))
   expect is_same(in_place, version.map(xs))
-}
-
-fn does_panic(work: fn()) -> Bool {
-  tasks.isolated(() => work()) catch _ { return true }
-  false
 }
 
 test "lists of different lengths panic" {
@@ -502,7 +484,7 @@ fn expect_sound_steps<T: Real>(start: T, end: T) {
   functions: List<Function<T>> = [:smoothstep(start, end), :smootherstep(start, end)]
   for function in functions {
     if start == end or not (start.is_finite() and end.is_finite()) {
-      expect refusal(function, 1.0) == :bad_edges
+      expect refusal(() => choose(function, 1.0)) == :bad_edges
       continue
     }
 

@@ -1,8 +1,8 @@
 // Holds the tables of errors in README.md to what the package promises, and its recipes to code
 // that's tested.
-import listmath { Level, Real }
+import listmath { Function, Level, Real }
 import /reference/functions { every_function }
-import ./helpers { all_row_versions }
+import ./row_helpers { all_row_versions }
 
 const readme: [u8] = embed "../README.md"
 const recipes: [u8] = embed "../demo/sharing.stet"

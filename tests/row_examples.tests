@@ -1,12 +1,8 @@
 // Softmax, log-softmax and log-sum-exp, on rows whose answers are known.
-import listmath { Real, Refusal, RowFunction, choose_rows, row_versions }
+import listmath { Real, RowFunction, choose_rows, row_versions }
 import sim
-import tasks
-import ./helpers { all_row_versions, five_rows, infinity, is_close, is_same, nan, request }
-
-fn results<T: Real>(function: RowFunction, scores: [T], width: Int? = none) -> List<T> {
-  choose_rows<T>(function, request<T>()).map(scores, width)
-}
+import ./helpers { does_panic, infinity, is_same, nan, refusal }
+import ./row_helpers { all_row_versions, five_rows, is_close, request, results }
 
 test "large scores, with one that's ruled out" {
   row = [1000.0, 1001.0, -infinity, 999.0]
@@ -45,12 +41,12 @@ test "each row of a list has its own edges" {
   expect is_close(sums, [3.4076059644443803, nan, -infinity, infinity, infinity])
 }
 
-fn expect_certain<T: Real>(score: T) {
-  for version in all_row_versions<T>() {
+fn expect_certain<T: Real>(score: T, temperature: T) {
+  for version in all_row_versions(temperature) {
     expected: List<T> = match version.function {
       :softmax => [0.0, 1.0]
       :log_softmax => [-T.infinity(), 0.0]
-      :log_sum_exp => [score]
+      :log_sum_exp => [score / temperature]
     }
 
     expect is_same(version.map([-T.infinity(), score]), expected)
@@ -58,10 +54,12 @@ fn expect_certain<T: Real>(score: T) {
   }
 }
 
-test "the only score that isn't ruled out is exactly certain" {
+test "the only score that isn't ruled out is certain, and its log-sum-exp is its quotient" {
   score = each(7.5, 0.0, -0.0, 0.1, -1e-40, 3e38, -3e38, infinity)
-  expect_certain(score)
-  expect_certain(F32(score))
+  for temperature in [1.0, 0.7, 3.0, 5e-324, F64.max_value()] { expect_certain(score, temperature) }
+  for temperature in [F32(1), 0.7, 3.0, 1e-45, F32.max_value()] {
+    expect_certain(F32(score), temperature)
+  }
 }
 
 test "the largest scores overflow only where the true answer does" {
@@ -77,11 +75,6 @@ test "a log-sum-exp that cancels to nearly 0 is within the request of it" {
   expect (results(:log_sum_exp, [-0.6931471805599453; 2])[0] - 2.3e-17).abs() <= 1e-14
 }
 
-fn refusal<T: Real>(function: RowFunction, max_error: F64) -> Refusal? {
-  _ = choose_rows<T>(function, max_error) catch e { return e }
-  none
-}
-
 fn expect_cheapest_is_chosen<T: Real>(function: RowFunction) {
   expect choose_rows<T>(function, 1e-3).level == :rough
   best = choose_rows<T>(function, request<T>())
@@ -91,7 +84,7 @@ fn expect_cheapest_is_chosen<T: Real>(function: RowFunction) {
   }
 
   for error in [best.max_error.nextafter(0.0), 0.0, -1.0, nan] {
-    expect refusal<T>(function, error) == :too_accurate(best.max_error)
+    expect refusal(() => choose_rows<T>(function, error)) == :too_accurate(best.max_error)
   }
 }
 
@@ -99,18 +92,13 @@ test "a request gets the cheapest version that meets it, or is refused" {
   function = each(RowFunction.all)
   expect_cheapest_is_chosen<F64>(function)
   expect_cheapest_is_chosen<F32>(function)
-  expect refusal<F32>(:softmax, 1e-9) == :too_accurate(4e-7)
+  expect refusal(() => choose_rows<F32>(:softmax, 1e-9)) == :too_accurate(4e-7)
 }
 
 test "an empty list is one empty row, or with a width no rows" {
   expect results<F64>(:softmax, []).is_empty() and results<F64>(:log_softmax, []).is_empty()
   expect results<F64>(:log_sum_exp, []) == [-infinity]
   expect results<F64>(each(RowFunction.all), [], each(3, Int.max_value())).is_empty()
-}
-
-fn does_panic(work: fn()) -> Bool {
-  tasks.isolated(() => work()) catch _ { return true }
-  false
 }
 
 test "a width that doesn't make whole rows panics" {

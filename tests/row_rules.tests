@@ -4,7 +4,8 @@ import random { Rng }
 import /reference/inputs
 import /reference/plain
 import /reference/wide { Wide, exact_sum }
-import ./helpers { all_row_versions, any_temperature, infinity, is_same, nan }
+import ./helpers { infinity, is_same, nan }
+import ./row_helpers { all_row_versions, any_temperature }
 
 // Small picks make ties, and a few make edges.
 fn score_for(pick: u8) -> F64 {

@@ -1,7 +1,8 @@
 // The survey of rows, and the accuracy that it finds.
 import listmath { Real, RowFunction, choose_rows, row_versions }
 import random
-import ./helpers { all_row_versions, any_temperature, five_rows, is_same }
+import ./helpers { is_same }
+import ./row_helpers { all_row_versions, any_temperature, five_rows }
 
 test "the best softmax is within its promise on rows with every edge" {
   survey = choose_rows<F64>(:softmax, 1e-14).survey_of(five_rows, width: 3)

@@ -2,7 +2,8 @@
 import listmath { Real, row_versions }
 import random { Rng }
 import /reference/inputs
-import ./helpers { any_temperature, is_same }
+import ./helpers { is_same }
+import ./row_helpers { any_temperature }
 
 fn expect_sum<T: Real>(row: [T], answer: F64, temperature: T = 1.0) {
   for version in row_versions<T>(:log_sum_exp, temperature) {

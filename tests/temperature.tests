@@ -1,38 +1,37 @@
 // Rows of scores at a temperature, whose answers are known.
 import listmath { Real, Refusal, RowFunction, choose_rows, row_versions }
-import ./helpers { all_row_versions, infinity, is_close, is_same, nan, request }
-
-fn results<T: Real>(function: RowFunction, temperature: T, scores: [T]) -> List<T> {
-  choose_rows<T>(function, request<T>(), temperature).map(scores)
-}
+import ./helpers { infinity, is_same, nan, refusal }
+import ./row_helpers { is_close, results }
 
 const sharpened = [0.015876239976466766, 0.11731042782619836, 0.86681333219733487]
 
 test "a low temperature sharpens the probabilities" {
   row = [1.0, 2.0, 3.0]
   logs = [-4.1429316284998995, -2.1429316284998995, -0.14293162849989953]
-  expect is_close(results(:softmax, 0.5, row), sharpened)
-  expect is_close(results(:log_softmax, 0.5, row), logs)
-  expect is_close(results(:log_sum_exp, 0.5, row), [6.1429316284998995])
+  expect is_close(results(:softmax, row, temperature: 0.5), sharpened)
+  expect is_close(results(:log_softmax, row, temperature: 0.5), logs)
+  expect is_close(results(:log_sum_exp, row, temperature: 0.5), [6.1429316284998995])
 }
 
 test "a high one flattens them" {
   row: List<F32> = [1.0, -F32.infinity(), 2.0, 3.0]
-  expect is_close(results<F32>(:softmax, 2.0, row), [0.18632372, 0.0, 0.30719589, 0.50648039])
-  expect is_close(results<F32>(:log_softmax, 2.0, row), [
+  expect is_close(results<F32>(:softmax, row, temperature: 2.0), [
+    0.18632372, 0.0, 0.30719589, 0.50648039,
+  ])
+  expect is_close(results<F32>(:log_softmax, row, temperature: 2.0), [
     -1.6802697,
     -infinity,
     -1.1802697,
     -0.68026967,
   ])
-  expect is_close(results<F32>(:log_sum_exp, 2.0, row), [2.1802697])
+  expect is_close(results<F32>(:log_sum_exp, row, temperature: 2.0), [2.1802697])
 }
 
 test "a temperature needn't be a power of two" {
   row = [2.0, 0.0, -1.0]
   chances = [0.91928740250873589, 0.063875261391951672, 0.016837336099312435]
-  expect is_close(results(:softmax, 0.75, row), chances)
-  expect is_close(results(:log_sum_exp, 0.75, row), [2.7508231382247369])
+  expect is_close(results(:softmax, row, temperature: 0.75), chances)
+  expect is_close(results(:log_sum_exp, row, temperature: 0.75), [2.7508231382247369])
 }
 
 test "every row of a list is at the version's temperature, however it's called" {
@@ -67,23 +66,18 @@ test "a temperature of 1 is the same as none" {
   expect_one_is_none<F32>(function)
 }
 
-fn refusal<T: Real>(function: RowFunction, max_error: F64, temperature: T) -> Refusal? {
-  _ = choose_rows<T>(function, max_error, temperature) catch e { return e }
-  none
-}
-
 test "a temperature that isn't finite and above 0 has no versions, and is refused" {
   (function, max_error) = (each(RowFunction.all), each(1e-3, 1e-30, nan))
   temperature = each(0.0, -0.0, -1.0, infinity, -infinity, nan)
   expect row_versions(function, temperature).is_empty()
   expect row_versions(function, F32(temperature)).is_empty()
-  expect refusal(function, max_error, temperature) == :bad_temperature
-  expect refusal(function, max_error, F32(temperature)) == :bad_temperature
+  expect refusal(() => choose_rows(function, max_error, temperature)) == :bad_temperature
+  expect refusal(() => choose_rows(function, max_error, F32(temperature))) == :bad_temperature
   expect "{Refusal.bad_temperature}" == "a temperature has to be finite and above 0"
 }
 
 test "at a good temperature, a request can still be too accurate" {
-  expect refusal<F32>(:softmax, 1e-9, 2.0) == :too_accurate(4e-7)
+  expect refusal(() => choose_rows<F32>(:softmax, 1e-9, 2.0)) == :too_accurate(4e-7)
 }
 
 test "a survey measures a version at its temperature, and shows the scores as given" {
@@ -97,43 +91,28 @@ test "a survey measures a version at its temperature, and shows the scores as gi
   }
 }
 
-fn expect_certain<T: Real>(score: T, temperature: T) {
-  for version in all_row_versions(temperature) {
-    expected: List<T> = match version.function {
-      :softmax => [0.0, 1.0]
-      :log_softmax => [-T.infinity(), 0.0]
-      :log_sum_exp => [score / temperature]
-    }
-
-    expect is_same(version.map([-T.infinity(), score]), expected)
-  }
-}
-
-test "the only score that isn't ruled out is certain, and its log-sum-exp is its quotient" {
-  score = each(7.5, 0.0, -0.0, 0.1, -1e-40, 3e38, -3e38, infinity)
-  for temperature in [0.7, 3.0, 5e-324, F64.max_value()] { expect_certain(score, temperature) }
-  for temperature in [F32(0.7), 3.0, 1e-45, F32.max_value()] {
-    expect_certain(F32(score), temperature)
-  }
-}
-
 test "scores whose quotients overflow still get their probabilities" {
   row = [3e300, -1e300, 3e300, -infinity]
-  expect is_same(results(:softmax, 1e-300, row), [0.5, 0.0, 0.5, 0.0])
-  expect is_close(results(:log_softmax, 1e-300, row[..2]), [0.0, -infinity])
-  expect results(:log_sum_exp, 1e-300, row) == [infinity]
-  expect is_same(results(:softmax, 1e-300, [-2e300, -1e300]), [0.0, 1.0])
-  expect results(:log_sum_exp, 1e-300, [-1e300, -1e300]) == [-infinity]
+  expect is_same(results(:softmax, row, temperature: 1e-300), [0.5, 0.0, 0.5, 0.0])
+  expect is_close(results(:log_softmax, row[..2], temperature: 1e-300), [0.0, -infinity])
+  expect results(:log_sum_exp, row, temperature: 1e-300) == [infinity]
+  expect is_same(results(:softmax, [-2e300, -1e300], temperature: 1e-300), [0.0, 1.0])
+  expect results(:log_sum_exp, [-1e300, -1e300], temperature: 1e-300) == [-infinity]
 }
 
 test "the largest and smallest temperatures lose nothing" {
   (largest, smallest) = (F64.max_value(), 5e-324)
   chances = [0.11920292202211756, 0.88079707797788244, 0.0]
-  expect is_close(results(:softmax, largest, [-largest, largest, -infinity]), chances)
-  expect is_close(results(:softmax, smallest, [-smallest, smallest, -infinity]), chances)
-  expect is_close(results(:log_sum_exp, smallest, [0.0, 2.0 * smallest]), [2.1269280110429725])
-  expect is_close(results<F32>(:softmax, 3e38, [-3e38, 3e38]), chances[..2])
-  expect is_close(results<F32>(:softmax, 1e-45, [-1e-45, 1e-45]), chances[..2])
+  expect is_close(results(:softmax, [-largest, largest, -infinity], temperature: largest), chances)
+  expect is_close(
+    results(:softmax, [-smallest, smallest, -infinity], temperature: smallest),
+    chances,
+  )
+  expect is_close(results(:log_sum_exp, [0.0, 2.0 * smallest], temperature: smallest), [
+    2.1269280110429725,
+  ])
+  expect is_close(results<F32>(:softmax, [-3e38, 3e38], temperature: 3e38), chances[..2])
+  expect is_close(results<F32>(:softmax, [-1e-45, 1e-45], temperature: 1e-45), chances[..2])
 }
 
 test "a log-probability that's too small for a float is 0, and not -0" {
