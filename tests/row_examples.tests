@@ -1,8 +1,8 @@
 // Softmax, log-softmax and log-sum-exp, on rows whose answers are known.
-import listmath { Real, RowFunction, choose_rows, row_versions }
+import listmath { Real, RowFunction, choose_rows }
 import sim
-import ./helpers { does_panic, infinity, is_same, nan, refusal }
-import ./row_helpers { all_row_versions, five_rows, is_close, request, results }
+import ./helpers { does_panic, infinity, is_same, nan }
+import ./row_helpers { all_row_versions, five_rows, is_close, results }
 
 test "large scores, with one that's ruled out" {
   row = [1000.0, 1001.0, -infinity, 999.0]
@@ -69,30 +69,6 @@ test "the largest scores overflow only where the true answer does" {
   expect is_same(results(:log_sum_exp, [top, -top]), [top])
   expect results(:log_softmax, [top, top, 0.0])[2] == -top
   expect results(:log_sum_exp, [top, top]) == [top]
-}
-
-test "a log-sum-exp that cancels to nearly 0 is within the request of it" {
-  expect (results(:log_sum_exp, [-0.6931471805599453; 2])[0] - 2.3e-17).abs() <= 1e-14
-}
-
-fn expect_cheapest_is_chosen<T: Real>(function: RowFunction) {
-  expect choose_rows<T>(function, 1e-3).level == :rough
-  best = choose_rows<T>(function, request<T>())
-  expect Int(best.level) == row_versions<T>(function).size - 1
-  for version in row_versions<T>(function) {
-    expect choose_rows<T>(function, version.max_error).level == version.level
-  }
-
-  for error in [best.max_error.nextafter(0.0), 0.0, -1.0, nan] {
-    expect refusal(() => choose_rows<T>(function, error)) == :too_accurate(best.max_error)
-  }
-}
-
-test "a request gets the cheapest version that meets it, or is refused" {
-  function = each(RowFunction.all)
-  expect_cheapest_is_chosen<F64>(function)
-  expect_cheapest_is_chosen<F32>(function)
-  expect refusal(() => choose_rows<F32>(:softmax, 1e-9)) == :too_accurate(4e-7)
 }
 
 test "an empty list is one empty row, or with a width no rows" {

@@ -2,7 +2,7 @@
 import listmath { Real, RowFunction, choose_rows, row_versions }
 import random
 import ./helpers { is_same }
-import ./row_helpers { all_row_versions, any_temperature, five_rows }
+import ./row_helpers { all_row_versions, any_temperature, five_rows, is_close }
 
 test "the best softmax is within its promise on rows with every edge" {
   survey = choose_rows<F64>(:softmax, 1e-14).survey_of(five_rows, width: 3)
@@ -111,4 +111,44 @@ test "a survey of rows prints its findings" {
   sum = "{choose_rows<F32>(:log_sum_exp, 1e-3).survey_of([0.0; 5]).worst[0]}"
   expect sum.starts_with("log_sum_exp of row 0 (5 scores) gave 1.609")
   expect sum.contains(" for 1.6094379124341003, an error of ")
+}
+
+test "a survey measures a version at its temperature, and shows the scores as given" {
+  survey = choose_rows<F64>(:softmax, 1e-14, temperature: 0.5).survey_of([1.0, 2.0, 3.0])
+  chances = [0.015876239976466766, 0.11731042782619836, 0.86681333219733487]
+  expect survey.worst.size == 3
+  for finding in survey.worst {
+    expect finding.scores.value == [1.0, 2.0, 3.0] and finding.temperature == 0.5
+    expect finding.position is some(at) and is_close([finding.expected], chances[at..=at])
+    expect finding.error <= 1e-14
+    expect "{finding}".starts_with("softmax at temperature 0.5 of row 0 [1, 2, 3] at position ")
+  }
+}
+
+test "a survey finds a small sum's relative error" {
+  // The second part is what an F64 is too short to hold, from mpmath.
+  (answer, answer_low) = (8.5330476257440654e-17, -3.7146206874097755e-33)
+  for version in row_versions<F64>(:log_sum_exp) {
+    [finding] = version.survey_of([0.0, -37.0]).worst else panic("there isn't one finding")
+    expect finding.expected == answer
+    error = ((finding.result - answer) - answer_low).abs() / answer
+    expect (finding.error - error).abs() <= 1e-9 * error
+  }
+}
+
+test "a survey's error is absolute only if the highest score is negative" {
+  rough = row_versions<F64>(:log_sum_exp)[0]
+  for (top, is_relative) in [(0.0, true), (-0.0, true), (5e-324, true), (-5e-324, false)] {
+    finding = rough.survey_of([-1.5, top]).worst[0]
+    distance = (finding.result - finding.expected).abs()
+    error = if is_relative { distance / finding.expected } else { distance }
+    expect error > 0.0 and (finding.error - error).abs() <= 1e-9 * error
+  }
+
+  expect rough.survey_of([each(0.0, -0.0), -F64.infinity()]).max_error() == 0.0
+}
+
+test "a survey draws rows with tiny sums" {
+  survey = row_versions<F64>(:log_sum_exp)[0].survey(200, keep: Int.max_value())
+  expect survey.worst.count(finding => 0.0 < finding.expected < 1e-100) >= 10
 }

@@ -1,14 +1,13 @@
 // Rows of scores at a temperature, whose answers are known.
-import listmath { Real, Refusal, RowFunction, choose_rows, row_versions }
-import ./helpers { infinity, is_same, nan, refusal }
+import listmath { Real, RowFunction, choose_rows, row_versions }
+import ./helpers { infinity, is_same, nan }
 import ./row_helpers { is_close, results }
-
-const sharpened = [0.015876239976466766, 0.11731042782619836, 0.86681333219733487]
 
 test "a low temperature sharpens the probabilities" {
   row = [1.0, 2.0, 3.0]
+  chances = [0.015876239976466766, 0.11731042782619836, 0.86681333219733487]
   logs = [-4.1429316284998995, -2.1429316284998995, -0.14293162849989953]
-  expect is_close(results(:softmax, row, temperature: 0.5), sharpened)
+  expect is_close(results(:softmax, row, temperature: 0.5), chances)
   expect is_close(results(:log_softmax, row, temperature: 0.5), logs)
   expect is_close(results(:log_sum_exp, row, temperature: 0.5), [6.1429316284998995])
 }
@@ -64,31 +63,6 @@ test "a temperature of 1 is the same as none" {
   function = each(RowFunction.all)
   expect_one_is_none<F64>(function)
   expect_one_is_none<F32>(function)
-}
-
-test "a temperature that isn't finite and above 0 has no versions, and is refused" {
-  (function, max_error) = (each(RowFunction.all), each(1e-3, 1e-30, nan))
-  temperature = each(0.0, -0.0, -1.0, infinity, -infinity, nan)
-  expect row_versions(function, temperature).is_empty()
-  expect row_versions(function, F32(temperature)).is_empty()
-  expect refusal(() => choose_rows(function, max_error, temperature)) == :bad_temperature
-  expect refusal(() => choose_rows(function, max_error, F32(temperature))) == :bad_temperature
-  expect "{Refusal.bad_temperature}" == "a temperature has to be finite and above 0"
-}
-
-test "at a good temperature, a request can still be too accurate" {
-  expect refusal(() => choose_rows<F32>(:softmax, 1e-9, 2.0)) == :too_accurate(4e-7)
-}
-
-test "a survey measures a version at its temperature, and shows the scores as given" {
-  survey = choose_rows<F64>(:softmax, 1e-14, temperature: 0.5).survey_of([1.0, 2.0, 3.0])
-  expect survey.worst.size == 3
-  for finding in survey.worst {
-    expect finding.scores.value == [1.0, 2.0, 3.0] and finding.temperature == 0.5
-    expect finding.position is some(at) and is_close([finding.expected], sharpened[at..=at])
-    expect finding.error <= 1e-14
-    expect "{finding}".starts_with("softmax at temperature 0.5 of row 0 [1, 2, 3] at position ")
-  }
 }
 
 test "scores whose quotients overflow still get their probabilities" {

@@ -1,9 +1,9 @@
-// A log-sum-exp keeps its digits however small it is, if the row's highest score is 0 or more.
+// A log-sum-exp near 0, which keeps its digits if the row's highest score is 0 or more.
 import listmath { Real, row_versions }
 import random { Rng }
 import /reference/inputs
 import ./helpers { is_same }
-import ./row_helpers { any_temperature }
+import ./row_helpers { any_temperature, results }
 
 fn expect_sum<T: Real>(row: [T], answer: F64, temperature: T = 1.0) {
   for version in row_versions<T>(:log_sum_exp, temperature) {
@@ -54,29 +54,6 @@ test "a row whose highest score is negative keeps its bits" {
     == [0.098569, 0.09860989, 0.098612286]
 }
 
-test "a survey finds a small sum's relative error" {
-  // The second part is what an F64 is too short to hold, from mpmath.
-  (answer, answer_low) = (8.5330476257440654e-17, -3.7146206874097755e-33)
-  for version in row_versions<F64>(:log_sum_exp) {
-    [finding] = version.survey_of([0.0, -37.0]).worst else panic("there isn't one finding")
-    expect finding.expected == answer
-    error = ((finding.result - answer) - answer_low).abs() / answer
-    expect (finding.error - error).abs() <= 1e-9 * error
-  }
-}
-
-test "a survey's error is absolute only if the highest score is negative" {
-  rough = row_versions<F64>(:log_sum_exp)[0]
-  for (top, is_relative) in [(0.0, true), (-0.0, true), (5e-324, true), (-5e-324, false)] {
-    finding = rough.survey_of([-1.5, top]).worst[0]
-    distance = (finding.result - finding.expected).abs()
-    error = if is_relative { distance / finding.expected } else { distance }
-    expect error > 0.0 and (finding.error - error).abs() <= 1e-9 * error
-  }
-
-  expect rough.survey_of([each(0.0, -0.0), -F64.infinity()]).max_error() == 0.0
-}
-
 fn expect_small_rows_are_accurate<T: Real>(edit rng: Rng) {
   for temperature in [T(1), T(0.05 + 3.0 * rng.float()), any_temperature<T>(edit rng)] {
     row = inputs.small_row(edit rng, temperature)
@@ -92,7 +69,6 @@ test "a sum of any size is within every promise, at any temperature" (seed: Int)
   expect_small_rows_are_accurate<F32>(edit rng)
 }
 
-test "a survey draws rows with tiny sums" {
-  survey = row_versions<F64>(:log_sum_exp)[0].survey(200, keep: Int.max_value())
-  expect survey.worst.count(finding => 0.0 < finding.expected < 1e-100) >= 10
+test "a log-sum-exp that cancels to nearly 0 is within the request of it" {
+  expect (results(:log_sum_exp, [-0.6931471805599453; 2])[0] - 2.3e-17).abs() <= 1e-14
 }
