@@ -1,15 +1,14 @@
 import listmath { Real, RowFunction }
 import random
 import system { FakeStdout }
-
-fn bits_of<T: Real>(xs: [T]) -> List<u64> { xs.map(x => F64(x).bits()) }
+import /tests/helpers { is_same }
 
 test "the recipe for plain lists gives the same bits as one call" {
   version = listmath.choose<F32>(:power(2.2), 1e-3)
   var xs = List.filled_by(50_000, i => F32(i) / 9000.0)
   expected = version.map(xs)
   map_on_cores(version, edit xs)
-  expect bits_of(xs) == bits_of(expected)
+  expect is_same(xs, expected)
 }
 
 fn expect_rows_as_in_one_call<T: Real>(function: RowFunction, rows: Int, width: Int) {
@@ -19,7 +18,7 @@ fn expect_rows_as_in_one_call<T: Real>(function: RowFunction, rows: Int, width: 
   expected = version.map(scores, width)
   var out = List.filled(expected.size, T(7))
   map_rows_on_cores(version, scores, edit out, width)
-  expect bits_of(out) == bits_of(expected)
+  expect is_same(out, expected)
 }
 
 test "the recipe for rows gives the same bits as one call" {
