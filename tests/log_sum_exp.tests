@@ -2,7 +2,7 @@
 import listmath { Real, row_versions }
 import random { Rng }
 import /reference/inputs
-import ./helpers { is_same }
+import ./helpers { infinity, is_same }
 import ./row_helpers { any_temperature, results }
 
 fn expect_sum<T: Real>(row: [T], answer: F64, temperature: T = 1.0) {
@@ -71,4 +71,26 @@ test "a sum of any size is within every promise, at any temperature" (seed: Int)
 
 test "a log-sum-exp that cancels to nearly 0 is within the request of it" {
   expect (results(:log_sum_exp, [-0.6931471805599453; 2])[0] - 2.3e-17).abs() <= 1e-14
+}
+
+test "small sums, others and a lone -0 can run side by side" {
+  cases = [
+    ([0.0, 0.0], 0.69314718055994531),
+    ([0.0, -720.0], 2.0322308024e-313),
+    ([0.5, -1.0], 0.70141327798275241),
+    ([3.0, 2.0], 3.3132616875182228),
+    ([-1.0, -1.0], -0.30685281944005469),
+    ([-0.0, -infinity], -0.0),
+    ([0.0, -37.0], 8.5330476257440654e-17),
+    ([0.9, 0.0], 1.2411538747320878),
+  ]
+  for version in row_versions<F64>(:log_sum_exp) {
+    sums = version.map(cases.flat_map(((row, _)) => row.list()), width: 2)
+    expect is_same(sums, cases.map(((row, _)) => version.map(row)[0]))
+    expect is_same(sums[5..6], [-0.0])
+    for i, (row, answer) in cases {
+      floor = if row[0] < 0.0 { 1.0 } else { F64.smallest_normal() }
+      expect (sums[i] - answer).abs() <= version.max_error * max(answer.abs(), floor)
+    }
+  }
 }

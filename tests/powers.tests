@@ -1,5 +1,5 @@
 // Powers, with one exponent for a list or one for each base.
-import listmath { Real, choose, pair_versions, versions }
+import listmath { Level, Real, choose, pair_versions, versions }
 import random { Rng }
 import /reference/inputs
 import ./helpers { infinity, is_same, nan, number_for }
@@ -186,4 +186,12 @@ test "near overflow, every level has the best one's infinities, and keeps its pr
   var rng = random.new(seed)
   expect_overflow_as_at_best<F64>(edit rng)
   expect_overflow_as_at_best<F32>(edit rng)
+}
+
+test "a level keeps its own result near overflow, unless it would be on the wrong side" {
+  bases = [1.4154101366475254, nan, -1.4154101366475254, 0.0, 2.0, 1.0]
+  (best, fair) = (1.7887186782035552e308, 1.7887514964080532e308)
+  (level, power) = each((Level.rough, best), (Level.fair, fair), (Level.double, best))
+  version = versions<F64>(:power(2043.0))[Int(level)]
+  expect is_same(version.map(bases), [power, nan, -power, 0.0, infinity, 1.0])
 }

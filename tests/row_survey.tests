@@ -1,7 +1,8 @@
 // The survey of rows, and the accuracy that it finds.
 import listmath { Real, RowFunction, choose_rows, row_versions }
 import random
-import ./helpers { is_same }
+import sim
+import ./helpers { does_panic, infinity, is_same }
 import ./row_helpers { all_row_versions, any_temperature, five_rows, is_close }
 
 test "the best softmax is within its promise on rows with every edge" {
@@ -151,4 +152,40 @@ test "a survey's error is absolute only if the highest score is negative" {
 test "a survey draws rows with tiny sums" {
   survey = row_versions<F64>(:log_sum_exp)[0].survey(200, keep: Int.max_value())
   expect survey.worst.count(finding => 0.0 < finding.expected < 1e-100) >= 10
+}
+
+test "a survey lists equal rows apart, with ties in their order" {
+  survey =
+    row_versions<F32>(:softmax)[0].survey_of([0.0, 1.0, 1.0, 0.0, 0.0, 1.0], width: 2, keep: 3)
+  expect survey.tried == 3
+  expect survey.worst.map(finding => (finding.row, finding.position else -1))
+    == [(0, 0), (1, 1), (2, 0)]
+  expect survey.worst.all(finding => "{finding}".ends_with("an error of 1.09e-5"))
+}
+
+test "a survey takes an empty list as one empty row, or with a width as no rows" {
+  (sum, softmax) = (row_versions<F64>(:log_sum_exp)[0], row_versions<F64>(:softmax)[0])
+  [finding] = sum.survey_of([]).worst else panic("there isn't one finding")
+  expect sum.survey_of([]).tried == 1
+    and finding.scores.value.is_empty()
+    and finding.position is none
+  expect finding.result == -infinity and finding.expected == -infinity and finding.error == 0.0
+  expect sum.survey_of([], width: 3).tried == 0 and sum.survey_of([], width: 3).worst.is_empty()
+
+  expect softmax.survey_of([]).tried == 1 and softmax.survey_of([]).worst.is_empty()
+  expect "{softmax.survey_of([], keep: 0)}" == "the worst of 1 row: an error of 0"
+}
+
+test "a seed always draws the same rows, whether 1 finding is kept or none" {
+  rough = row_versions<F64>(:log_sum_exp)[0]
+  (one, no_findings) = (rough.survey(300, seed: 1, keep: 1), rough.survey(300, seed: 1, keep: 0))
+  expect one.tried == 433 and one.worst[0].row == 371 and one.worst[0].scores.value.size == 107
+  expect "{one}".ends_with("an error of 1.53e-4")
+  expect no_findings.tried == 433 and no_findings.max_error() == one.max_error()
+}
+
+test "a survey panics if the width doesn't make whole rows" {
+  sim.allow_panics(1)
+  (softmax, width) = (row_versions<F64>(:softmax)[0], each(3, 0))
+  expect does_panic(() => { _ = softmax.survey_of([1.0; 7], width) })
 }

@@ -1,6 +1,7 @@
 // Surveys of lists and pairs, and the accuracy that they find.
 import listmath {
-  Real, RowFunction, RowSurvey, Survey, choose, choose_pairs, choose_rows, row_versions, versions,
+  Real, RowFunction, RowSurvey, Survey, choose, choose_pairs, choose_rows, pair_versions,
+  row_versions, versions,
 }
 import sim
 import tasks
@@ -52,6 +53,26 @@ test "every version's survey ranks its inputs as std's answers do" (picks: [i8; 
 test "a survey reports an input once, even if the exponent is NaN" {
   survey = choose<F64>(:power(nan), 1e-3).survey_of([2.0, 2.0, nan, nan])
   expect is_same(survey.worst.map(finding => finding.input), [2.0, nan])
+}
+
+test "a survey lists a repeated input once, and tells 0 from -0" {
+  survey = versions<F32>(:exp)[0].survey_of([1.0, 0.0, 1.0, -0.0])
+  expect survey.tried == 4
+  expect is_same(survey.worst.map(finding => finding.input), [1.0, 0.0, -0.0])
+}
+
+test "a seed always draws the same inputs and pairs, whether 1 finding is kept or none" {
+  (exp, pairs) = (versions<F32>(:exp)[0], pair_versions<F64>()[0])
+  (of_exp, of_pairs) = (exp.survey(300, seed: 1, keep: 1), pairs.survey(300, seed: 1, keep: 1))
+  expect of_exp.tried == 409 and of_exp.worst[0].input == -0.3465724
+  expect "{of_exp}".ends_with("an error of 1.89e-4")
+  expect of_pairs.tried == 12_181 and of_pairs.worst[0].input == 1.4142964300913041
+  expect of_pairs.worst[0].function == :power(1973.3247444833628)
+  expect "{of_pairs}".ends_with("an error of 5.82e-3")
+
+  expect report_of(exp.survey(300, seed: 1, keep: 0)) == Report { ..report_of(of_exp), errors: [] }
+  expect report_of(pairs.survey(300, seed: 1, keep: 0))
+    == Report { ..report_of(of_pairs), errors: [] }
 }
 
 test "a survey of pairs finds the large exponents that magnify an error" {
