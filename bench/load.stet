@@ -3,9 +3,10 @@
 // builds should agree on.
 import listmath { Function, PairVersion, Real, Version }
 import random { Rng }
+import ./timing { Table, time_of }
 
-const row_size = 1920 * 3
-const frame_size = row_size * 1080
+const line_size = 1920 * 3
+const frame_size = line_size * 1080
 const million = 1_000_000
 
 data BadArguments {}
@@ -29,10 +30,9 @@ inline fn Batch.each_list(self, visit: fn(Size, Size, Int)) {
   }
 }
 
-// A cell has the best time of its rounds, and `spent` has the time of all the rounds.
+// `spent` has the time of all the rounds.
 type Report {
-  columns: Set<Text> = Set(),
-  rows: Map<Text, Map<Text, F64>> = Map(),
+  times: Table = Table(label_width: 26, cell_width: 15),
   spent: Duration = 0s,
   digest: u64 = 0,
 }
@@ -50,17 +50,14 @@ fn Report.time<T: Real>(
   var spent = 0s
   for _ in 0..batch.passes {
     if mode == :in_place { out[..batch.size()].copy_from(xs[..batch.size()]) }
-    began = Clock.monotonic()
-    batch.each_list((start, end, _) => call(start, end, edit out[start..end]))
-    spent += Clock.monotonic() - began
+    spent += time_of(
+      () => batch.each_list((start, end, _) => call(start, end, edit out[start..end]))
+    )
   }
 
   for i in 0..batch.size() by 997 { @digest = (@digest *% 31) +% F64(out[i]).bits() }
   @spent += spent
-  column = "{batch.name} {mode}"
-  @columns.add(column)
-  edit best = @rows.get_or_insert(row, Map()).get_or_insert(column, F64.infinity())
-  best = min(best, spent.float_seconds() * 1e9 / F64(batch.size() * batch.passes))
+  @times.record(row, "{batch.name} {mode}", batch.size() * batch.passes, spent)
 }
 
 fn Report.time_version<T: Real>(
@@ -101,15 +98,7 @@ fn Report.time_pairs(
 }
 
 fn Report.print(self) {
-  var table = "".pad_end(26) + @columns.keys().map(name => name.pad_start(15)).join("")
-  for row, cells in @rows {
-    table.add("\n{row.pad_end(26)}")
-    for column in @columns {
-      table.add((cells.get(column)?.to_fixed(2) else "").pad_start(15))
-    }
-  }
-
-  _ = Stderr.write("{table}\n{@spent.float_seconds().to_fixed(2)} s in the package\n")
+  _ = Stderr.write("{@times}\n{@spent.float_seconds().to_fixed(2)} s in the package\n")
   Console.print(@digest.hex(16))
 }
 
@@ -131,7 +120,7 @@ fn graphics(edit report: Report, rounds: Int) {
   frame = new_frame(edit rng)
   batches = [
     Batch { name: "frame", ends: [frame_size] },
-    Batch { name: "rows", ends: List.filled_by(frame_size / row_size, i => (i + 1) * row_size) },
+    Batch { name: "rows", ends: List.filled_by(frame_size / line_size, i => (i + 1) * line_size) },
   ]
   functions: List<Function<F32>> = [:power(2.2), :power(1.0 / 2.2), :exp, :log2]
   versions = functions.flat_map(f => [1e-3, 1e-6].map(error => listmath.choose(f, error)))

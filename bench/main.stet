@@ -1,7 +1,8 @@
 // Times every version against a loop that calls std's function, in nanoseconds for each number.
 // The argument is the length of the list.
-import listmath { Function, Level, Real }
+import listmath { Function, Real }
 import random
+import ./timing { Table, time_of }
 
 // How many numbers each cell of the table is timed on in all, and in each round at least.
 const numbers_per_cell = 30_000_000
@@ -13,20 +14,15 @@ BadArguments is Shown {
   fn text(self) -> Text { "usage: bench [LENGTH], where LENGTH is at least 1" }
 }
 
-// The best time so far for std and then for each level. A round times every cell once, so a busy
-// moment on the machine can't spoil all of one cell's rounds.
-type Table { size: Int where it >= 1, rows: Map<Text, [F64; 6]> = Map() }
+type Bench { size: Int where it >= 1, times: Table = Table(label_width: 26, cell_width: 8) }
 
-fn Table.time(edit self, row: Str, column: Int, work: fn()) {
+// Times work on one list, which is repeated so that a short list takes long enough to measure.
+fn Bench.time(edit self, row: Str, column: Str, work: fn()) {
   repeats = numbers_per_round.ceil_div(@size)
-  start = Clock.monotonic()
-  for _ in 0..repeats { work() }
-  nanoseconds = (Clock.monotonic() - start).float_seconds() * 1e9 / F64(repeats * @size)
-  edit best = @rows.get_or_insert(row, [F64.infinity(); 6])[column]
-  best = min(best, nanoseconds)
+  @times.record(row, column, repeats * @size, time_of(() => for _ in 0..repeats { work() }))
 }
 
-fn Table.time_row<T: Real>(
+fn Bench.time_row<T: Real>(
   edit self,
   function: Function<T>,
   xs: [T],
@@ -35,22 +31,22 @@ fn Table.time_row<T: Real>(
 ) {
   row = "F{T.float_bits()} {function}{note}"
   var out = copy xs
-  @time(row, 0, () => for i, x in xs { out[i] = plain(x) })
+  @time(row, "std", () => for i, x in xs { out[i] = plain(x) })
   for version in listmath.versions(function) {
-    @time(row, 1 + Int(version.level), () => version.map_into(xs, edit out))
+    @time(row, version.level.name, () => version.map_into(xs, edit out))
   }
 }
 
-fn Table.time_pairs<T: Real>(edit self, bases: [T], exponents: [T]) {
+fn Bench.time_pairs<T: Real>(edit self, bases: [T], exponents: [T]) {
   row = "F{T.float_bits()} pairs"
   var out = copy bases
-  @time(row, 0, () => for i, base in bases { out[i] = base.pow(exponents[i]) })
+  @time(row, "std", () => for i, base in bases { out[i] = base.pow(exponents[i]) })
   for version in listmath.pair_versions<T>() {
-    @time(row, 1 + Int(version.level), () => version.map_into(bases, exponents, edit out))
+    @time(row, version.level.name, () => version.map_into(bases, exponents, edit out))
   }
 }
 
-fn Table.time_round<T: Real>(edit self) {
+fn Bench.time_round<T: Real>(edit self) {
   var rng = random.new(1)
   signed = List.filled_by(@size, _ => T(20.0 * rng.float() - 10.0))
   positive = signed.map(x => x.abs() + 0.001)
@@ -77,19 +73,11 @@ fn Table.time_round<T: Real>(edit self) {
   @time_row(:ln, sparse, ", 30% zeros", x => x.ln())
   @time_row<T>(:power(2.2), sparse, ", 30% zeros", x => x.pow(2.2))
 
-  // Nearly every row of these has an input that takes the careful path.
+  // Nearly every vector of these has an input that takes the careful path.
   missing = positive.map(x => if rng.chance(0.3) { T.nan() } else { x })
   @time_row(:exp, missing, ", 30% NaN", x => x.exp())
   @time_row(:ln, missing, ", 30% NaN", x => x.ln())
   @time_row<T>(:power(2.2), missing, ", 30% NaN", x => x.pow(2.2))
-}
-
-fn Table.print(self) {
-  Console.print("std".pad_start(34) + Level.all.map(level => level.name.pad_start(8)).join(""))
-  for row, times in @rows {
-    cells = times.map(time => (if time.is_finite() { time.to_fixed(2) } else { "" }).pad_start(8))
-    Console.print((row.pad_end(26) + cells.join("")).trim_end())
-  }
 }
 
 fn main() {
@@ -100,11 +88,11 @@ fn main() {
   }
 
   if size < 1 { fail BadArguments {} }
-  var times = Table { size }
+  var bench = Bench { size }
   for _ in 0..numbers_per_cell.ceil_div(max(size, numbers_per_round)) {
-    times.time_round<F64>()
-    times.time_round<F32>()
+    bench.time_round<F64>()
+    bench.time_round<F32>()
   }
 
-  times.print()
+  Console.print("{bench.times}")
 }

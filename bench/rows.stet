@@ -1,8 +1,9 @@
 // Times every version for rows against the by-hand way, in nanoseconds for each score. At a
 // temperature, the by-hand way divides the scores and then calls the best version that has none.
 // The arguments are the widths of the rows.
-import listmath { Level, Real, RowFunction, RowVersion, Version }
+import listmath { Real, RowFunction, RowVersion, Version }
 import random
+import ./timing { Table, time_of }
 
 // About how many scores a list has, and how many times each cell of the table is timed.
 const list_size = 50_000
@@ -62,50 +63,30 @@ simd fn divide_first<T: Real>(
   version.map_into(divided, edit out, width)
 }
 
-// The best time so far by hand and then for each level. A round times every cell once, so a busy
-// moment on the machine can't spoil all of one cell's rounds.
-type Table { rows: Map<Text, [F64; 6]> = Map() }
-
-fn Table.time(edit self, row: Str, column: Int, size: Int, work: fn()) {
-  start = Clock.monotonic()
-  work()
-  nanoseconds = (Clock.monotonic() - start).float_seconds() * 1e9 / F64(size)
-  edit best = @rows.get_or_insert(row, [F64.infinity(); 6])[column]
-  best = min(best, nanoseconds)
-}
-
-fn Table.time_round<T: Real>(edit self, width: Int) {
+fn time_round<T: Real>(edit times: Table, width: Int) {
   var rng = random.new(1), tops = List.filled(list_size.ceil_div(width), T(0))
   scores = List.filled_by(tops.size * width, _ => T(20.0 * rng.float() - 10.0))
   exp = listmath.versions<T>(:exp).last() else panic("exp has no versions")
   var out = copy scores, divided = copy scores
   for function in RowFunction.all {
     row = "F{T.float_bits()} {function}, rows of {width}"
-    @time(row, 0, scores.size, () => by_hand(function, exp, scores, width, edit tops, edit out))
     count = if function is :log_sum_exp { tops.size } else { scores.size }
     versions = listmath.row_versions<T>(function)
-    @time_each(row, versions, scores, width, edit out[..count])
+    spent = time_of(() => by_hand(function, exp, scores, width, edit tops, edit out))
+    times.record(row, "by hand", scores.size, spent)
+    time_each(edit times, row, versions, scores, width, edit out[..count])
 
-    heated = "{row}, at {temperature}"
+    heated_row = "{row}, at {temperature}"
+    heated_versions = listmath.row_versions(function, T(temperature))
     best = versions[versions.size - 1]
-    @time(
-      heated,
-      0,
-      scores.size,
-      () => divide_first(best, scores, width, edit divided, edit out[..count]),
-    )
-    @time_each(
-      heated,
-      listmath.row_versions(function, T(temperature)),
-      scores,
-      width,
-      edit out[..count],
-    )
+    heated_spent = time_of(() => divide_first(best, scores, width, edit divided, edit out[..count]))
+    times.record(heated_row, "by hand", scores.size, heated_spent)
+    time_each(edit times, heated_row, heated_versions, scores, width, edit out[..count])
   }
 }
 
-fn Table.time_each<T: Real>(
-  edit self,
+fn time_each<T: Real>(
+  edit times: Table,
   row: Str,
   versions: [RowVersion<T>],
   scores: [T],
@@ -113,28 +94,22 @@ fn Table.time_each<T: Real>(
   edit out: [T],
 ) {
   for version in versions {
-    @time(row, 1 + Int(version.level), scores.size, () => version.map_into(scores, edit out, width))
-  }
-}
-
-fn Table.print(self) {
-  Console.print("by hand".pad_start(50) + Level.all.map(level => level.name.pad_start(8)).join(""))
-  for row, times in @rows {
-    cells = times.map(time => (if time.is_finite() { time.to_fixed(2) } else { "" }).pad_start(8))
-    Console.print((row.pad_end(42) + cells.join("")).trim_end())
+    spent = time_of(() => version.map_into(scores, edit out, width))
+    times.record(row, version.level.name, scores.size, spent)
   }
 }
 
 fn main() {
-  var widths = Env.args().map(width => width.to_int() else fail BadArguments {}), times = Table {}
+  var widths = Env.args().map(width => width.to_int() else fail BadArguments {})
   if widths.is_empty() { widths = [10, 50_000] }
   if widths.any(width => width < 1) { fail BadArguments {} }
+  var times = Table(label_width: 42, cell_width: 8)
   for _ in 0..rounds {
     for width in widths {
-      times.time_round<F64>(width)
-      times.time_round<F32>(width)
+      time_round<F64>(edit times, width)
+      time_round<F32>(edit times, width)
     }
   }
 
-  times.print()
+  Console.print("{times}")
 }
