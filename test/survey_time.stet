@@ -1,6 +1,7 @@
 // Reporting many findings mustn't make a survey much slower, since the series are its real work.
 // This times every way to survey, with few findings and many, and with errors in every order.
 import listmath { KeepCount, Real }
+import /bench/timing { time_of }
 
 const input_count = 50_000
 
@@ -8,22 +9,15 @@ const input_count = 50_000
 const allowed_ratio = 10.0
 
 // Returns the shortest of three runs, in seconds.
-fn time_of(work: fn()) -> F64 {
-  var shortest = F64.infinity()
-  for _ in 0..3 {
-    start = Clock.monotonic()
-    work()
-    shortest = min(shortest, (Clock.monotonic() - start).float_seconds())
-  }
-
-  shortest
+fn best_seconds(work: fn()) -> F64 {
+  min(min(time_of(work), time_of(work)), time_of(work)).float_seconds()
 }
 
 // Returns how many values of keep make a survey take far longer than the usual time.
 fn count_slow_keeps<T: Real>(name: Str, usual: F64, survey: fn(KeepCount)) -> Int {
   var slow = 0
   for keep in [0, 5, 500, input_count / 4, input_count, Int.max_value()] {
-    ratio = time_of(() => survey(keep)) / usual
+    ratio = best_seconds(() => survey(keep)) / usual
     if ratio <= allowed_ratio { continue }
     Console.print("F{T.float_bits()} {name}, keep {keep}: {ratio.to_fixed(0)} times as long")
     slow += 1
@@ -45,8 +39,8 @@ fn count_slow<T: Real>() -> Int {
     ("repeated inputs", xs[..input_count / 2] + xs[..input_count / 2]),
   ]
 
-  usual = time_of(() => { _ = ln.survey_of(xs) })
-  usual_for_pairs = time_of(() => { _ = pairs.survey(input_count) })
+  usual = best_seconds(() => { _ = ln.survey_of(xs) })
+  usual_for_pairs = best_seconds(() => { _ = pairs.survey(input_count) })
   var slow =
     count_slow_keeps<T>("samples", usual, keep => { _ = ln.survey(input_count, keep: keep) })
   slow += count_slow_keeps<T>("pairs", usual_for_pairs, keep => {
@@ -58,7 +52,7 @@ fn count_slow<T: Real>() -> Int {
   }
 
   softmax = listmath.choose_rows<T>(:softmax, 1e-3)
-  usual_for_rows = time_of(() => { _ = softmax.survey_of(xs) })
+  usual_for_rows = best_seconds(() => { _ = softmax.survey_of(xs) })
   for width in [2, input_count] {
     slow += count_slow_keeps<T>("rows of {width}", usual_for_rows, keep => {
       _ = softmax.survey_of(xs, width, keep)

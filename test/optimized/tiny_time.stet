@@ -1,6 +1,7 @@
 // Tiny inputs mustn't be slow if they and their results are normal. A processor can take 50 times
 // as long over a subnormal number, even one that only comes up partway through a formula.
 import listmath { Real, Version }
+import /bench/timing { time_of }
 import /reference/functions { every_function }
 
 const list_size = 2000
@@ -8,10 +9,8 @@ const list_size = 2000
 // It's a ratio of two times on the same machine.
 const allowed_ratio = 2.0
 
-fn time_of<T: Real>(version: Version<T>, xs: [T], edit out: [T]) -> F64 {
-  start = Clock.monotonic()
-  for _ in 0..20 { version.map_into(xs, edit out) }
-  (Clock.monotonic() - start).float_seconds()
+fn seconds_to_map<T: Real>(version: Version<T>, xs: [T], edit out: [T]) -> F64 {
+  time_of(() => for _ in 0..20 { version.map_into(xs, edit out) }).float_seconds()
 }
 
 // Whether numbers from size to twice that take too long, beside those from 1 to 2. The two are
@@ -22,8 +21,8 @@ fn is_slow<T: Real>(version: Version<T>, size: T) -> Bool {
   var out = version.map(xs), usual = F64.infinity(), tiny = F64.infinity()
   if not out.all(y => y.abs() >= T.smallest_normal()) { return false }
   for round in 1..=100 {
-    usual = min(usual, time_of(version, usual_xs, edit out))
-    tiny = min(tiny, time_of(version, xs, edit out))
+    usual = min(usual, seconds_to_map(version, usual_xs, edit out))
+    tiny = min(tiny, seconds_to_map(version, xs, edit out))
     if round >= 2 and tiny <= allowed_ratio * usual { return false }
   }
 
