@@ -14,14 +14,14 @@ import random { Rng }
 import ./kernels/curves { Logistic, Ramp, Smootherstep, Smoothstep, Tanh }
 import ./kernels/exponentials { Exp, Exp2, Expm1 }
 import ./kernels/logarithms { Ln, Log10, Log1p, Log2 }
-import ./kernels/power_rows { fill_pairs, fill_powers }
+import ./kernels/power_vectors { fill_pairs, fill_powers }
 import ./kernels/powers { Power }
 import ./kernels/real
-import ./kernels/rows { Kernel, fill, result_of }
 import ./kernels/score_rows {
   Shape, fill_rows, is_filled_to, result_in, row_behind, part_has_same_rows,
 }
 import ./kernels/softmax { divided, undivided }
+import ./kernels/vectors { Kernel, fill, result_of }
 import ./reference/exact { Exact }
 import ./reference/inputs
 import ./reference/series

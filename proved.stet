@@ -12,13 +12,13 @@ import ./kernels/divisor {
 import ./kernels/exponentials { Reduced, expand_carefully, reduce }
 import ./kernels/powers { Power }
 import ./kernels/real
-import ./kernels/rows { result_of }
 import ./kernels/score_rows { excess_in, result_in, rivals_in, row_behind, top_of, total_against }
 import ./kernels/softmax {
   Rivals, below, divided, excess_of, exponent_of, log_probability, reduce_gap, undivided, scale_for,
   weight_of,
 }
 import ./kernels/totals { exact_total, full_weight, units_of }
+import ./kernels/vectors { result_of }
 import ./listmath {
   Function, PairVersion, Real, RowFunction, RowVersion, Version, choose, choose_pairs, choose_rows,
   pair_versions,
@@ -85,7 +85,11 @@ pub proof fn order_and_padding_are_ignored(f64: RowVersion<F64>, f32: RowVersion
 
 // One position in the output for a list of rows.
 data Output<T: Real> { scores: List<T>, width: Int?, at: Size }
-  where if width is some(row_size) { row_size >= 1 and scores.size % row_size == 0 } else { true }
+  where if width is some(given_width) {
+    given_width >= 1 and scores.size % given_width == 0
+  } else {
+    true
+  }
 
 spec fn Output.row(self, function: RowFunction) -> [T] {
   row_behind(function, @width else @scores.size, @scores, @at)

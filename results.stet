@@ -64,7 +64,7 @@ pub spec fn RowVersion.has_results(self, scores: [T], width: Int?, out: [T]) -> 
 
 spec fn RowVersion.result_count(self, size: Int, width: Int?) -> Int {
   if @function is not :log_sum_exp { return size }
-  if width is some(row_size) and row_size > 0 { size / row_size } else { 1 }
+  if width is some(given_width) and given_width > 0 { size / given_width } else { 1 }
 }
 
 spec fn RowVersion.output_at(self, width: Int, scores: [T], at: Int) -> T {

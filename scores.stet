@@ -138,14 +138,14 @@ pub fn RowVersion.map_in_place(self, edit scores: [T], width: Int? = none) {
 }
 
 fn makes_whole_rows(size: Size, width: Int?) -> Bool {
-  if width is some(row_size) { row_size >= 1 and size % row_size == 0 } else { true }
+  if width is some(given_width) { given_width >= 1 and size % given_width == 0 } else { true }
 }
 
 fn shape_of(size: Size, width: Int?) -> Shape {
   require makes_whole_rows(size, width)
 
-  row_size = width else return Shape { rows: 1, width: size }
-  Shape { rows: size / row_size, width: row_size }
+  given_width = width else return Shape { rows: 1, width: size }
+  Shape { rows: size / given_width, width: given_width }
 }
 
 // With no scores, this maps out in place.

@@ -1,7 +1,7 @@
 // Curves that step smoothly from one value to another.
 import ./exponentials { expand_carefully, expand_less_one, expand_plus_one, is_moderate, reduce }
 import ./real { Real, without_nan }
-import ./rows { Attempt, Kernel }
+import ./vectors { Attempt, Kernel }
 
 pub data Logistic<T: Real, level> {}
 

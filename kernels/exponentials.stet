@@ -2,7 +2,7 @@
 // rest, which goes to a polynomial.
 import ./coefficients
 import ./real { Real, fair, fine, ln2, log2_e, polynomial, rough, single }
-import ./rows { Attempt, Kernel }
+import ./vectors { Attempt, Kernel }
 
 // The number 2^k * e^rest, where k is an integer and |rest| is at most about ln(2) / 2.
 pub data Reduced<T: Real> { k_plus_rounder: T, rest: T }

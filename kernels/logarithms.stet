@@ -1,7 +1,7 @@
 // Logarithms. The input's bits give a power of two and a factor near 1, which goes to a polynomial.
 import ./coefficients
 import ./real { Real, Split, fair, fine, ln2, log2_e, polynomial, rough, single }
-import ./rows { Attempt, Kernel }
+import ./vectors { Attempt, Kernel }
 
 const log10_2 = 0.3010299956639812
 const log10_e = 0.4342944819032518
@@ -40,15 +40,15 @@ pub inline fn or_special<T: Real>(x: T, computed: T) -> T {
 
 // A Split with the quotient that its logarithm needs, if any. Dividing is slow, so it's a step of
 // its own.
-pub data Divided<T: Real> { exponent: T, f: T, quotient: T }
+pub data LnParts<T: Real> { exponent: T, f: T, quotient: T }
 
-pub inline fn divide<T: Real, level>(split: Split<T>) -> Divided<T> {
+pub inline fn ln_parts<T: Real, level>(split: Split<T>) -> LnParts<T> {
   quotient = if level > single { split.f / (2.0 + split.f) } else { 0.0 }
-  Divided { exponent: split.exponent, f: split.f, quotient }
+  LnParts { exponent: split.exponent, f: split.f, quotient }
 }
 
 // Returns ln(1 + f). It's f plus a multiple of f, so it's exactly 0 at 0.
-inline fn ln_near_one<T: Real, level>(parts: Divided<T>) -> T {
+inline fn ln_near_one<T: Real, level>(parts: LnParts<T>) -> T {
   f = parts.f
   if level == rough {
     f.mul_add(f * polynomial(f, coefficients.ln_rough), f)
@@ -70,30 +70,30 @@ inline fn ln_near_one<T: Real, level>(parts: Divided<T>) -> T {
   }
 }
 
-pub inline fn ln_of_divided<T: Real, level>(parts: Divided<T>) -> T {
+pub inline fn ln_of_parts<T: Real, level>(parts: LnParts<T>) -> T {
   small = ln_near_one<T, level>(parts)
   rest = if level == T.best_level { parts.exponent.mul_add(T.ln2_low, small) } else { small }
   parts.exponent.mul_add(ln2, rest)
 }
 
 inline fn ln_of<T: Real, level>(split: Split<T>) -> T {
-  ln_of_divided<T, level>(divide<T, level>(split))
+  ln_of_parts<T, level>(ln_parts<T, level>(split))
 }
 
 // Returns start + ln(x), for a positive normal x. The logarithm's large part is added before it's
 // rounded, so the sum keeps its digits if the two nearly cancel.
 pub inline fn plus_ln<T: Real, level>(start: T, x: T) -> T {
   split = T.split(x)
-  small = ln_near_one<T, level>(divide<T, level>(split))
+  small = ln_near_one<T, level>(ln_parts<T, level>(split))
   split.exponent.mul_add(ln2, start) + split.exponent.mul_add(T.ln2_low, small)
 }
 
 inline fn log2_of<T: Real, level>(split: Split<T>) -> T {
-  ln_near_one<T, level>(divide<T, level>(split)).mul_add(log2_e, split.exponent)
+  ln_near_one<T, level>(ln_parts<T, level>(split)).mul_add(log2_e, split.exponent)
 }
 
 inline fn log10_of<T: Real, level>(split: Split<T>) -> T {
-  split.exponent.mul_add(log10_2, ln_near_one<T, level>(divide<T, level>(split)) * log10_e)
+  split.exponent.mul_add(log10_2, ln_near_one<T, level>(ln_parts<T, level>(split)) * log10_e)
 }
 
 pub data Ln<T: Real, level> {}

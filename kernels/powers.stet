@@ -4,9 +4,9 @@
 // logarithm from the level above, and the best level works out one that's longer than a float.
 import ./coefficients
 import ./exponentials { Reduced, expand, expand_carefully, reduce }
-import ./logarithms { Divided, divide, ln_of_divided, or_special, split_carefully }
+import ./logarithms { LnParts, ln_of_parts, ln_parts, or_special, split_carefully }
 import ./real { Real, Split, double, ln2, polynomial, single, without_nan }
-import ./rows { Attempt, Kernel }
+import ./vectors { Attempt, Kernel }
 
 // A power this close to overflow, in relative terms, could be on the wrong side of it. It's over
 // twice the largest error that any level promises.
@@ -28,7 +28,7 @@ inline fn long_product<T: Real>(a: Long<T>, b: T) -> Long<T> {
 
 // Returns a logarithm with about 11 bits more than T has. With s = f / (1 + f/2), ln(1 + f) is
 // s + s^3 (1/12 + s^2/80 + ...), and only the terms from s^5 on are small enough to round.
-inline fn long_ln<T: Real>(parts: Divided<T>) -> Long<T> {
+inline fn long_ln<T: Real>(parts: LnParts<T>) -> Long<T> {
   high = parts.f.mul_add(0.5, 1.0)
   divisor = Long { high, low: parts.f.mul_add(0.5, 1.0 - high) }
   inverse = parts.quotient
@@ -60,28 +60,28 @@ inline fn long_ln<T: Real>(parts: Divided<T>) -> Long<T> {
   Long { high: second.high, low: (twos.low + first.low) + (lows + second.low) }
 }
 
-inline fn divide_for_power<T: Real, level>(split: Split<T>) -> Divided<T> {
-  if level < T.best_level { return divide<T, level + 1>(split) }
-  Divided { exponent: split.exponent, f: split.f, quotient: 1.0 / split.f.mul_add(0.5, 1.0) }
+inline fn parts_for_power<T: Real, level>(split: Split<T>) -> LnParts<T> {
+  if level < T.best_level { return ln_parts<T, level + 1>(split) }
+  LnParts { exponent: split.exponent, f: split.f, quotient: 1.0 / split.f.mul_add(0.5, 1.0) }
 }
 
 // The first of the quick formula's three stages.
-pub inline fn divide_base<T: Real, level>(x: T) -> Divided<T> {
-  divide_for_power<T, level>(T.split(without_nan(x)))
+pub inline fn base_parts<T: Real, level>(x: T) -> LnParts<T> {
+  parts_for_power<T, level>(T.split(without_nan(x)))
 }
 
 // The second stage.
-pub inline fn ln_for_power<T: Real, level>(parts: Divided<T>) -> Long<T> {
+pub inline fn ln_for_power<T: Real, level>(parts: LnParts<T>) -> Long<T> {
   if level == T.best_level {
     long_ln(parts)
   } else {
-    Long { high: ln_of_divided<T, level + 1>(parts), low: 0.0 }
+    Long { high: ln_of_parts<T, level + 1>(parts), low: 0.0 }
   }
 }
 
 // The first two stages for |x|, which may be any float.
 inline fn careful_ln<T: Real, level>(x: T) -> Long<T> {
-  ln = ln_for_power<T, level>(divide_for_power<T, level>(split_carefully(x.abs())))
+  ln = ln_for_power<T, level>(parts_for_power<T, level>(split_carefully(x.abs())))
   Long { ..ln, high: or_special(x.abs(), ln.high) }
 }
 
@@ -124,7 +124,7 @@ pub inline fn Power.raise(self, x: T, ln: Long<T>) -> Attempt<T> {
 
 pub Power<T, level> is Kernel<T> {
   inline fn quick(self, x: T) -> Attempt<T> {
-    @raise(x, ln_for_power<T, level>(divide_base<T, level>(x)))
+    @raise(x, ln_for_power<T, level>(base_parts<T, level>(x)))
   }
 
   // The special cases are those of C's pow.

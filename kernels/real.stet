@@ -21,8 +21,8 @@ pub trait Real: Float + Ordered {
   // The level that uses all of the type's digits.
   const best_level: Int
 
-  // How many numbers make a row of 64 bytes, which is one register with AVX-512.
-  const row_size: Int
+  // How many numbers make a vector of 64 bytes, which is one register with AVX-512.
+  const lane_count: Int
 
   // What's lost when ln2 is rounded to the type.
   const ln2_low: Self
@@ -61,7 +61,7 @@ pub trait Real: Float + Ordered {
 
 pub F64 is Real {
   best_level = double
-  row_size = 8
+  lane_count = 8
   ln2_low = 2.3190468138462996e-17
   safe_exponent = 1020.0
   overflow_exponent = 1024.0
@@ -90,7 +90,7 @@ pub F64 is Real {
 
 pub F32 is Real {
   best_level = single
-  row_size = 16
+  lane_count = 16
   ln2_low = -1.9046542e-9
   safe_exponent = 124.0
   overflow_exponent = 128.0

@@ -3,7 +3,7 @@ part row_results, short_rows
 
 import cpu/simd512
 import ./real { Real }
-import ./rows { any_lane, each_lane, store_row }
+import ./vectors { any_lane, each_lane, store_vector }
 import ./softmax {
   Rivals, RowFunction, below, excess_of, is_small_sum, log_of_total, log_probability, scale_for,
   small_sum, weight_of,
@@ -41,9 +41,9 @@ pub fn fill_rows<T: Real, level, mode>(
     out.size,
   )
 
-  if shape.rows < T.row_size or shape.width > max_short_width {
+  if shape.rows < T.lane_count or shape.width > max_short_width {
     fill_one_by_one<T, level, mode>(function, temperature, shape, scores, edit out)
-  } else if T.row_size == 8 {
+  } else if T.lane_count == 8 {
     fill_short_rows<T, level, mode, 8>(function, temperature, shape, scores, edit out)
   } else {
     fill_short_rows<T, level, mode, 16>(function, temperature, shape, scores, edit out)

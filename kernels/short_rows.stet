@@ -81,8 +81,10 @@ inline fn fill_group<T: Real, level, mode, n>(
       log_softmax_in_lanes<T, level, mode, n>(temperature, edit columns, tops)
       store_columns(columns, edit out)
     }
-    :log_sum_exp =>
-      store_row(log_sum_exp_in_lanes<T, level, mode, n>(temperature, columns, tops), 0, edit out)
+    :log_sum_exp => {
+      sums = log_sum_exp_in_lanes<T, level, mode, n>(temperature, columns, tops)
+      store_vector(sums, 0, edit out)
+    }
   }
 }
 

@@ -5,7 +5,7 @@
 // of 2^48, loses less than an F64's last digit. The units can't depend on the list's length, or
 // padding would change the total.
 import ./real { Real }
-import ./rows { each_lane }
+import ./vectors { each_lane }
 
 // Weights run from 0 to 2^60, and not to 1, so that those of subnormal probabilities are normal.
 pub const weight_exponent = 60

@@ -8,7 +8,7 @@ import /reference/plain
 
 const list_size = 30_011
 
-// One extreme number sends its whole row down another path, so each kind also gets a list.
+// One extreme number sends its whole vector down another path, so each kind also gets a list.
 fn lists_to_try<T: Real>(edit rng: Rng) -> List<List<T>> {
   landmarks = inputs.landmarks<T>()
   [

@@ -35,7 +35,7 @@ pub fn expect_exactly(f64: Function<F64>, f32: Function<F32>, xs: [F64], expecte
   }
 }
 
-// A pick below 200 is an everyday number, so that lists have rows with no extreme one too.
+// A pick below 200 is an everyday number, so that lists have vectors with no extreme one too.
 pub fn number_for<T: Real>(pick: u8) -> T {
   extremes = [nan, infinity, -infinity, 0.0, -0.0, -1.0, 1e-310, 1e-40, -100.0, -720.0, 3e38, 1e308]
   T(if pick < 200 { F64(pick) / 77.0 + 0.01 } else { extremes[Int(pick) % extremes.size] })

@@ -46,7 +46,7 @@ test "an invalid input never disturbs its neighbors" {
   expect_undisturbed(F32(intruder))
 }
 
-test "mapping in place gives the same results, though the last row overlaps another" {
+test "mapping in place gives the same results, though the last vector overlaps another" {
   xs = List.filled_by(
     each(0, 1, 15, 16, 17, 33, 255, 256, 257, 530),
     i => number_for<F32>(u8(i * 7 % 251)),

@@ -1,9 +1,10 @@
-// Runs a kernel over a list, a row of SIMD lanes at a time.
+// Runs a kernel over a list, a vector at a time. A vector is a register's worth of numbers, one in
+// each SIMD lane.
 import cpu/simd512
 import ./real { Real }
 
 // How far ahead of its work a loop asks for memory, which is 4 KB.
-const rows_ahead = 64
+const vectors_ahead = 64
 
 // A quick formula's result, which is harmless nonsense unless it's right. Make is_right a single
 // comparison, since `and` and `or` cost several instructions each in SIMD lanes.
@@ -22,7 +23,7 @@ pub trait Kernel<T: Real>: Plain {
   // Whether even careful's result can't be trusted. By default, it always can.
   inline is_doubtful(self, _x: T) -> Bool uses nothing { false }
 
-  // The result for a doubtful input. Only a row that has one pays for this.
+  // The result for a doubtful input. Only a vector that has one pays for this.
   inline checked(self, x: T) -> T uses nothing { @careful(x) }
 }
 
@@ -45,14 +46,14 @@ pub simd fn fill<T: Real, K: Kernel<T>>(kernel: K, inputs: [T]?, edit out: [T]) 
   }
 
   simd512.enable()
-  if T.row_size == 8 {
-    fill_by_rows<T, K, 8>(kernel, inputs, edit out)
+  if T.lane_count == 8 {
+    fill_by_vectors<T, K, 8>(kernel, inputs, edit out)
   } else {
-    fill_by_rows<T, K, 16>(kernel, inputs, edit out)
+    fill_by_vectors<T, K, 16>(kernel, inputs, edit out)
   }
 }
 
-inline fn fill_by_rows<T: Real, K: Kernel<T>, n>(kernel: K, inputs: [T]?, edit out: [T]) {
+inline fn fill_by_vectors<T: Real, K: Kernel<T>, n>(kernel: K, inputs: [T]?, edit out: [T]) {
   require (inputs?.size else out.size) == out.size
 
   claim every i in 0..out.size {
@@ -62,57 +63,57 @@ inline fn fill_by_rows<T: Real, K: Kernel<T>, n>(kernel: K, inputs: [T]?, edit o
   spec xs = inputs else old out
   if out.is_empty() { return }
 
-  // The last row may overlap the one before it, so it's read before anything is written.
-  last = last_row<T, n>(inputs else out[..])
+  // The last vector may overlap the one before it, so it's read before anything is written.
+  last = last_vector<T, n>(inputs else out[..])
   if out.size > n {
-    // A row is read three passes early. Long lists often lie a few rows apart, give or take whole
-    // megabytes, and a processor then makes a read wait for a recent write to the other list.
+    // A vector is read three passes early. Long lists often lie a few vectors apart, give or take
+    // whole megabytes, and a processor then makes a read wait for a recent write to the other list.
     end = out.size - n
-    var first = row_at<T, n>(inputs else out[..], 0)
-    var second = row_at<T, n>(inputs else out[..], min(n, end))
-    var third = row_at<T, n>(inputs else out[..], min(2 * n, end))
+    var first = vector_at<T, n>(inputs else out[..], 0)
+    var second = vector_at<T, n>(inputs else out[..], min(n, end))
+    var third = vector_at<T, n>(inputs else out[..], min(2 * n, end))
     for at in 0..end by n {
       invariant every i in 0..at { identical(out[i], result_of(kernel, xs[i])) }
       invariant every i in at..out.size { identical(out[i], (old out)[i]) }
-      invariant if at < end { is_row(first, xs, at) }
-      invariant if at + n < end { is_row(second, xs, at + n) }
-      invariant if at + 2 * n < end { is_row(third, xs, at + 2 * n) }
+      invariant if at < end { is_vector(first, xs, at) }
+      invariant if at + n < end { is_vector(second, xs, at + n) }
+      invariant if at + 2 * n < end { is_vector(third, xs, at + 2 * n) }
 
       prefetch<T, n>(inputs else out[..], at)
       prefetch<T, n>(out, at)
-      fourth = row_at<T, n>(inputs else out[..], min(at + 3 * n, end))
-      store_row(map_row(kernel, first), at, edit out)
+      fourth = vector_at<T, n>(inputs else out[..], min(at + 3 * n, end))
+      store_vector(map_vector(kernel, first), at, edit out)
       (first, second, third) = (second, third, fourth)
     }
   }
 
-  store_last_row(map_row(kernel, last), edit out)
+  store_last_vector(map_vector(kernel, last), edit out)
 }
 
-// Asks for a row that will be needed soon. The processor's own guesses stop at each page's end.
-pub inline fn prefetch<T: Real, n>(xs: [T], at: Size) { xs.prefetch(at + rows_ahead * n) }
+// Asks for a vector that will be needed soon. The processor's own guesses stop at each page's end.
+pub inline fn prefetch<T: Real, n>(xs: [T], at: Size) { xs.prefetch(at + vectors_ahead * n) }
 
-// Whether a row has a list's numbers from start on, as far as the list goes.
-pub spec fn is_row<T: Real, n>(row: [T; n], xs: [T], start: Int) -> Bool {
-  start >= 0 and every i in start..min(start + n, xs.size) { identical(row[i - start], xs[i]) }
+// Whether a vector has a list's numbers from start on, as far as the list goes.
+pub spec fn is_vector<T: Real, n>(vector: [T; n], xs: [T], start: Int) -> Bool {
+  start >= 0 and every i in start..min(start + n, xs.size) { identical(vector[i - start], xs[i]) }
 }
 
-pub inline fn row_at<T: Real, n>(xs: [T], at: Size) -> [T; n] {
+pub inline fn vector_at<T: Real, n>(xs: [T], at: Size) -> [T; n] {
   require at + n <= xs.size
 
-  claim is_row(result, xs, at)
+  claim is_vector(result, xs, at)
 
-  var row: [T; n] = [0.0; n]
-  for k in 0..n { row[k] = xs[at + k] }
-  row
+  var vector: [T; n] = [0.0; n]
+  for k in 0..n { vector[k] = xs[at + k] }
+  vector
 }
 
 pub inline fn each_lane<T: Real, n>(value_at: pure fn(Int) -> T) -> [T; n] {
   claim every k in 0..n { identical(result[k], value_at(k)) }
 
-  var row: [T; n] = [0.0; n]
-  for k in 0..n { row[k] = value_at(k) }
-  row
+  var vector: [T; n] = [0.0; n]
+  for k in 0..n { vector[k] = value_at(k) }
+  vector
 }
 
 // This tries every lane, since stopping at the first would keep it out of the SIMD lanes.
@@ -127,55 +128,55 @@ pub inline fn any_lane<n>(holds_at: pure fn(Int) -> Bool) -> Bool {
   found != 0
 }
 
-// Whether a row has been written from start on, as far as the list goes, and nothing else has.
-pub spec fn is_stored<T: Real, n>(row: [T; n], start: Int, before: [T], after: [T]) -> Bool {
+// Whether a vector has been written from start on, as far as the list goes, and nothing else has.
+pub spec fn is_stored<T: Real, n>(vector: [T; n], start: Int, before: [T], after: [T]) -> Bool {
   after.size == before.size and every i in 0..after.size {
-    identical(after[i], if start <= i < start + n { row[i - start] } else { before[i] })
+    identical(after[i], if start <= i < start + n { vector[i - start] } else { before[i] })
   }
 }
 
-pub inline fn store_row<T: Real, n>(row: [T; n], at: Size, edit out: [T]) {
+pub inline fn store_vector<T: Real, n>(vector: [T; n], at: Size, edit out: [T]) {
   require at + n <= out.size
 
-  claim is_stored(row, at, old out, out)
+  claim is_stored(vector, at, old out, out)
 
-  for k in 0..n { out[at + k] = row[k] }
+  for k in 0..n { out[at + k] = vector[k] }
 }
 
 // Returns a list's last n numbers. A shorter list is padded with copies of its last number. Those
 // are loaded one by one, since copying them through memory stalls a processor without AVX-512.
-pub inline fn last_row<T: Real, n>(xs: [T]) -> [T; n] {
+pub inline fn last_vector<T: Real, n>(xs: [T]) -> [T; n] {
   require xs.size > 0
 
-  claim is_row(result, xs, max(0, xs.size - n))
+  claim is_vector(result, xs, max(0, xs.size - n))
 
-  if xs.size >= n { return row_at<T, n>(xs, xs.size - n) }
-  var row: [T; n] = [xs[0]; n]
+  if xs.size >= n { return vector_at<T, n>(xs, xs.size - n) }
+  var vector: [T; n] = [xs[0]; n]
   if xs.size > 1 {
-    for k in 0..n { row[k] = xs[min(k, xs.size - 1)] }
+    for k in 0..n { vector[k] = xs[min(k, xs.size - 1)] }
   }
 
-  row
+  vector
 }
 
-pub inline fn store_last_row<T: Real, n>(row: [T; n], edit out: [T]) {
-  claim is_stored(row, max(0, out.size - n), old out, out)
+pub inline fn store_last_vector<T: Real, n>(vector: [T; n], edit out: [T]) {
+  claim is_stored(vector, max(0, out.size - n), old out, out)
 
   if out.size >= n {
-    store_row(row, out.size - n, edit out)
+    store_vector(vector, out.size - n, edit out)
   } else {
-    out.copy_from(row[..out.size])
+    out.copy_from(vector[..out.size])
   }
 }
 
-inline fn map_row<T: Real, K: Kernel<T>, n>(kernel: K, xs: [T; n]) -> [T; n] {
+inline fn map_vector<T: Real, K: Kernel<T>, n>(kernel: K, xs: [T; n]) -> [T; n] {
   claim every k in 0..n { identical(result[k], result_of(kernel, xs[k])) }
 
-  settle_row(xs, _ => kernel, k => kernel.quick(xs[k]))
+  settle_lanes(xs, _ => kernel, k => kernel.quick(xs[k]))
 }
 
 // Returns each lane's attempt if it's right, and otherwise its kernel's careful or checked result.
-pub inline fn settle_row<T: Real, K: Kernel<T>, n>(
+pub inline fn settle_lanes<T: Real, K: Kernel<T>, n>(
   xs: [T; n],
   kernel_at: pure fn(Int) -> K,
   attempt_at: pure fn(Int) -> Attempt<T>,
