@@ -146,7 +146,7 @@ pub Power<T, level> is Kernel<T> {
 
   // The best level decides whether a power overflows. Where the two agree, this level's result
   // stands.
-  inline fn checked(self, x: T) -> T {
+  inline fn last_word(self, x: T) -> T {
     own = @careful(x)
     best = if T.best_level == double {
       Power<T, double>(@exponent).careful(x)

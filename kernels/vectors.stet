@@ -6,11 +6,12 @@ import ./real { Real }
 // How far ahead of its work a loop asks for memory, which is 4 KB.
 const vectors_ahead = 64
 
-// A quick formula's result, which is harmless nonsense unless it's right. Make is_right a single
+// A formula's result, which is harmless nonsense unless it's right. Make is_right a single
 // comparison, since `and` and `or` cost several instructions each in SIMD lanes.
 pub data Attempt<T: Real> { result: T, is_right: Bool }
 
-// One version of one function. Its members have no loops and no branches that skip work, so that
+// One version of one function. It has up to three formulas, each of which overrules the one before:
+// quick, careful and last_word. Its members have no loops and no branches that skip work, so that
 // they can run in SIMD lanes.
 pub trait Kernel<T: Real>: Plain {
   // Tries a formula that suits everyday inputs, including a probability of 0 or a score of minus
@@ -20,11 +21,13 @@ pub trait Kernel<T: Real>: Plain {
   // The result for an input that quick gets wrong. By default, there are none.
   inline careful(self, x: T) -> T uses nothing { @quick(x).result }
 
-  // Whether even careful's result can't be trusted. By default, it always can.
+  // Whether even careful's result can't be trusted. These last two members exist for a power near
+  // overflow, which a cheap level's error could put on the wrong side. No other kernel has doubts.
   inline is_doubtful(self, _x: T) -> Bool uses nothing { false }
 
-  // The result for a doubtful input. Only a vector that has one pays for this.
-  inline checked(self, x: T) -> T uses nothing { @careful(x) }
+  // The result for a doubtful input. It's apart from careful so that only a vector with such an
+  // input pays for it, and not every one with a NaN or a negative base.
+  inline last_word(self, x: T) -> T uses nothing { @careful(x) }
 }
 
 // What a kernel gives for a number. The number alone chooses the formula, and never its neighbors.
@@ -34,7 +37,7 @@ pub spec fn result_of<T: Real, K: Kernel<T>>(kernel: K, x: T) -> T {
 
 pub spec fn settled<T: Real, K: Kernel<T>>(kernel: K, x: T, attempt: Attempt<T>) -> T {
   if attempt.is_right { return attempt.result }
-  if kernel.is_doubtful(x) { kernel.checked(x) } else { kernel.careful(x) }
+  if kernel.is_doubtful(x) { kernel.last_word(x) } else { kernel.careful(x) }
 }
 
 // Writes each input's result to the same position in out. With no inputs, it maps out in place.
@@ -175,7 +178,8 @@ inline fn map_vector<T: Real, K: Kernel<T>, n>(kernel: K, xs: [T; n]) -> [T; n] 
   settle_lanes(xs, _ => kernel, k => kernel.quick(xs[k]))
 }
 
-// Returns each lane's attempt if it's right, and otherwise its kernel's careful or checked result.
+// Returns each lane's attempt if it's right, and otherwise its kernel's careful result or last
+// word. Each formula is a pass over all the lanes, which is skipped unless one of them needs it.
 pub inline fn settle_lanes<T: Real, K: Kernel<T>, n>(
   xs: [T; n],
   kernel_at: pure fn(Int) -> K,
@@ -185,47 +189,54 @@ pub inline fn settle_lanes<T: Real, K: Kernel<T>, n>(
     identical(result[k], settled(kernel_at(k), xs[k], attempt_at(k)))
   }
 
-  var results: [T; n] = [0.0; n], wrong: u32 = 0
+  var results: [T; n] = [0.0; n]
+  if try_lanes(edit results, attempt_at) { return results }
+
+  quick = results
+  if try_lanes(edit results, k => retried(kernel_at(k), xs[k], attempt_at(k), quick[k])) {
+    return results
+  }
+
+  each_lane(k => overruled(kernel_at(k), xs[k], attempt_at(k), results[k]))
+}
+
+// Writes each lane's result, and returns whether they're all right. It has a mask of its own, to do
+// both in one loop. With each_lane and then any_lane, powers took up to 25% longer.
+inline fn try_lanes<T: Real, n>(
+  edit results: [T; n],
+  attempt_at: pure fn(Int) -> Attempt<T>,
+) -> Bool {
+  claim every k in 0..n { identical(results[k], attempt_at(k).result) }
+  claim result == every k in 0..n { attempt_at(k).is_right }
+
+  var wrong: u32 = 0
   for k in 0..n {
-    invariant if wrong == 0 {
-      every j in 0..k { attempt_at(j).is_right }
-    }
+    invariant (wrong == 0) == every j in 0..k { attempt_at(j).is_right }
 
     attempt = attempt_at(k)
     results[k] = attempt.result
     wrong |= if attempt.is_right { 0 } else { u32(1) << k }
   }
 
-  if wrong != 0 {
-    var doubtful: u32 = 0
-    for k in 0..n {
-      invariant if doubtful == 0 {
-        every j in 0..k { not kernel_at(j).is_doubtful(xs[j]) }
-      }
+  wrong == 0
+}
 
-      // The lanes before k are settled, unless they're doubtful.
-      invariant every j in 0..k {
-        if attempt_at(j).is_right or not kernel_at(j).is_doubtful(xs[j]) {
-          identical(results[j], settled(kernel_at(j), xs[j], attempt_at(j)))
-        }
-      }
-
-      // The others still hold their attempts.
-      invariant every j in k..n { identical(results[j], attempt_at(j).result) }
-
-      careful = kernel_at(k).careful(xs[k])
-      results[k] = if attempt_at(k).is_right { results[k] } else { careful }
-      doubtful |= if kernel_at(k).is_doubtful(xs[k]) { u32(1) << k } else { 0 }
-    }
-
-    if doubtful != 0 {
-      for k in 0..n {
-        checked = kernel_at(k).checked(xs[k])
-        is_settled = attempt_at(k).is_right | (not kernel_at(k).is_doubtful(xs[k]))
-        results[k] = if is_settled { results[k] } else { checked }
-      }
-    }
+// This and overruled work out their formula before they choose, since a branch that skipped it
+// would keep it out of the SIMD lanes.
+inline fn retried<T: Real, K: Kernel<T>>(
+  kernel: K,
+  x: T,
+  quick: Attempt<T>,
+  so_far: T,
+) -> Attempt<T> {
+  careful = kernel.careful(x)
+  Attempt {
+    result: if quick.is_right { so_far } else { careful },
+    is_right: not kernel.is_doubtful(x),
   }
+}
 
-  results
+inline fn overruled<T: Real, K: Kernel<T>>(kernel: K, x: T, quick: Attempt<T>, so_far: T) -> T {
+  last_word = kernel.last_word(x)
+  if quick.is_right | (not kernel.is_doubtful(x)) { so_far } else { last_word }
 }
