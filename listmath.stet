@@ -20,7 +20,8 @@ import ./kernels/real
 import ./kernels/score_rows {
   Shape, fill_rows, is_filled_to, result_in, row_behind, part_has_same_rows,
 }
-import ./kernels/softmax { divided, undivided }
+import ./kernels/softmax
+import ./kernels/temperature { Temperature }
 import ./kernels/vectors { Kernel, fill, result_of }
 import ./reference/exact { Exact }
 import ./reference/inputs

@@ -14,9 +14,9 @@ import ./kernels/powers { Power }
 import ./kernels/real
 import ./kernels/score_rows { excess_in, result_in, rivals_in, row_behind, top_of, total_against }
 import ./kernels/softmax {
-  Rivals, below, divided, excess_of, exponent_of, log_probability, reduce_gap, undivided, scale_for,
-  weight_of,
+  Rivals, below, excess_of, exponent_of, log_probability, reduce_gap, scale_for, weight_of,
 }
+import ./kernels/temperature { Temperature }
 import ./kernels/totals { exact_total, full_weight, units_of }
 import ./kernels/vectors { result_of }
 import ./listmath {

@@ -37,21 +37,13 @@ spec fn result_at<T: Real, level>(function: Function<T>, x: T) -> T {
 
 // What a score gets in a row, or the row's log-sum-exp. This can't see any other row.
 pub spec fn RowVersion.result_in(self, row: [T], score: T) -> T {
-  if @temperature == 1.0 {
-    result_in_mode<T, undivided>(self, row, score)
-  } else {
-    result_in_mode<T, divided>(self, row, score)
-  }
-}
-
-spec fn result_in_mode<T: Real, mode>(version: RowVersion<T>, row: [T], score: T) -> T {
-  (function, temperature) = (version.function, version.temperature)
-  match version.level {
-    :rough => result_in<T, real.rough, mode>(function, temperature, row, score)
-    :fair => result_in<T, real.fair, mode>(function, temperature, row, score)
-    :single => result_in<T, real.single, mode>(function, temperature, row, score)
-    :fine => result_in<T, real.fine, mode>(function, temperature, row, score)
-    :double => result_in<T, real.double, mode>(function, temperature, row, score)
+  temperature = Temperature(@temperature)
+  match @level {
+    :rough => result_in<T, real.rough>(@function, temperature, row, score)
+    :fair => result_in<T, real.fair>(@function, temperature, row, score)
+    :single => result_in<T, real.single>(@function, temperature, row, score)
+    :fine => result_in<T, real.fine>(@function, temperature, row, score)
+    :double => result_in<T, real.double>(@function, temperature, row, score)
   }
 }
 

@@ -156,35 +156,12 @@ fn RowVersion.fill(self, shape: Shape, scores: [T]?, edit out: [T]) {
     identical(out[at], @output_at(shape.width, scores else old out, at))
   }
 
+  temperature = Temperature(@temperature)
   match @level {
-    :rough => fill_rows_at<T, real.rough>(@function, @temperature, shape, scores, edit out)
-    :fair => fill_rows_at<T, real.fair>(@function, @temperature, shape, scores, edit out)
-    :single => fill_rows_at<T, real.single>(@function, @temperature, shape, scores, edit out)
-    :fine => fill_rows_at<T, real.fine>(@function, @temperature, shape, scores, edit out)
-    :double => fill_rows_at<T, real.double>(@function, @temperature, shape, scores, edit out)
-  }
-}
-
-fn fill_rows_at<T: Real, level>(
-  function: RowFunction,
-  temperature: T,
-  shape: Shape,
-  scores: [T]?,
-  edit out: [T],
-) {
-  require shape.fits(function, scores, out)
-
-  spec given = scores else old out
-  claim if temperature == 1.0 {
-    is_filled_to<T, level, undivided>(function, temperature, shape.width, given, out, out.size)
-  } else {
-    is_filled_to<T, level, divided>(function, temperature, shape.width, given, out, out.size)
-  }
-
-  if level > T.best_level { panic("the type has no such level") }
-  if temperature == 1.0 {
-    fill_rows<T, level, undivided>(function, temperature, shape, scores, edit out)
-  } else {
-    fill_rows<T, level, divided>(function, temperature, shape, scores, edit out)
+    :rough => fill_rows<T, real.rough>(@function, temperature, shape, scores, edit out)
+    :fair => fill_rows<T, real.fair>(@function, temperature, shape, scores, edit out)
+    :single => fill_rows<T, real.single>(@function, temperature, shape, scores, edit out)
+    :fine => fill_rows<T, real.fine>(@function, temperature, shape, scores, edit out)
+    :double => fill_rows<T, real.double>(@function, temperature, shape, scores, edit out)
   }
 }

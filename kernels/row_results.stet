@@ -2,15 +2,15 @@
 part of score_rows
 
 // What's written at a position in the output for a list of rows.
-pub spec fn output_at<T: Real, level, mode>(
+pub spec fn output_at<T: Real, level>(
   function: RowFunction,
-  temperature: T,
+  temperature: Temperature<T>,
   width: Int,
   scores: [T],
   at: Int,
 ) -> T {
   opaque
-  result_in<T, level, mode>(
+  result_in<T, level>(
     function,
     temperature,
     row_behind(function, width, scores, at),
@@ -24,16 +24,16 @@ pub spec fn row_behind<T: Real>(function: RowFunction, width: Int, scores: [T], 
 }
 
 // Whether out has the right outputs as far as end.
-pub spec fn is_filled_to<T: Real, level, mode>(
+pub spec fn is_filled_to<T: Real, level>(
   function: RowFunction,
-  temperature: T,
+  temperature: Temperature<T>,
   width: Int,
   scores: [T],
   out: [T],
   end: Int,
 ) -> Bool {
   end <= out.size and every at in 0..end {
-    identical(out[at], output_at<T, level, mode>(function, temperature, width, scores, at))
+    identical(out[at], output_at<T, level>(function, temperature, width, scores, at))
   }
 }
 
@@ -57,9 +57,9 @@ pub proof fn part_has_same_rows<T: Real>(
   }
 }
 
-proof fn part_has_same_outputs<T: Real, level, mode>(
+proof fn part_has_same_outputs<T: Real, level>(
   function: RowFunction,
-  temperature: T,
+  temperature: Temperature<T>,
   shape: Shape,
   scores: [T],
   first: Int,
@@ -71,8 +71,8 @@ proof fn part_has_same_outputs<T: Real, level, mode>(
   spec part = scores[first * width..end * width]
   claim every at in first * per_row..end * per_row {
     identical(
-      output_at<T, level, mode>(function, temperature, width, scores, at),
-      output_at<T, level, mode>(function, temperature, width, part, at - first * per_row),
+      output_at<T, level>(function, temperature, width, scores, at),
+      output_at<T, level>(function, temperature, width, part, at - first * per_row),
     )
   }
 
@@ -86,44 +86,43 @@ pub spec fn row_in<T: Real>(scores: [T], width: Int, row: Int) -> [T] {
 }
 
 // What a score gets in a row. A log-sum-exp is for the whole row, so it ignores the score.
-pub spec fn result_in<T: Real, level, mode>(
+pub spec fn result_in<T: Real, level>(
   function: RowFunction,
-  temperature: T,
+  temperature: Temperature<T>,
   row: [T],
   score: T,
 ) -> T {
   match function {
-    :softmax => probability_in<T, level, mode>(temperature, row, score)
-    :log_softmax => log_probability_in<T, level, mode>(temperature, row, score)
-    :log_sum_exp => log_sum_exp_of<T, level, mode>(temperature, row)
+    :softmax => probability_in<T, level>(temperature, row, score)
+    :log_softmax => log_probability_in<T, level>(temperature, row, score)
+    :log_sum_exp => log_sum_exp_of<T, level>(temperature, row)
   }
 }
 
-pub spec fn probability_in<T: Real, level, mode>(temperature: T, row: [T], score: T) -> T {
+pub spec fn probability_in<T: Real, level>(temperature: Temperature<T>, row: [T], score: T) -> T {
   top = top_of(row)
   if not top.is_finite() { return edge_result(row, top, score, 1.0, 0.0) }
-  weight_of<T, level, mode>(temperature, score, top)
-    * scale_for<T>(total_against<T, level, mode>(temperature, row, top))
+  weight_of<T, level>(temperature, score, top)
+    * scale_for<T>(total_against<T, level>(temperature, row, top))
 }
 
-pub spec fn log_probability_in<T: Real, level, mode>(temperature: T, row: [T], score: T) -> T {
+pub spec fn log_probability_in<T: Real, level>(
+  temperature: Temperature<T>,
+  row: [T],
+  score: T,
+) -> T {
   top = top_of(row)
   if not top.is_finite() { return edge_result(row, top, score, 0.0, -T.infinity()) }
-  log_probability<T, mode>(
-    temperature,
-    score,
-    top,
-    excess_in<T, level, mode>(temperature, row, top),
-  )
+  log_probability(temperature, score, top, excess_in<T, level>(temperature, row, top))
 }
 
-pub spec fn log_sum_exp_of<T: Real, level, mode>(temperature: T, row: [T]) -> T {
+pub spec fn log_sum_exp_of<T: Real, level>(temperature: Temperature<T>, row: [T]) -> T {
   top = top_of(row)
   if not top.is_finite() { return top }
-  total = total_against<T, level, mode>(temperature, row, top)
-  sum = log_of_total<T, level, mode>(temperature, top, total)
+  total = total_against<T, level>(temperature, row, top)
+  sum = log_of_total<T, level>(temperature, top, total)
   if not is_small_sum(top, sum) { return sum }
-  small_sum<T, level, mode>(temperature, top, rivals_in<T, level, mode>(temperature, row, top))
+  small_sum<T, level>(temperature, top, rivals_in<T, level>(temperature, row, top))
 }
 
 pub spec fn edge_result<T: Real>(row: [T], top: T, score: T, winner: T, loser: T) -> T {
@@ -131,22 +130,22 @@ pub spec fn edge_result<T: Real>(row: [T], top: T, score: T, winner: T, loser: T
   if score == top { winner } else { loser }
 }
 
-pub spec fn excess_in<T: Real, level, mode>(temperature: T, row: [T], top: T) -> T {
-  excess_of<T, level, mode>(temperature, top, rivals_in<T, level, mode>(temperature, row, top))
+pub spec fn excess_in<T: Real, level>(temperature: Temperature<T>, row: [T], top: T) -> T {
+  excess_of<T, level>(temperature, top, rivals_in<T, level>(temperature, row, top))
 }
 
-pub spec fn rivals_in<T: Real, level, mode>(temperature: T, row: [T], top: T) -> Rivals {
+pub spec fn rivals_in<T: Real, level>(temperature: Temperature<T>, row: [T], top: T) -> Rivals {
   opaque
   lower = row.map(score => below(score, top))
   Rivals {
     ties: as_float(row.count(score => score == top) - 1),
     runner_up: F64(top_of(lower)),
-    lower_total: total_against<T, level, mode>(temperature, lower, top_of(lower)),
+    lower_total: total_against<T, level>(temperature, lower, top_of(lower)),
   }
 }
 
-pub spec fn total_against<T: Real, level, mode>(temperature: T, row: [T], top: T) -> F64 {
-  exact_total(row.map(score => weight_of<T, level, mode>(temperature, score, top)))
+pub spec fn total_against<T: Real, level>(temperature: Temperature<T>, row: [T], top: T) -> F64 {
+  exact_total(row.map(score => weight_of<T, level>(temperature, score, top)))
 }
 
 pub spec fn top_of<T: Real>(row: [T]) -> T {

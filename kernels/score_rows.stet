@@ -3,12 +3,13 @@ part row_results, short_rows
 
 import cpu/simd512
 import ./real { Real }
-import ./vectors { any_lane, each_lane, store_vector }
 import ./softmax {
   Rivals, RowFunction, below, excess_of, is_small_sum, log_of_total, log_probability, scale_for,
   small_sum, weight_of,
 }
+import ./temperature { Temperature }
 import ./totals { as_float, exact_total, lane_totals, total_weight }
+import ./vectors { any_lane, each_lane, store_vector }
 
 // How a list is cut into rows. With no rows, the width may be more than any list holds.
 pub data Shape { rows: Size, width: Int where it >= 0 }
@@ -23,16 +24,16 @@ pub fn Shape.fits<T: Real>(self, function: RowFunction, scores: [T]?, out: [T]) 
 }
 
 // Writes each row's results to out. With no scores, out holds them, and they're replaced.
-pub fn fill_rows<T: Real, level, mode>(
+pub fn fill_rows<T: Real, level>(
   function: RowFunction,
-  temperature: T,
+  temperature: Temperature<T>,
   shape: Shape,
   scores: [T]?,
   edit out: [T],
 ) {
   require shape.fits(function, scores, out)
 
-  claim is_filled_to<T, level, mode>(
+  claim is_filled_to<T, level>(
     function,
     temperature,
     shape.width,
@@ -41,18 +42,21 @@ pub fn fill_rows<T: Real, level, mode>(
     out.size,
   )
 
+  // This also keeps the kernels of such a level out of the program.
+  if level > T.best_level { panic("the type has no such level") }
+
   if shape.rows < T.lane_count or shape.width > max_short_width {
-    fill_one_by_one<T, level, mode>(function, temperature, shape, scores, edit out)
+    fill_one_by_one<T, level>(function, temperature, shape, scores, edit out)
   } else if T.lane_count == 8 {
-    fill_short_rows<T, level, mode, 8>(function, temperature, shape, scores, edit out)
+    fill_short_rows<T, level, 8>(function, temperature, shape, scores, edit out)
   } else {
-    fill_short_rows<T, level, mode, 16>(function, temperature, shape, scores, edit out)
+    fill_short_rows<T, level, 16>(function, temperature, shape, scores, edit out)
   }
 }
 
-simd fn fill_one_by_one<T: Real, level, mode>(
+simd fn fill_one_by_one<T: Real, level>(
   function: RowFunction,
-  temperature: T,
+  temperature: Temperature<T>,
   shape: Shape,
   scores: [T]?,
   edit out: [T],
@@ -60,33 +64,33 @@ simd fn fill_one_by_one<T: Real, level, mode>(
   require shape.fits(function, scores, out)
 
   spec given = scores else old out
-  claim is_filled_to<T, level, mode>(function, temperature, shape.width, given, out, out.size)
+  claim is_filled_to<T, level>(function, temperature, shape.width, given, out, out.size)
 
   simd512.enable()
-  for row in 0..shape.rows {
-    invariant is_filled_to<T, level, mode>(
-      function,
-      temperature,
-      shape.width,
-      given,
-      out,
-      row * shape.results_per_row(function),
-    )
-    invariant every at in row * shape.results_per_row(function)..out.size {
-      identical(out[at], (old out)[at])
-    }
+  temperature.specialize(known => {
+    for row in 0..shape.rows {
+      invariant is_filled_to<T, level>(
+        function,
+        known,
+        shape.width,
+        given,
+        out,
+        row * shape.results_per_row(function),
+      )
+      invariant every at in row * shape.results_per_row(function)..out.size {
+        identical(out[at], (old out)[at])
+      }
 
-    start = row * shape.width
-    end = start + shape.width
-    row_scores = part_of(scores, start, end)
-    match function {
-      :softmax => fill_softmax<T, level, mode>(temperature, row_scores, edit out[start..end])
-      :log_softmax =>
-        fill_log_softmax<T, level, mode>(temperature, row_scores, edit out[start..end])
-      :log_sum_exp =>
-        out[row] = log_sum_exp<T, level, mode>(temperature, row_scores else out[start..end])
+      start = row * shape.width
+      end = start + shape.width
+      row_scores = part_of(scores, start, end)
+      match function {
+        :softmax => fill_softmax<T, level>(known, row_scores, edit out[start..end])
+        :log_softmax => fill_log_softmax<T, level>(known, row_scores, edit out[start..end])
+        :log_sum_exp => out[row] = log_sum_exp<T, level>(known, row_scores else out[start..end])
+      }
     }
-  }
+  })
 }
 
 inline fn part_of<T: Real>(scores: [T]?, start: Size, end: Size) -> [T]? {
@@ -95,12 +99,12 @@ inline fn part_of<T: Real>(scores: [T]?, start: Size, end: Size) -> [T]? {
   if scores is some(all) { some(all[start..end]) } else { none }
 }
 
-inline fn fill_softmax<T: Real, level, mode>(temperature: T, scores: [T]?, edit out: [T]) {
+inline fn fill_softmax<T: Real, level>(temperature: Temperature<T>, scores: [T]?, edit out: [T]) {
   require (scores?.size else out.size) == out.size
 
   spec row = scores else old out
   claim every i in 0..out.size {
-    identical(out[i], probability_in<T, level, mode>(temperature, row, row[i]))
+    identical(out[i], probability_in<T, level>(temperature, row, row[i]))
   }
 
   top = highest(scores else out[..], score => score)
@@ -108,17 +112,21 @@ inline fn fill_softmax<T: Real, level, mode>(temperature: T, scores: [T]?, edit 
     return fill_edge(scores, top, winner: 1.0, loser: 0.0, out: edit out)
   }
 
-  fill_each(scores, edit out, score => weight_of<T, level, mode>(temperature, score, top))
+  fill_each(scores, edit out, score => weight_of<T, level>(temperature, score, top))
   scale = scale_for<T>(total_weight(out, weight => weight))
   for edit weight in out { weight *= scale }
 }
 
-inline fn fill_log_softmax<T: Real, level, mode>(temperature: T, scores: [T]?, edit out: [T]) {
+inline fn fill_log_softmax<T: Real, level>(
+  temperature: Temperature<T>,
+  scores: [T]?,
+  edit out: [T],
+) {
   require (scores?.size else out.size) == out.size
 
   spec row = scores else old out
   claim every i in 0..out.size {
-    identical(out[i], log_probability_in<T, level, mode>(temperature, row, row[i]))
+    identical(out[i], log_probability_in<T, level>(temperature, row, row[i]))
   }
 
   top = highest(scores else out[..], score => score)
@@ -126,32 +134,30 @@ inline fn fill_log_softmax<T: Real, level, mode>(temperature: T, scores: [T]?, e
     return fill_edge(scores, top, winner: 0.0, loser: -T.infinity(), out: edit out)
   }
 
-  rivals = rivals_of<T, level, mode>(temperature, scores else out[..], top)
-  excess = excess_of<T, level, mode>(temperature, top, rivals)
-  fill_each(scores, edit out, score => log_probability<T, mode>(temperature, score, top, excess))
+  rivals = rivals_of<T, level>(temperature, scores else out[..], top)
+  excess = excess_of<T, level>(temperature, top, rivals)
+  fill_each(scores, edit out, score => log_probability(temperature, score, top, excess))
 }
 
-inline fn rivals_of<T: Real, level, mode>(temperature: T, scores: [T], top: T) -> Rivals {
-  claim identical(result, rivals_in<T, level, mode>(temperature, scores, top))
+inline fn rivals_of<T: Real, level>(temperature: Temperature<T>, scores: [T], top: T) -> Rivals {
+  claim identical(result, rivals_in<T, level>(temperature, scores, top))
 
   ties = scores.count(score => score == top) - 1
   runner_up = highest(scores, score => below(score, top))
-  lower_total = total_weight(
-    scores,
-    score => weight_of<T, level, mode>(temperature, below(score, top), runner_up),
-  )
+  lower_total =
+    total_weight(scores, score => weight_of<T, level>(temperature, below(score, top), runner_up))
   Rivals { ties: F64(ties), runner_up: F64(runner_up), lower_total }
 }
 
-inline fn log_sum_exp<T: Real, level, mode>(temperature: T, scores: [T]) -> T {
-  claim identical(result, log_sum_exp_of<T, level, mode>(temperature, scores))
+inline fn log_sum_exp<T: Real, level>(temperature: Temperature<T>, scores: [T]) -> T {
+  claim identical(result, log_sum_exp_of<T, level>(temperature, scores))
 
   top = highest(scores, score => score)
   if not top.is_finite() { return top }
-  total = total_weight(scores, score => weight_of<T, level, mode>(temperature, score, top))
-  sum = log_of_total<T, level, mode>(temperature, top, total)
+  total = total_weight(scores, score => weight_of<T, level>(temperature, score, top))
+  sum = log_of_total<T, level>(temperature, top, total)
   if not is_small_sum(top, sum) { return sum }
-  small_sum<T, level, mode>(temperature, top, rivals_of<T, level, mode>(temperature, scores, top))
+  small_sum<T, level>(temperature, top, rivals_of<T, level>(temperature, scores, top))
 }
 
 // Fills a row whose top isn't finite. Its results are NaN, unless a lone plus infinity wins.

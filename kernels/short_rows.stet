@@ -6,9 +6,9 @@ part of score_rows
 const max_short_width = 64
 
 // Fills the rows n at a time.
-simd fn fill_short_rows<T: Real, level, mode, n>(
+simd fn fill_short_rows<T: Real, level, n>(
   function: RowFunction,
-  temperature: T,
+  temperature: Temperature<T>,
   shape: Shape,
   scores: [T]?,
   edit out: [T],
@@ -16,42 +16,44 @@ simd fn fill_short_rows<T: Real, level, mode, n>(
   require shape.fits(function, scores, out), shape.width <= max_short_width
 
   spec given = scores else old out
-  claim is_filled_to<T, level, mode>(function, temperature, shape.width, given, out, out.size)
+  claim is_filled_to<T, level>(function, temperature, shape.width, given, out, out.size)
 
   simd512.enable()
   (width, per_row) = (shape.width, shape.results_per_row(function))
 
   // A column has the scores at one position in n rows.
   var columns: [[T; n]; max_short_width] = [[0.0; n]; max_short_width]
-  for first in 0..shape.rows by n {
-    invariant is_filled_to<T, level, mode>(
-      function,
-      temperature,
-      width,
-      given,
-      out,
-      min(first, shape.rows) * per_row,
-    )
-    invariant every at in first * per_row..out.size { identical(out[at], (old out)[at]) }
+  temperature.specialize(known => {
+    for first in 0..shape.rows by n {
+      invariant is_filled_to<T, level>(
+        function,
+        known,
+        width,
+        given,
+        out,
+        min(first, shape.rows) * per_row,
+      )
+      invariant every at in first * per_row..out.size { identical(out[at], (old out)[at]) }
 
-    end = min(first + n, shape.rows)
-    group = Shape { width, rows: end - first }
-    proof part_has_same_outputs<T, level, mode>(function, temperature, shape, given, first, end)
-    fill_group<T, level, mode, n>(
-      function,
-      temperature,
-      group,
-      part_of(scores, first * width, end * width),
-      edit columns[..width],
-      edit out[first * per_row..end * per_row],
-    )
-  }
+      end = min(first + n, shape.rows)
+      group = Shape { width, rows: end - first }
+      proof part_has_same_outputs<T, level>(function, known, shape, given, first, end)
+      fill_group<T, level, n>(
+        function,
+        known,
+        group,
+        part_of(scores, first * width, end * width),
+        edit columns[..width],
+        edit out[first * per_row..end * per_row],
+      )
+    }
+  })
 }
 
 // A group goes one by one if it doesn't fill the lanes, or if a row's top isn't finite.
-inline fn fill_group<T: Real, level, mode, n>(
+inline fn fill_group<T: Real, level, n>(
   function: RowFunction,
-  temperature: T,
+  temperature: Temperature<T>,
   shape: Shape,
   scores: [T]?,
   edit columns: [[T; n]],
@@ -60,29 +62,29 @@ inline fn fill_group<T: Real, level, mode, n>(
   require shape.fits(function, scores, out), columns.size == shape.width <= max_short_width
 
   spec given = scores else old out
-  claim is_filled_to<T, level, mode>(function, temperature, shape.width, given, out, out.size)
+  claim is_filled_to<T, level>(function, temperature, shape.width, given, out, out.size)
 
   if shape.rows != n {
-    return fill_one_by_one<T, level, mode>(function, temperature, shape, scores, edit out)
+    return fill_one_by_one<T, level>(function, temperature, shape, scores, edit out)
   }
 
   load_columns(scores else out[..], edit columns)
   tops = highest_in_lanes(columns, (score, _) => score)
   if not tops.all(top => top.is_finite()) {
-    return fill_one_by_one<T, level, mode>(function, temperature, shape, scores, edit out)
+    return fill_one_by_one<T, level>(function, temperature, shape, scores, edit out)
   }
 
   match function {
     :softmax => {
-      softmax_in_lanes<T, level, mode, n>(temperature, edit columns, tops)
+      softmax_in_lanes<T, level, n>(temperature, edit columns, tops)
       store_columns(columns, edit out)
     }
     :log_softmax => {
-      log_softmax_in_lanes<T, level, mode, n>(temperature, edit columns, tops)
+      log_softmax_in_lanes<T, level, n>(temperature, edit columns, tops)
       store_columns(columns, edit out)
     }
     :log_sum_exp => {
-      sums = log_sum_exp_in_lanes<T, level, mode, n>(temperature, columns, tops)
+      sums = log_sum_exp_in_lanes<T, level, n>(temperature, columns, tops)
       store_vector(sums, 0, edit out)
     }
   }
@@ -127,8 +129,8 @@ inline fn store_columns<T: Real, n>(columns: [[T; n]], edit out: [T]) {
   }
 }
 
-inline fn softmax_in_lanes<T: Real, level, mode, n>(
-  temperature: T,
+inline fn softmax_in_lanes<T: Real, level, n>(
+  temperature: Temperature<T>,
   edit columns: [[T; n]],
   tops: [T; n],
 ) {
@@ -138,30 +140,30 @@ inline fn softmax_in_lanes<T: Real, level, mode, n>(
     every i in 0..columns.size {
       identical(
         columns[i][k],
-        probability_in<T, level, mode>(temperature, lane(old columns, k), (old columns)[i][k]),
+        probability_in<T, level>(temperature, lane(old columns, k), (old columns)[i][k]),
       )
     }
   }
 
-  change_lanes(edit columns, (score, k) => weight_of<T, level, mode>(temperature, score, tops[k]))
+  change_lanes(edit columns, (score, k) => weight_of<T, level>(temperature, score, tops[k]))
   totals = lane_totals(columns, (weight, _) => weight)
   prove every k in 0..n {
     identical(
       lane(columns, k),
-      lane(old columns, k).map(score => weight_of<T, level, mode>(temperature, score, tops[k])),
+      lane(old columns, k).map(score => weight_of<T, level>(temperature, score, tops[k])),
     )
   }
 
   prove every k in 0..n {
-    identical(totals[k], total_against<T, level, mode>(temperature, lane(old columns, k), tops[k]))
+    identical(totals[k], total_against<T, level>(temperature, lane(old columns, k), tops[k]))
   }
 
   scales: [T; n] = each_lane(k => scale_for<T>(totals[k]))
   change_lanes(edit columns, (weight, k) => weight * scales[k])
 }
 
-inline fn log_softmax_in_lanes<T: Real, level, mode, n>(
-  temperature: T,
+inline fn log_softmax_in_lanes<T: Real, level, n>(
+  temperature: Temperature<T>,
   edit columns: [[T; n]],
   tops: [T; n],
 ) {
@@ -171,41 +173,40 @@ inline fn log_softmax_in_lanes<T: Real, level, mode, n>(
     every i in 0..columns.size {
       identical(
         columns[i][k],
-        log_probability_in<T, level, mode>(temperature, lane(old columns, k), (old columns)[i][k]),
+        log_probability_in<T, level>(temperature, lane(old columns, k), (old columns)[i][k]),
       )
     }
   }
 
-  rivals = rivals_in_lanes<T, level, mode, n>(temperature, columns, tops)
-  excesses: [T; n] = each_lane(k => excess_of<T, level, mode>(temperature, tops[k], rivals.lane(k)))
+  rivals = rivals_in_lanes<T, level, n>(temperature, columns, tops)
+  excesses: [T; n] = each_lane(k => excess_of<T, level>(temperature, tops[k], rivals.lane(k)))
   change_lanes(
     edit columns,
-    (score, k) => log_probability<T, mode>(temperature, score, tops[k], excesses[k]),
+    (score, k) => log_probability(temperature, score, tops[k], excesses[k]),
   )
 }
 
-inline fn log_sum_exp_in_lanes<T: Real, level, mode, n>(
-  temperature: T,
+inline fn log_sum_exp_in_lanes<T: Real, level, n>(
+  temperature: Temperature<T>,
   columns: [[T; n]],
   tops: [T; n],
 ) -> [T; n] {
   proved require has_finite_tops(columns, tops), columns.size <= max_short_width
 
   claim every k in 0..n {
-    identical(result[k], log_sum_exp_of<T, level, mode>(temperature, lane(columns, k)))
+    identical(result[k], log_sum_exp_of<T, level>(temperature, lane(columns, k)))
   }
 
-  totals =
-    lane_totals(columns, (score, k) => weight_of<T, level, mode>(temperature, score, tops[k]))
+  totals = lane_totals(columns, (score, k) => weight_of<T, level>(temperature, score, tops[k]))
   prove every k in 0..n {
-    identical(totals[k], total_against<T, level, mode>(temperature, lane(columns, k), tops[k]))
+    identical(totals[k], total_against<T, level>(temperature, lane(columns, k), tops[k]))
   }
 
-  sums: [T; n] = each_lane(k => log_of_total<T, level, mode>(temperature, tops[k], totals[k]))
+  sums: [T; n] = each_lane(k => log_of_total<T, level>(temperature, tops[k], totals[k]))
   if not any_lane<n>(k => is_small_sum(tops[k], sums[k])) { return sums }
 
-  rivals = rivals_in_lanes<T, level, mode, n>(temperature, columns, tops)
-  small: [T; n] = each_lane(k => small_sum<T, level, mode>(temperature, tops[k], rivals.lane(k)))
+  rivals = rivals_in_lanes<T, level, n>(temperature, columns, tops)
+  small: [T; n] = each_lane(k => small_sum<T, level>(temperature, tops[k], rivals.lane(k)))
   each_lane(k => if is_small_sum(tops[k], sums[k]) { small[k] } else { sums[k] })
 }
 
@@ -218,22 +219,22 @@ inline fn RivalLanes.lane(self, k: Int) -> Rivals {
   Rivals { ties: @ties[k], runner_up: F64(@runners_up[k]), lower_total: @totals[k] }
 }
 
-inline fn rivals_in_lanes<T: Real, level, mode, n>(
-  temperature: T,
+inline fn rivals_in_lanes<T: Real, level, n>(
+  temperature: Temperature<T>,
   columns: [[T; n]],
   tops: [T; n],
 ) -> RivalLanes<T, n> {
   proved require columns.size <= max_short_width
 
   claim every k in 0..n {
-    identical(result.lane(k), rivals_in<T, level, mode>(temperature, lane(columns, k), tops[k]))
+    identical(result.lane(k), rivals_in<T, level>(temperature, lane(columns, k), tops[k]))
   }
 
   counts = count_in_lanes(columns, tops)
   runners_up = highest_in_lanes(columns, (score, k) => below(score, tops[k]))
   totals = lane_totals(
     columns,
-    (score, k) => weight_of<T, level, mode>(temperature, below(score, tops[k]), runners_up[k]),
+    (score, k) => weight_of<T, level>(temperature, below(score, tops[k]), runners_up[k]),
   )
   ties: [F64; n] = each_lane(k => F64(counts[k] - 1))
 
@@ -242,7 +243,7 @@ inline fn rivals_in_lanes<T: Real, level, mode, n>(
   prove every k in 0..n {
     identical(
       totals[k],
-      total_against<T, level, mode>(
+      total_against<T, level>(
         temperature,
         lane(columns, k).map(score => below(score, tops[k])),
         runners_up[k],

@@ -3,10 +3,11 @@
 // A result depends on the rest of its row only through maximums, counts and exact totals. So the
 // scores' order makes no difference, and nor do those that are ruled out. What's worked out once
 // for a row is worked out in F64, for both types.
-import ./divisor { Divisor, Gap }
+import ./divisor { Gap }
 import ./exponentials { Reduced, expand, expand_carefully, reduce }
 import ./logarithms { Log1p, plus_ln }
 import ./real { Real, double, ln2 }
+import ./temperature { Temperature }
 import ./totals { full_weight, weight_exponent }
 
 pub type RowFunction =
@@ -14,27 +15,13 @@ pub type RowFunction =
   | log_softmax  // Each score minus the log-sum-exp, which is the logarithm of its probability.
   | log_sum_exp  // One number for the row: the logarithm of the sum of its scores' exponentials.
 
-// Whether the scores are divided by the temperature, which they needn't be if it's 1. Like a level,
-// the mode is a size parameter, so each gets its own machine code.
-pub const undivided = 0
-pub const divided = 1
-
-// Returns (score - top) / temperature, for a score that's at most top. A Divisor is the same for
-// every score, so the compiler works it out before a loop.
-inline fn gap_to<T: Real, mode>(temperature: T, score: T, top: T) -> Gap<T> {
-  if mode == divided { return Divisor(temperature).gap(score, top) }
-  nearest = score - top
-  moved = nearest - score
-  Gap { nearest, lost: (score - (nearest - moved)) - (top + moved) }
-}
-
 // The exponential magnifies a gap's error by up to hundreds of times. Only the best two levels are
 // accurate enough for a quick gap's roundings to matter.
-pub inline fn exponent_of<T: Real, level, mode>(temperature: T, score: T, top: T) -> Gap<T> {
-  if mode == divided and level < T.best_level - 1 {
-    Gap { nearest: Divisor(temperature).quick_gap(score, top), lost: 0.0 }
+pub inline fn exponent_of<T: Real, level>(temperature: Temperature<T>, score: T, top: T) -> Gap<T> {
+  if level < T.best_level - 1 {
+    Gap { nearest: temperature.quick_gap(score, top), lost: 0.0 }
   } else {
-    gap_to<T, mode>(temperature, score, top)
+    temperature.gap(score, top)
   }
 }
 
@@ -50,8 +37,8 @@ pub inline fn reduce_gap<T: Real, level>(gap: Gap<T>) -> Reduced<T> {
 }
 
 // Returns a full weight times e^((score - top) / temperature), for a score that's at most top.
-pub inline fn weight_of<T: Real, level, mode>(temperature: T, score: T, top: T) -> T {
-  gap = exponent_of<T, level, mode>(temperature, score, top)
+pub inline fn weight_of<T: Real, level>(temperature: Temperature<T>, score: T, top: T) -> T {
+  gap = exponent_of<T, level>(temperature, score, top)
   weight = expand<T, level>(reduce_gap<T, level>(gap))
   if gap.nearest > -(T.safe_exponent + T(weight_exponent)) * ln2 { weight } else { 0.0 }
 }
@@ -70,8 +57,8 @@ pub inline fn scale_for<T: Real>(total: F64) -> T { T(1.0 / total) }
 pub data Rivals { ties: F64, runner_up: F64, lower_total: F64 }
 
 // Returns minus the log-probability of the top score.
-pub inline fn excess_of<T: Real, level, mode>(temperature: T, top: T, rivals: Rivals) -> T {
-  gap = exponent_of<F64, level, mode>(F64(temperature), rivals.runner_up, F64(top))
+pub inline fn excess_of<T: Real, level>(temperature: Temperature<T>, top: T, rivals: Rivals) -> T {
+  gap = exponent_of<F64, level>(temperature.as_f64(), rivals.runner_up, F64(top))
   weight = expand_carefully<F64, level>(reduce_gap<F64, level>(gap))
   others = (rivals.lower_total * weight).mul_add(1.0 / (full_weight * full_weight), rivals.ties)
   T(Log1p<F64, level> {}.quick(others).result)
@@ -79,21 +66,26 @@ pub inline fn excess_of<T: Real, level, mode>(temperature: T, top: T, rivals: Ri
 
 // Neither part is positive, so no digits cancel. No level's gap is quick, as it could overflow
 // early.
-pub inline fn log_probability<T: Real, mode>(temperature: T, score: T, top: T, excess: T) -> T {
-  gap_to<T, mode>(temperature, score, top).nearest - excess
+pub inline fn log_probability<T: Real>(
+  temperature: Temperature<T>,
+  score: T,
+  top: T,
+  excess: T,
+) -> T {
+  temperature.gap(score, top).nearest - excess
 }
 
 // Returns the log-sum-exp. Between -1 and 1, its error is absolute.
-pub inline fn log_of_total<T: Real, level, mode>(temperature: T, top: T, total: F64) -> T {
-  if mode == undivided {
+pub inline fn log_of_total<T: Real, level>(temperature: Temperature<T>, top: T, total: F64) -> T {
+  if temperature.is_one {
     sum = T(plus_ln<F64, level>(F64(top), total / full_weight))
     return if total == full_weight { top } else { sum }  // This keeps the sign of a lone -0.
   }
 
   // The logarithm may cancel most of the quotient, so what that rounded off is put back.
-  start = Divisor(F64(temperature)).gap(F64(top), 0.0)
+  start = temperature.as_f64().gap(F64(top), 0.0)
   sum = T(plus_ln<F64, level>(start.nearest, total / full_weight) + start.lost)
-  alone = top / temperature
+  alone = temperature.quotient(top)
   if total == full_weight or not alone.is_finite() { alone } else { sum }
 }
 
@@ -102,15 +94,15 @@ pub inline fn is_small_sum<T: Real>(top: T, sum: T) -> Bool { (top >= 0.0) & (su
 
 // Returns the log-sum-exp with a relative error, for a top of 0 or more, where no digits cancel.
 // The excess is from the level above, if any, as a rough logarithm alone would break the promise.
-pub inline fn small_sum<T: Real, level, mode>(temperature: T, top: T, rivals: Rivals) -> T {
+pub inline fn small_sum<T: Real, level>(temperature: Temperature<T>, top: T, rivals: Rivals) -> T {
   excess = if level < double {
-    excess_of<F64, level + 1, mode>(F64(temperature), F64(top), rivals)
+    excess_of<F64, level + 1>(temperature.as_f64(), F64(top), rivals)
   } else {
-    excess_of<F64, level, mode>(F64(temperature), F64(top), rivals)
+    excess_of<F64, level>(temperature.as_f64(), F64(top), rivals)
   }
 
-  sum = T(F64(top) / F64(temperature) + excess)
-  alone = if mode == undivided { top } else { top / temperature }
+  sum = T(temperature.as_f64().quotient(F64(top)) + excess)
+  alone = temperature.quotient(top)
   has_rivals = (rivals.ties > 0.0) | (rivals.runner_up > -F64.infinity())
   if has_rivals { sum } else { alone }  // This keeps the sign of a lone -0.
 }

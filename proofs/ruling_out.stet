@@ -9,50 +9,40 @@ proof fn bottom_stays_bottom<T: Real>(gap: T, excess: T) {
   claim is_no_chance(:log_softmax, gap - excess)
 }
 
-proof fn padding_has_no_log<T: Real, mode>(temperature: T, top: T, excess: T) {
-  require runs_in_mode<T, mode>(temperature)
+proof fn padding_has_no_log<T: Real>(temperature: Temperature<T>, top: T, excess: T) {
+  require is_usable(temperature)
 
-  claim is_no_chance(
-    :log_softmax,
-    log_probability<T, mode>(temperature, -T.infinity(), top, excess),
-  )
+  claim is_no_chance(:log_softmax, log_probability(temperature, -T.infinity(), top, excess))
 
-  has_sound_factors(temperature)
-  ruled_out_has_endless_gap(Divisor(temperature), top)
-  bottom_stays_bottom(Divisor(temperature).gap(-T.infinity(), top).nearest, excess)
+  has_sound_factors(temperature.value)
+  ruled_out_has_endless_gap(Divisor(temperature.value), top)
+  bottom_stays_bottom(Divisor(temperature.value).gap(-T.infinity(), top).nearest, excess)
 }
 
-proof fn no_chance_at<T: Real, level, mode>(function: RowFunction, temperature: T, row: [T]) {
-  require runs_in_mode<T, mode>(temperature)
+proof fn no_chance_at<T: Real, level>(
+  function: RowFunction,
+  temperature: Temperature<T>,
+  row: [T],
+) {
+  require is_usable(temperature)
 
-  claim is_no_chance(function, result_in<T, level, mode>(function, temperature, row, -T.infinity()))
+  claim is_no_chance(function, result_in<T, level>(function, temperature, row, -T.infinity()))
 
   spec top = top_of(row)
-  padding_weighs_nothing<T, level, mode>(temperature, top)
-  zero_stays_zero(scale_for<T>(total_against<T, level, mode>(temperature, row, top)))
-  padding_has_no_log<T, mode>(temperature, top, excess_in<T, level, mode>(temperature, row, top))
-}
-
-proof fn no_chance_in_mode<T: Real, mode>(version: RowVersion<T>, row: [T]) {
-  require runs_in_mode<T, mode>(version.temperature)
-
-  claim gives_no_chance(version, row)
-
-  match version.level {
-    :rough => no_chance_at<T, real.rough, mode>(version.function, version.temperature, row)
-    :fair => no_chance_at<T, real.fair, mode>(version.function, version.temperature, row)
-    :single => no_chance_at<T, real.single, mode>(version.function, version.temperature, row)
-    :fine => no_chance_at<T, real.fine, mode>(version.function, version.temperature, row)
-    :double => no_chance_at<T, real.double, mode>(version.function, version.temperature, row)
-  }
+  padding_weighs_nothing<T, level>(temperature, top)
+  zero_stays_zero(scale_for<T>(total_against<T, level>(temperature, row, top)))
+  padding_has_no_log(temperature, top, excess_in<T, level>(temperature, row, top))
 }
 
 proof fn no_chance<T: Real>(version: RowVersion<T>, row: [T]) {
   claim gives_no_chance(version, row)
 
-  if version.temperature == 1.0 {
-    no_chance_in_mode<T, undivided>(version, row)
-  } else {
-    no_chance_in_mode<T, divided>(version, row)
+  spec (function, temperature) = (version.function, Temperature(version.temperature))
+  match version.level {
+    :rough => no_chance_at<T, real.rough>(function, temperature, row)
+    :fair => no_chance_at<T, real.fair>(function, temperature, row)
+    :single => no_chance_at<T, real.single>(function, temperature, row)
+    :fine => no_chance_at<T, real.fine>(function, temperature, row)
+    :double => no_chance_at<T, real.double>(function, temperature, row)
   }
 }

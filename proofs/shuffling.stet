@@ -47,26 +47,28 @@ proof fn same_ties<T: Real>(a: [T], b: [T], top: T) {
   same_sum(a, b, score => Int(score == top))
 }
 
-// Whether a version can have this temperature, and then runs in this mode.
-spec fn runs_in_mode<T: Real, mode>(temperature: T) -> Bool {
-  temperature.is_finite() and temperature > 0.0 and (mode == undivided) == (temperature == 1.0)
+// Whether a version can have this temperature.
+spec fn is_usable<T: Real>(temperature: Temperature<T>) -> Bool {
+  temperature.value.is_finite()
+    and temperature.value > 0.0
+    and identical(temperature, Temperature(temperature.value))
 }
 
-proof fn padding_weighs_nothing<T: Real, level, mode>(temperature: T, top: T) {
-  require runs_in_mode<T, mode>(temperature)
+proof fn padding_weighs_nothing<T: Real, level>(temperature: Temperature<T>, top: T) {
+  require is_usable(temperature)
 
-  claim identical(weight_of<T, level, mode>(temperature, -T.infinity(), top), T(0))
+  claim identical(weight_of<T, level>(temperature, -T.infinity(), top), T(0))
 
-  has_sound_factors(temperature)
-  ruled_out_has_endless_gap(Divisor(temperature), top)
+  has_sound_factors(temperature.value)
+  ruled_out_has_endless_gap(Divisor(temperature.value), top)
 }
 
-proof fn same_rivals<T: Real, level, mode>(temperature: T, a: [T], b: [T], top: T) {
-  require has_same_choices(a, b), top.is_finite(), runs_in_mode<T, mode>(temperature)
+proof fn same_rivals<T: Real, level>(temperature: Temperature<T>, a: [T], b: [T], top: T) {
+  require has_same_choices(a, b), top.is_finite(), is_usable(temperature)
 
   claim identical(
-    rivals_in<T, level, mode>(temperature, a, top),
-    rivals_in<T, level, mode>(temperature, b, top),
+    rivals_in<T, level>(temperature, a, top),
+    rivals_in<T, level>(temperature, b, top),
   )
 
   spec lower_a = a.map(score => below(score, top))
@@ -74,57 +76,40 @@ proof fn same_rivals<T: Real, level, mode>(temperature: T, a: [T], b: [T], top: 
   spec runner_up = top_of(lower_a)
   same_ties(a, b, top)
   same_top(a, b, score => below(score, top))
-  padding_weighs_nothing<T, level, mode>(temperature, runner_up)
-  same_total(a, b, score => weight_of<T, level, mode>(temperature, below(score, top), runner_up))
+  padding_weighs_nothing<T, level>(temperature, runner_up)
+  same_total(a, b, score => weight_of<T, level>(temperature, below(score, top), runner_up))
   prove identical(
-    lower_a.map(score => weight_of<T, level, mode>(temperature, score, runner_up)),
-    a.map(score => weight_of<T, level, mode>(temperature, below(score, top), runner_up)),
+    lower_a.map(score => weight_of<T, level>(temperature, score, runner_up)),
+    a.map(score => weight_of<T, level>(temperature, below(score, top), runner_up)),
   )
   prove identical(
-    lower_b.map(score => weight_of<T, level, mode>(temperature, score, runner_up)),
-    b.map(score => weight_of<T, level, mode>(temperature, below(score, top), runner_up)),
+    lower_b.map(score => weight_of<T, level>(temperature, score, runner_up)),
+    b.map(score => weight_of<T, level>(temperature, below(score, top), runner_up)),
   )
 }
 
-proof fn same_result_at<T: Real, level, mode>(
+proof fn same_result_at<T: Real, level>(
   function: RowFunction,
-  temperature: T,
+  temperature: Temperature<T>,
   a: [T],
   b: [T],
   score: T,
 ) {
-  require has_same_choices(a, b), runs_in_mode<T, mode>(temperature)
+  require has_same_choices(a, b), is_usable(temperature)
 
   claim identical(
-    result_in<T, level, mode>(function, temperature, a, score),
-    result_in<T, level, mode>(function, temperature, b, score),
+    result_in<T, level>(function, temperature, a, score),
+    result_in<T, level>(function, temperature, b, score),
   )
 
   spec top = top_of(a)
   same_top(a, b, other => other)
 
   // This is why padding leaves the total alone.
-  padding_weighs_nothing<T, level, mode>(temperature, top)
-  same_total(a, b, other => weight_of<T, level, mode>(temperature, other, top))
+  padding_weighs_nothing<T, level>(temperature, top)
+  same_total(a, b, other => weight_of<T, level>(temperature, other, top))
   if top != -T.infinity() { same_ties(a, b, top) }
-  if top.is_finite() { same_rivals<T, level, mode>(temperature, a, b, top) }
-}
-
-proof fn same_result_in_mode<T: Real, mode>(version: RowVersion<T>, a: [T], b: [T], score: T) {
-  require has_same_choices(a, b), runs_in_mode<T, mode>(version.temperature)
-
-  claim identical(version.result_in(a, score), version.result_in(b, score))
-
-  match version.level {
-    :rough =>
-      same_result_at<T, real.rough, mode>(version.function, version.temperature, a, b, score)
-    :fair => same_result_at<T, real.fair, mode>(version.function, version.temperature, a, b, score)
-    :single =>
-      same_result_at<T, real.single, mode>(version.function, version.temperature, a, b, score)
-    :fine => same_result_at<T, real.fine, mode>(version.function, version.temperature, a, b, score)
-    :double =>
-      same_result_at<T, real.double, mode>(version.function, version.temperature, a, b, score)
-  }
+  if top.is_finite() { same_rivals<T, level>(temperature, a, b, top) }
 }
 
 proof fn same_result<T: Real>(version: RowVersion<T>, a: [T], b: [T], score: T) {
@@ -132,10 +117,13 @@ proof fn same_result<T: Real>(version: RowVersion<T>, a: [T], b: [T], score: T) 
 
   claim identical(version.result_in(a, score), version.result_in(b, score))
 
-  if version.temperature == 1.0 {
-    same_result_in_mode<T, undivided>(version, a, b, score)
-  } else {
-    same_result_in_mode<T, divided>(version, a, b, score)
+  spec (function, temperature) = (version.function, Temperature(version.temperature))
+  match version.level {
+    :rough => same_result_at<T, real.rough>(function, temperature, a, b, score)
+    :fair => same_result_at<T, real.fair>(function, temperature, a, b, score)
+    :single => same_result_at<T, real.single>(function, temperature, a, b, score)
+    :fine => same_result_at<T, real.fine>(function, temperature, a, b, score)
+    :double => same_result_at<T, real.double>(function, temperature, a, b, score)
   }
 }
 
