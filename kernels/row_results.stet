@@ -120,9 +120,9 @@ pub spec fn log_sum_exp_of<T: Real, level>(temperature: Temperature<T>, row: [T]
   top = top_of(row)
   if not top.is_finite() { return top }
   total = total_against<T, level>(temperature, row, top)
-  sum = log_of_total<T, level>(temperature, top, total)
-  if not is_small_sum(top, sum) { return sum }
-  small_sum<T, level>(temperature, top, rivals_in<T, level>(temperature, row, top))
+  first = first_sum<T, level>(temperature, top, total)
+  if not is_small_sum(top, first) { return first }
+  small_sum<T, level>(temperature, top, rivals_in<T, level>(temperature, row, top), first)
 }
 
 pub spec fn edge_result<T: Real>(row: [T], top: T, score: T, winner: T, loser: T) -> T {

@@ -4,7 +4,7 @@ part row_results, short_rows
 import cpu/simd512
 import ./real { Real }
 import ./softmax {
-  Rivals, RowFunction, below, excess_of, is_small_sum, log_of_total, log_probability, scale_for,
+  Rivals, RowFunction, below, excess_of, first_sum, is_small_sum, log_probability, scale_for,
   small_sum, weight_of,
 }
 import ./temperature { Temperature }
@@ -155,9 +155,9 @@ inline fn log_sum_exp<T: Real, level>(temperature: Temperature<T>, scores: [T]) 
   top = highest(scores, score => score)
   if not top.is_finite() { return top }
   total = total_weight(scores, score => weight_of<T, level>(temperature, score, top))
-  sum = log_of_total<T, level>(temperature, top, total)
-  if not is_small_sum(top, sum) { return sum }
-  small_sum<T, level>(temperature, top, rivals_of<T, level>(temperature, scores, top))
+  first = first_sum<T, level>(temperature, top, total)
+  if not is_small_sum(top, first) { return first }
+  small_sum<T, level>(temperature, top, rivals_of<T, level>(temperature, scores, top), first)
 }
 
 // Fills a row whose top isn't finite. Its results are NaN, unless a lone plus infinity wins.

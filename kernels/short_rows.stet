@@ -202,12 +202,13 @@ inline fn log_sum_exp_in_lanes<T: Real, level, n>(
     identical(totals[k], total_against<T, level>(temperature, lane(columns, k), tops[k]))
   }
 
-  sums: [T; n] = each_lane(k => log_of_total<T, level>(temperature, tops[k], totals[k]))
-  if not any_lane<n>(k => is_small_sum(tops[k], sums[k])) { return sums }
+  firsts: [T; n] = each_lane(k => first_sum<T, level>(temperature, tops[k], totals[k]))
+  if not any_lane<n>(k => is_small_sum(tops[k], firsts[k])) { return firsts }
 
   rivals = rivals_in_lanes<T, level, n>(temperature, columns, tops)
-  small: [T; n] = each_lane(k => small_sum<T, level>(temperature, tops[k], rivals.lane(k)))
-  each_lane(k => if is_small_sum(tops[k], sums[k]) { small[k] } else { sums[k] })
+  small: [T; n] =
+    each_lane(k => small_sum<T, level>(temperature, tops[k], rivals.lane(k), firsts[k]))
+  each_lane(k => if is_small_sum(tops[k], firsts[k]) { small[k] } else { firsts[k] })
 }
 
 // A field is an array of its own, so that it stays in a register.

@@ -75,34 +75,45 @@ pub inline fn log_probability<T: Real>(
   temperature.gap(score, top).nearest - excess
 }
 
-// Returns the log-sum-exp. Between -1 and 1, its error is absolute.
-pub inline fn log_of_total<T: Real, level>(temperature: Temperature<T>, top: T, total: F64) -> T {
-  if temperature.is_one {
-    sum = T(plus_ln<F64, level>(F64(top), total / full_weight))
-    return if total == full_weight { top } else { sum }  // This keeps the sign of a lone -0.
+// The first try at a log-sum-exp, whose error is absolute between -1 and 1. It stands unless
+// is_small_sum says otherwise.
+pub inline fn first_sum<T: Real, level>(temperature: Temperature<T>, top: T, total: F64) -> T {
+  alone = temperature.quotient(top)
+  sum = if temperature.is_one {
+    T(plus_ln<F64, level>(F64(top), total / full_weight))
+  } else {
+    // The logarithm may cancel most of the quotient, so what that rounded off is put back.
+    start = temperature.as_f64().gap(F64(top), 0.0)
+    corrected = T(plus_ln<F64, level>(start.nearest, total / full_weight) + start.lost)
+    if alone.is_finite() { corrected } else { alone }
   }
 
-  // The logarithm may cancel most of the quotient, so what that rounded off is put back.
-  start = temperature.as_f64().gap(F64(top), 0.0)
-  sum = T(plus_ln<F64, level>(start.nearest, total / full_weight) + start.lost)
-  alone = temperature.quotient(top)
-  if total == full_weight or not alone.is_finite() { alone } else { sum }
+  // If no other score adds any weight, the top's quotient is the answer, even if it's -0.
+  if total == full_weight { alone } else { sum }
 }
 
-// Whether a sum from log_of_total has too few digits for its promise, and small_sum has to be used.
-pub inline fn is_small_sum<T: Real>(top: T, sum: T) -> Bool { (top >= 0.0) & (sum < 1.0) }
+// Whether a first try has too few digits for its promise, and small_sum has to be used.
+pub inline fn is_small_sum<T: Real>(top: T, first: T) -> Bool { (top >= 0.0) & (first < 1.0) }
 
-// Returns the log-sum-exp with a relative error, for a top of 0 or more, where no digits cancel.
-// The excess is from the level above, if any, as a rough logarithm alone would break the promise.
-pub inline fn small_sum<T: Real, level>(temperature: Temperature<T>, top: T, rivals: Rivals) -> T {
+// The second try, which has a relative error, for a top of 0 or more, where no digits cancel. A
+// lone score keeps its first try, which is exact.
+pub inline fn small_sum<T: Real, level>(
+  temperature: Temperature<T>,
+  top: T,
+  rivals: Rivals,
+  first: T,
+) -> T {
+  // The excess is from the level above, as a rough logarithm alone would break the promise. It's
+  // worked out in F64, so even F32's best level has one above it. That's why this doesn't test
+  // T.best_level.
+  wide = temperature.as_f64()
   excess = if level < double {
-    excess_of<F64, level + 1>(temperature.as_f64(), F64(top), rivals)
+    excess_of<F64, level + 1>(wide, F64(top), rivals)
   } else {
-    excess_of<F64, level>(temperature.as_f64(), F64(top), rivals)
+    excess_of<F64, level>(wide, F64(top), rivals)
   }
 
-  sum = T(temperature.as_f64().quotient(F64(top)) + excess)
-  alone = temperature.quotient(top)
+  sum = T(wide.quotient(F64(top)) + excess)
   has_rivals = (rivals.ties > 0.0) | (rivals.runner_up > -F64.infinity())
-  if has_rivals { sum } else { alone }  // This keeps the sign of a lone -0.
+  if has_rivals { sum } else { first }
 }
