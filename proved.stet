@@ -12,7 +12,7 @@ import ./kernels/divisor {
 import ./kernels/exponentials { Reduced, expand_carefully, reduce }
 import ./kernels/powers { Power }
 import ./kernels/real
-import ./kernels/score_rows { excess_in, result_in, rivals_in, row_behind, top_of, total_against }
+import ./kernels/score_rows { excess_in, result_in, rivals_in, row_behind, top_in, total_in }
 import ./kernels/softmax {
   Rivals, below, excess_of, exponent_of, log_probability, reduce_gap, scale_for, weight_of,
 }

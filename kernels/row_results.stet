@@ -1,4 +1,7 @@
 // What a row of scores gets, for the claims to use. Nothing here can see another row.
+//
+// None of this runs. A name that ends in `_in` is the spec of something in one row, which the code
+// in score_rows.stet and short_rows.stet is proved to match.
 part of score_rows
 
 // What's written at a position in the output for a list of rows.
@@ -95,15 +98,15 @@ pub spec fn result_in<T: Real, level>(
   match function {
     :softmax => probability_in<T, level>(temperature, row, score)
     :log_softmax => log_probability_in<T, level>(temperature, row, score)
-    :log_sum_exp => log_sum_exp_of<T, level>(temperature, row)
+    :log_sum_exp => log_sum_exp_in<T, level>(temperature, row)
   }
 }
 
 pub spec fn probability_in<T: Real, level>(temperature: Temperature<T>, row: [T], score: T) -> T {
-  top = top_of(row)
-  if not top.is_finite() { return edge_result(row, top, score, 1.0, 0.0) }
+  top = top_in(row)
+  if not top.is_finite() { return edge_result_in(row, top, score, 1.0, 0.0) }
   weight_of<T, level>(temperature, score, top)
-    * scale_for<T>(total_against<T, level>(temperature, row, top))
+    * scale_for<T>(total_in<T, level>(temperature, row, top))
 }
 
 pub spec fn log_probability_in<T: Real, level>(
@@ -111,21 +114,21 @@ pub spec fn log_probability_in<T: Real, level>(
   row: [T],
   score: T,
 ) -> T {
-  top = top_of(row)
-  if not top.is_finite() { return edge_result(row, top, score, 0.0, -T.infinity()) }
+  top = top_in(row)
+  if not top.is_finite() { return edge_result_in(row, top, score, 0.0, -T.infinity()) }
   log_probability(temperature, score, top, excess_in<T, level>(temperature, row, top))
 }
 
-pub spec fn log_sum_exp_of<T: Real, level>(temperature: Temperature<T>, row: [T]) -> T {
-  top = top_of(row)
+pub spec fn log_sum_exp_in<T: Real, level>(temperature: Temperature<T>, row: [T]) -> T {
+  top = top_in(row)
   if not top.is_finite() { return top }
-  total = total_against<T, level>(temperature, row, top)
+  total = total_in<T, level>(temperature, row, top)
   first = first_sum<T, level>(temperature, top, total)
   if not is_small_sum(top, first) { return first }
   small_sum<T, level>(temperature, top, rivals_in<T, level>(temperature, row, top), first)
 }
 
-pub spec fn edge_result<T: Real>(row: [T], top: T, score: T, winner: T, loser: T) -> T {
+pub spec fn edge_result_in<T: Real>(row: [T], top: T, score: T, winner: T, loser: T) -> T {
   if top != T.infinity() or row.count(other => other == top) != 1 { return T.nan() }
   if score == top { winner } else { loser }
 }
@@ -139,16 +142,16 @@ pub spec fn rivals_in<T: Real, level>(temperature: Temperature<T>, row: [T], top
   lower = row.map(score => below(score, top))
   Rivals {
     ties: as_float(row.count(score => score == top) - 1),
-    runner_up: F64(top_of(lower)),
-    lower_total: total_against<T, level>(temperature, lower, top_of(lower)),
+    runner_up: F64(top_in(lower)),
+    lower_total: total_in<T, level>(temperature, lower, top_in(lower)),
   }
 }
 
-pub spec fn total_against<T: Real, level>(temperature: Temperature<T>, row: [T], top: T) -> F64 {
+pub spec fn total_in<T: Real, level>(temperature: Temperature<T>, row: [T], top: T) -> F64 {
   exact_total(row.map(score => weight_of<T, level>(temperature, score, top)))
 }
 
-pub spec fn top_of<T: Real>(row: [T]) -> T {
+pub spec fn top_in<T: Real>(row: [T]) -> T {
   last = row.last() else return -T.infinity()
-  max(top_of(row[..row.size - 1]), last)
+  max(top_in(row[..row.size - 1]), last)
 }

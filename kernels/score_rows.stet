@@ -134,12 +134,12 @@ inline fn fill_log_softmax<T: Real, level>(
     return fill_edge(scores, top, winner: 0.0, loser: -T.infinity(), out: edit out)
   }
 
-  rivals = rivals_of<T, level>(temperature, scores else out[..], top)
+  rivals = find_rivals<T, level>(temperature, scores else out[..], top)
   excess = excess_of<T, level>(temperature, top, rivals)
   fill_each(scores, edit out, score => log_probability(temperature, score, top, excess))
 }
 
-inline fn rivals_of<T: Real, level>(temperature: Temperature<T>, scores: [T], top: T) -> Rivals {
+inline fn find_rivals<T: Real, level>(temperature: Temperature<T>, scores: [T], top: T) -> Rivals {
   claim identical(result, rivals_in<T, level>(temperature, scores, top))
 
   ties = scores.count(score => score == top) - 1
@@ -150,14 +150,14 @@ inline fn rivals_of<T: Real, level>(temperature: Temperature<T>, scores: [T], to
 }
 
 inline fn log_sum_exp<T: Real, level>(temperature: Temperature<T>, scores: [T]) -> T {
-  claim identical(result, log_sum_exp_of<T, level>(temperature, scores))
+  claim identical(result, log_sum_exp_in<T, level>(temperature, scores))
 
   top = highest(scores, score => score)
   if not top.is_finite() { return top }
   total = total_weight(scores, score => weight_of<T, level>(temperature, score, top))
   first = first_sum<T, level>(temperature, top, total)
   if not is_small_sum(top, first) { return first }
-  small_sum<T, level>(temperature, top, rivals_of<T, level>(temperature, scores, top), first)
+  small_sum<T, level>(temperature, top, find_rivals<T, level>(temperature, scores, top), first)
 }
 
 // Fills a row whose top isn't finite. Its results are NaN, unless a lone plus infinity wins.
@@ -166,7 +166,7 @@ inline fn fill_edge<T: Real>(scores: [T]?, top: T, winner: T, loser: T, edit out
 
   spec row = scores else old out
   claim every i in 0..out.size {
-    identical(out[i], edge_result(row, top, row[i], winner, loser))
+    identical(out[i], edge_result_in(row, top, row[i], winner, loser))
   }
 
   if top == T.infinity() and (scores else out[..]).count(score => score == top) == 1 {
@@ -190,7 +190,7 @@ inline fn fill_each<T: Real>(scores: [T]?, edit out: [T], result_for: pure fn(T)
 
 // `max` prefers NaN to any number, and 0 to -0, so the order makes no difference.
 inline fn highest<T: Real>(scores: [T], value_of: pure fn(T) -> T) -> T {
-  claim identical(result, top_of(scores.map(score => value_of(score))))
+  claim identical(result, top_in(scores.map(score => value_of(score))))
 
   var top = -T.infinity()
   for score in scores { top = max(top, value_of(score)) }

@@ -99,7 +99,7 @@ spec fn lane<T: Real, n>(columns: [[T; n]], k: Int) -> [T] {
 
 spec fn has_finite_tops<T: Real, n>(columns: [[T; n]], tops: [T; n]) -> Bool {
   every k in 0..n {
-    identical(tops[k], top_of(lane(columns, k))) and tops[k].is_finite()
+    identical(tops[k], top_in(lane(columns, k))) and tops[k].is_finite()
   }
 }
 
@@ -155,7 +155,7 @@ inline fn softmax_in_lanes<T: Real, level, n>(
   }
 
   prove every k in 0..n {
-    identical(totals[k], total_against<T, level>(temperature, lane(old columns, k), tops[k]))
+    identical(totals[k], total_in<T, level>(temperature, lane(old columns, k), tops[k]))
   }
 
   scales: [T; n] = each_lane(k => scale_for<T>(totals[k]))
@@ -178,7 +178,7 @@ inline fn log_softmax_in_lanes<T: Real, level, n>(
     }
   }
 
-  rivals = rivals_in_lanes<T, level, n>(temperature, columns, tops)
+  rivals = find_rivals_in_lanes<T, level, n>(temperature, columns, tops)
   excesses: [T; n] = each_lane(k => excess_of<T, level>(temperature, tops[k], rivals.lane(k)))
   change_lanes(
     edit columns,
@@ -194,18 +194,18 @@ inline fn log_sum_exp_in_lanes<T: Real, level, n>(
   proved require has_finite_tops(columns, tops), columns.size <= max_short_width
 
   claim every k in 0..n {
-    identical(result[k], log_sum_exp_of<T, level>(temperature, lane(columns, k)))
+    identical(result[k], log_sum_exp_in<T, level>(temperature, lane(columns, k)))
   }
 
   totals = lane_totals(columns, (score, k) => weight_of<T, level>(temperature, score, tops[k]))
   prove every k in 0..n {
-    identical(totals[k], total_against<T, level>(temperature, lane(columns, k), tops[k]))
+    identical(totals[k], total_in<T, level>(temperature, lane(columns, k), tops[k]))
   }
 
   firsts: [T; n] = each_lane(k => first_sum<T, level>(temperature, tops[k], totals[k]))
   if not any_lane<n>(k => is_small_sum(tops[k], firsts[k])) { return firsts }
 
-  rivals = rivals_in_lanes<T, level, n>(temperature, columns, tops)
+  rivals = find_rivals_in_lanes<T, level, n>(temperature, columns, tops)
   small: [T; n] =
     each_lane(k => small_sum<T, level>(temperature, tops[k], rivals.lane(k), firsts[k]))
   each_lane(k => if is_small_sum(tops[k], firsts[k]) { small[k] } else { firsts[k] })
@@ -220,7 +220,7 @@ inline fn RivalLanes.lane(self, k: Int) -> Rivals {
   Rivals { ties: @ties[k], runner_up: F64(@runners_up[k]), lower_total: @totals[k] }
 }
 
-inline fn rivals_in_lanes<T: Real, level, n>(
+inline fn find_rivals_in_lanes<T: Real, level, n>(
   temperature: Temperature<T>,
   columns: [[T; n]],
   tops: [T; n],
@@ -244,7 +244,7 @@ inline fn rivals_in_lanes<T: Real, level, n>(
   prove every k in 0..n {
     identical(
       totals[k],
-      total_against<T, level>(
+      total_in<T, level>(
         temperature,
         lane(columns, k).map(score => below(score, tops[k])),
         runners_up[k],
@@ -260,13 +260,13 @@ inline fn highest_in_lanes<T: Real, n>(
   value_of: pure fn(T, Int) -> T,
 ) -> [T; n] {
   claim every k in 0..n {
-    identical(result[k], top_of(lane(columns, k).map(x => value_of(x, k))))
+    identical(result[k], top_in(lane(columns, k).map(x => value_of(x, k))))
   }
 
   var tops = [-T.infinity(); n]
   for done, column in columns {
     invariant every k in 0..n {
-      identical(tops[k], top_of(lane(columns[..done], k).map(x => value_of(x, k))))
+      identical(tops[k], top_in(lane(columns[..done], k).map(x => value_of(x, k))))
     }
 
     for k in 0..n { tops[k] = max(tops[k], value_of(column[k], k)) }

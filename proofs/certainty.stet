@@ -48,7 +48,7 @@ proof fn lone_score_at<T: Real, level>(
   )
 
   spec row: [T] = [score]
-  prove identical(top_of(row), score)
+  prove identical(top_in(row), score)
   top_weighs_in_full<T, level>(temperature, score)
   padding_weighs_nothing<T, level>(temperature, score)
   padding_weighs_nothing<T, level>(temperature, -T.infinity())
@@ -56,7 +56,7 @@ proof fn lone_score_at<T: Real, level>(
     T(full_weight),
   ])
   prove identical(exact_total([T(full_weight)]), full_weight)
-  prove identical(total_against<T, level>(temperature, row, score), full_weight)
+  prove identical(total_in<T, level>(temperature, row, score), full_weight)
   prove identical(exact_total([T(0)]), 0.0)
   prove identical(rivals_in<T, level>(temperature, row, score), no_rivals)
   no_runner_up_no_excess<T, level>(temperature, score)

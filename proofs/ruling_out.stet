@@ -28,9 +28,9 @@ proof fn no_chance_at<T: Real, level>(
 
   claim is_no_chance(function, result_in<T, level>(function, temperature, row, -T.infinity()))
 
-  spec top = top_of(row)
+  spec top = top_in(row)
   padding_weighs_nothing<T, level>(temperature, top)
-  zero_stays_zero(scale_for<T>(total_against<T, level>(temperature, row, top)))
+  zero_stays_zero(scale_for<T>(total_in<T, level>(temperature, row, top)))
   padding_has_no_log(temperature, top, excess_in<T, level>(temperature, row, top))
 }
 

@@ -3,8 +3,8 @@ part of proved
 
 // A row's top is one of its scores, unless it has none, and no score would raise it.
 proof fn top_is_highest<T: Real>(row: [T]) {
-  claim top_of(row) == -T.infinity() or any score in row { identical(score, top_of(row)) }
-  claim every score in row { identical(max(top_of(row), score), top_of(row)) }
+  claim top_in(row) == -T.infinity() or any score in row { identical(score, top_in(row)) }
+  claim every score in row { identical(max(top_in(row), score), top_in(row)) }
 
   if row.size > 0 { top_is_highest(row[..row.size - 1]) }
 }
@@ -12,7 +12,7 @@ proof fn top_is_highest<T: Real>(row: [T]) {
 proof fn same_top<T: Real>(a: [T], b: [T], value_of: fn(T) -> T) {
   require has_same_choices(a, b), value_of(-T.infinity()) == -T.infinity()
 
-  claim identical(top_of(a.map(value_of)), top_of(b.map(value_of)))
+  claim identical(top_in(a.map(value_of)), top_in(b.map(value_of)))
 
   top_is_highest(a.map(value_of))
   top_is_highest(b.map(value_of))
@@ -73,7 +73,7 @@ proof fn same_rivals<T: Real, level>(temperature: Temperature<T>, a: [T], b: [T]
 
   spec lower_a = a.map(score => below(score, top))
   spec lower_b = b.map(score => below(score, top))
-  spec runner_up = top_of(lower_a)
+  spec runner_up = top_in(lower_a)
   same_ties(a, b, top)
   same_top(a, b, score => below(score, top))
   padding_weighs_nothing<T, level>(temperature, runner_up)
@@ -102,7 +102,7 @@ proof fn same_result_at<T: Real, level>(
     result_in<T, level>(function, temperature, b, score),
   )
 
-  spec top = top_of(a)
+  spec top = top_in(a)
   same_top(a, b, other => other)
 
   // This is why padding leaves the total alone.
