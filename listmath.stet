@@ -8,7 +8,7 @@
 
 pub module
 
-part bounds, new_lists, pairs, results, row_survey, scores, survey, proofs/ranking
+part bounds, new_lists, pairs, results, row_survey, scores, survey
 
 import random { Rng }
 import ./kernels/curves { Logistic, Ramp, Smootherstep, Smoothstep, Tanh }
@@ -26,6 +26,7 @@ import ./kernels/vectors { Kernel, fill, result_of }
 import ./reference/exact { Exact }
 import ./reference/inputs
 import ./reference/series
+import ./report { Judged, Report, has_worst_inputs, three_digits }
 
 // F64 or F32.
 pub trait Real = real.Real

@@ -1,5 +1,5 @@
 // The tests that need the module's private names. The rest are in tests/, by subject.
-import ./tests/helpers { infinity, is_same }
+import ./tests/helpers { is_same }
 import ./tests/survey_helpers { error_by_std, expect_top_three }
 
 test "a new list is the same whether it's made whole, in pieces or in shares" {
@@ -36,8 +36,8 @@ fn expect_pairs_ranked<T: Real>(picks: [(i8, i8)]) {
       error_by_std<T>(:power(exponent), base, version.map([base], [exponent])[0])
     })
 
-    var survey = Survey<T> { keep: 3 }
-    survey.judge_pairs(version, picks.map(pick => pair_for<T>(pick)))
+    var survey = Survey<T>.new(3)
+    survey.record(picks.size, version.judge_all(picks.map(pick => pair_for<T>(pick))))
     expect survey.tried == picks.size
     expect_top_three(survey, errors)
   }
@@ -49,14 +49,14 @@ test "a survey of pairs ranks them as std's answers do" (picks: List<(i8, i8)>) 
 }
 
 test "a survey tells the exponents 0 and -0 apart" {
-  var survey = Survey<F64> { keep: 5 }
-  survey.judge_pairs(choose_pairs<F64>(1e-3), [(2.0, 0.0), (2.0, -0.0), (2.0, 0.0)])
+  var survey = Survey<F64>.new(5)
+  survey.record(3, choose_pairs<F64>(1e-3).judge_all([(2.0, 0.0), (2.0, -0.0), (2.0, 0.0)]))
   expect survey.tried == 3 and survey.worst.size == 2
 }
 
 test "a survey doesn't drop a worse result for an input that it has seen" {
-  var survey = Survey<F64> { keep: 5 }
-  for result in [1.0, 1.5] { survey.record([judge<F64>(:exp, 0.0, result)]) }
+  var survey = Survey<F64>.new(5)
+  for result in [1.0, 1.5] { survey.record(1, [judge<F64>(:exp, 0.0, result)]) }
   expect survey.max_error() == 0.5
 }
 
@@ -64,16 +64,4 @@ test "a survey catches a version that promises too much" {
   // Only a test can make this one, since it breaks Version's claim.
   boastful = Version<F64> { function: :exp, level: :fine, max_error: 1e-15 }
   expect 1e-12 < boastful.survey(500).max_error() < 3e-12
-}
-
-test "an error is printed with three digits" {
-  expect [1.2301e-16, 0.5, 9.9901e-3, infinity].map(three_digits)
-    == ["1.24e-16", "5.00e-1", "1.00e-2", "Infinity"]
-}
-
-test "a printed error is never too small, nor more than 1% too large" (bits: u64, digits: u16) {
-  for error in [F64.from_bits(bits % F64(1e300).bits()), F64(digits) * 1e-18] {
-    printed = try three_digits(error).to_float()
-    expect error <= printed <= 1.01 * error
-  }
 }

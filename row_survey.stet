@@ -16,51 +16,16 @@ pub data RowFinding<T: Real> {
   temperature: T = 1.0,
 }
 
-// How many rows were tried, and the worst findings in them, starting with the very worst.
-pub type RowSurvey<T: Real> {
-  pub readonly tried: Int,
-  pub readonly worst: List<RowFinding<T>>,
-  keep: KeepCount,
-  largest_error: F64,
-  // The finding for each result that was tried.
-  pub readonly judged: ProofOnly<List<RowFinding<T>>>,
-}
-  claim is_worst_first(@worst)
-  claim if @keep == 0 { @worst.is_empty() } else { stands_for(@worst, @judged) }
-  claim every finding in @judged { finding.error <= @largest_error }
-  claim if @judged.size == 0 {
-    @largest_error == 0.0
-  } else {
-    @judged.any(finding => finding.error == @largest_error)
-  }
+// Two rows with the same scores are still two rows, so a survey drops none as a repeat.
+pub RowFinding<T> is Judged {
+  noun = "row"
+  drops_repeats = false
 
-spec fn is_worst_first<T: Real>(findings: [RowFinding<T>]) -> Bool {
-  every i in 0..findings.size {
-    every j in 0..i { findings[j].error >= findings[i].error }
-  }
+  fn error_size(self) -> F64 { @error }
 }
 
-// Whether no kept finding is made up, and none that was judged is worse than all of them.
-spec fn stands_for<T: Real>(kept: [RowFinding<T>], judged: [RowFinding<T>]) -> Bool {
-  (every one in kept {
-    one.error >= 0.0 and any finding in judged { identical(finding, one) }
-  })
-    and every finding in judged {
-      any one in kept { one.error >= finding.error }
-    }
-}
-
-// The largest error that was found, even if no findings are kept.
-pub fn RowSurvey.max_error(self) -> F64 {
-  claim every finding in @judged { finding.error <= result }
-  claim if @judged.size == 0 {
-    result == 0.0
-  } else {
-    @judged.any(finding => finding.error == result)
-  }
-
-  @largest_error
-}
+// How many rows were `tried`, the `worst` findings in them, and their `max_error()`.
+pub type RowSurvey<T: Real> = Report<RowFinding<T>>
 
 // Tries the edge cases, and then draws as many rows as `samples` says. A seed repeats a survey
 // exactly.
@@ -103,35 +68,21 @@ fn RowVersion.survey_rows(
   keep: KeepCount,
   scores_of: fn(Int) -> List<T>,
 ) -> RowSurvey<T> {
-  // The very worst finding has the largest error, so it's held to the end, even if it isn't kept.
-  held = max(keep, 1)
-  var worst = List<RowFinding<T>>()
-  spec var judged = List<RowFinding<T>>()
-  for row in 0..count {
-    invariant stands_for(worst, judged)
+  claim every finding in result.judged { finding.error <= result.max_error() }
 
-    findings = @judge_row(row, Frozen.of(scores_of(row)))
-    spec judged = judged + findings
-    worst.append(findings)
+  var survey = RowSurvey<T>.new(keep), batch = List<RowFinding<T>>()
+  for row in 0..count {
+    invariant every finding in batch { finding.error >= 0.0 }
+
+    batch.append(@judge_row(row, Frozen.of(scores_of(row))))
 
     // Ranking after every row would make a long report take quadratic time.
-    if worst.size / 2 > held { keep_worst(edit worst, held) }
+    if batch.size > keep or row == count - 1 {
+      survey.record(row + 1 - survey.tried, replace(edit batch, []))
+    }
   }
 
-  keep_worst(edit worst, held)
-  largest_error = worst.first()?.error else 0.0
-  if keep == 0 { worst.clear() }
-  RowSurvey { tried: count, worst, keep, largest_error, judged: proof_only(judged) }
-}
-
-// Of equal errors, the earlier comes first.
-fn keep_worst<T: Real>(edit findings: List<RowFinding<T>>, keep: KeepCount) {
-  proved require keep > 0, every finding in findings { finding.error >= 0.0 }
-
-  claim is_worst_first(findings) and stands_for(findings, old findings)
-
-  findings.sort_with((a, b) => a.error > b.error)
-  findings.truncate(min(keep, findings.size))
+  survey
 }
 
 fn RowVersion.judge_row(self, row: Int, scores: Frozen<List<T>>) -> List<RowFinding<T>> {
@@ -170,15 +121,6 @@ fn row_error<T: Real>(function: RowFunction, may_cancel: Bool, answer: Exact, ou
     // A log-probability that's too small for a float is 0, which isn't counted as a wrong sign.
     :log_softmax if output == 0.0 and answer is :scaled(_, _) => answer.error_of(-T(0))
     else => answer.error_of(output)
-  }
-}
-
-pub RowSurvey<T> is Shown {
-  fn text(self) -> Text {
-    var text = "the worst of {@tried.with_noun("row", "rows")}:"
-    if @keep == 0 and @tried > 0 { text.add(" an error of {three_digits(@largest_error)}") }
-    for finding in @worst { text.add("\n  {finding}") }
-    text
   }
 }
 
