@@ -1,10 +1,11 @@
-// Holds the tables of errors in README.md to what the package promises, and its recipes to code
-// that's tested.
+// Holds the tables of errors in README.md to what the package promises, and its first example and
+// its recipes to code that's tested.
 import listmath { Function, Level, Real }
 import /reference/functions { every_function }
 import ./row_helpers { all_row_versions }
 
 const readme: [u8] = embed "../README.md"
+const first_example: [u8] = embed "../demo/first.stet"
 const recipes: [u8] = embed "../demo/sharing.stet"
 
 data Promise { function: Text, level: Level, max_error: F64 }
@@ -71,11 +72,18 @@ test "the README says that a row can't be split, and has a recipe for sharing ma
   expect readme.contains("One row can't be split") and readme.contains("fn map_rows_on_cores")
 }
 
+fn code_blocks() -> List<Text> {
+  text = readme.utf8_lossy()
+  text.split_text("```stet\n")[1..].map(rest => copy rest.cut_text("```").0)
+}
+
+test "the README begins with demo/first.stet, word for word" {
+  expect first_example.ends_with(code_blocks()[0].replace("local/listmath", "listmath"))
+}
+
 // demo/sharing.tests compares those with one call.
 test "every recipe that splits up work is in demo/sharing.stet, word for word" {
-  text = readme.utf8_lossy()
-  blocks = text.split_text("```stet\n").map(rest => rest.cut_text("```").0)[1..]
-  splitting = blocks.filter(block => block.contains("parallel"))
+  splitting = code_blocks().filter(block => block.contains("parallel"))
   expect not splitting.is_empty()
   for block in splitting {
     expect recipes.contains(block.trim_prefix("import local/listmath\n"))
