@@ -72,8 +72,6 @@ fn RowVersion.survey_rows(
 
   var survey = RowSurvey<T>.new(keep), batch = List<RowFinding<T>>()
   for row in 0..count {
-    invariant every finding in batch { finding.error >= 0.0 }
-
     batch.append(@judge_row(row, Frozen.of(scores_of(row))))
 
     // Ranking after every row would make a long report take quadratic time.

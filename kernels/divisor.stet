@@ -72,6 +72,8 @@ proof fn scaled_is_normal<T: Real>(temperature: T) {
   claim T.smallest_normal() <= temperature * divisor.shrink * divisor.stretch <= T.max_value()
 
   spec shrunk = temperature * divisor.shrink
+
+  // Each range of temperatures has its own factors, which keep the product among the normal floats.
   if temperature > T(lift) {
     prove 1.0 <= shrunk <= T.max_value()
     prove shrunk * divisor.stretch == shrunk

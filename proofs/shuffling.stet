@@ -78,10 +78,14 @@ proof fn same_rivals<T: Real, level>(temperature: Temperature<T>, a: [T], b: [T]
   same_top(a, b, score => below(score, top))
   padding_weighs_nothing<T, level>(temperature, runner_up)
   same_total(a, b, score => weight_of<T, level>(temperature, below(score, top), runner_up))
+
+  // The lower scores of a have the weights that were just totaled.
   prove identical(
     lower_a.map(score => weight_of<T, level>(temperature, score, runner_up)),
     a.map(score => weight_of<T, level>(temperature, below(score, top), runner_up)),
   )
+
+  // So do those of b.
   prove identical(
     lower_b.map(score => weight_of<T, level>(temperature, score, runner_up)),
     b.map(score => weight_of<T, level>(temperature, below(score, top), runner_up)),
